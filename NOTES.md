@@ -1,0 +1,20 @@
+# Notes
+
+## Open questions
+- The spec doesn't say what makes a transition abrupt. Here it's a move straight from a standing
+  pose to a floor pose, or back. With only those two levels no class could avoid the mark, so the
+  pose list may also call a pose `between`, such as a forward fold or a lunge.
+- The spec doesn't say where the teacher's limits are written. Here each hold in the class has its
+  own, and the pose list may give a usual hold for when the class gives none. The class wins if
+  both do.
+- The spec doesn't say what happens if the holds can't stretch far enough. Here the class ends
+  early, and the sheet says by how much.
+
+## Rules that must always hold
+1. Every pose that I planned is on the sheet, in my order, even if the class runs over.
+2. The other side swaps every left and right, and holds each pose for just as many breaths.
+3. Every hold is a whole number of breaths within my limits.
+4. If my class can fit, it doesn't run over, and it ends as near to the end as my limits allow.
+5. If it can't fit, I'm told by how much, and no hold is longer than it has to be.
+6. Each pose starts when the one before it ends.
+7. Every abrupt transition is marked, and no other is.
