@@ -1,0 +1,31 @@
+// How long the teacher allows a pose to be held.
+
+pub type Breaths = Int where it >= 1
+
+// A fixed hold is one whose two limits are the same.
+pub data Limits { shortest: Breaths, longest: Breaths } where shortest <= longest
+
+pub table Problem | message: Str {
+  zero            | "a hold needs at least 1 breath"
+  backward        | "a range needs the smaller number first"
+  too_large       | "that's too many breaths to count"
+  malformed       | "expected whole breaths, such as 5 or 4-8"
+}
+
+pub fn Limits.is_adjustable(self) -> Bool { @shortest < @longest }
+
+// Reads "5" or "4-8". An en dash will do too, since word processors put one in a range.
+pub fn parse(word: Str) -> Limits {
+  plain = word.replace("–", "-")
+  (first, second) = plain.cut('-')
+  shortest = parse_breaths(first)
+  longest = parse_breaths(second else first)
+  if shortest > longest { fail Problem.backward }
+  Limits { shortest, longest }
+}
+
+fn parse_breaths(digits: Str) -> Breaths {
+  if digits.is_empty() or not digits.bytes.all(byte => byte.is_digit()) { fail Problem.malformed }
+  number = digits.to_int() else fail Problem.too_large
+  Breaths.of(number) else fail Problem.zero
+}

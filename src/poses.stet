@@ -1,0 +1,66 @@
+// The teacher's own pose list, which has a line for each pose:
+//
+//     W2 | Warrior II | standing | sided | 4-8
+import unicode
+import ./holds { Limits }
+import ./source { Line }
+
+pub type Level = standing | between | floor
+
+pub data Pose { name: Text, level: Level, has_sides: Bool = false, usual_hold: Limits? = none }
+
+pub type PoseList { by_abbreviation: Map<Text, Pose> }
+
+// Capitals don't matter in an abbreviation.
+pub fn PoseList.find(self, abbreviation: Str) -> read Pose? {
+  @by_abbreviation.get(unicode.name_key(abbreviation))
+}
+
+pub fn parse(text: Str) -> PoseList {
+  var by_abbreviation = Map<Text, Pose>()
+  for line in source.lines(text) {
+    (abbreviation, pose) = parse_line(line)
+    key = unicode.name_key(abbreviation)
+    if by_abbreviation.has(key) {
+      fail line.mistake("\"{abbreviation}\" is already in the list")
+    }
+
+    by_abbreviation[key] = pose
+  }
+
+  PoseList { by_abbreviation }
+}
+
+fn parse_line(line: Line) -> (Text, Pose) {
+  cells = line.text.split('|').map(cell => unicode.trim(cell))
+  [abbreviation, name, level_name, ..] = cells
+    else fail line.mistake("expected a line such as: W2 | Warrior II | standing | sided | 4-8")
+
+  if source.words(abbreviation) != [abbreviation]
+      or source.classify(abbreviation) != :abbreviation {
+    fail line.mistake(
+      "\"{abbreviation}\" can't be an abbreviation: use one word that isn't a side, a count or a mark"
+    )
+  }
+
+  if name.is_empty() { fail line.mistake("\"{abbreviation}\" needs a name") }
+  level = Level.from_name(level_name.lower_ascii())
+    else fail line.mistake("expected standing, floor or between, but found \"{level_name}\"")
+
+  var pose = Pose { name, level }
+  for cell in cells[3..] { pose.add_detail(cell, line) }
+  (abbreviation, pose)
+}
+
+// An empty cell is allowed, so that the list's columns can line up.
+fn Pose.add_detail(edit self, cell: Str, line: Line) {
+  if cell.is_empty() { return }
+  if cell.equals_no_case_ascii("sided") {
+    @has_sides = true
+  } else if source.classify(cell) is :hold {
+    if @usual_hold is not none { fail line.mistake("{@name} has more than one usual hold") }
+    @usual_hold = holds.parse(cell) catch e { fail line.mistake("\"{cell}\": {e.message}") }
+  } else {
+    fail line.mistake("expected sided or a hold such as 5 or 4-8, but found \"{cell}\"")
+  }
+}

@@ -1,0 +1,41 @@
+import ./source { Mistake }
+
+test "a pose has a name and a level, and may have sides and a usual hold" {
+  list =
+    parse("TAD | Mountain | standing\nW2|Warrior II|Standing|sided|4-8\nDD | Dog | between | | 5")
+  expect list.find("TAD") == Pose { name: "Mountain", level: :standing }
+  expect list.find("w2") == Pose {
+    name: "Warrior II",
+    level: :standing,
+    has_sides: true,
+    usual_hold: Limits { shortest: 4, longest: 8 },
+  }
+
+  expect list.find("DD")?.usual_hold == Limits { shortest: 5, longest: 5 }
+  expect list.find("W1") is none
+}
+
+expect parse("ŚAV | Śavāsana | floor").find("śav")?.name == "Śavāsana"
+
+fn mistake_in(text: Str) -> Text {
+  _ = parse(text) catch e { return "{e.line}: {e.message}" }
+  "no mistake"
+}
+
+test "a mistake gives its line and what's wrong" {
+  expect mistake_in("A | One | floor\n\na | Two | floor") == `3: "a" is already in the list`
+  expect mistake_in("A | One").starts_with("1: expected a line such as")
+  expect mistake_in("A | | floor") == `1: "A" needs a name`
+  expect mistake_in("A | One | up") == `1: expected standing, floor or between, but found "up"`
+  expect mistake_in("A | One | floor | 1 | 2") == "1: One has more than one usual hold"
+  expect mistake_in("A | One | floor | 8-4") == `1: "8-4": a range needs the smaller number first`
+  expect mistake_in("A | One | floor | sides")
+    == `1: expected sided or a hold such as 5 or 4-8, but found "sides"`
+}
+
+test "an abbreviation that a class couldn't use is refused" {
+  abbreviation = each("", "L", "r", "5", "4-8", "x2", "~", "A B", "A,B", "A(", "A~")
+  expect mistake_in("{abbreviation} | One | floor").contains("can't be an abbreviation")
+}
+
+test "no text crashes the reader" (text: Text) { _ = mistake_in(text) }

@@ -1,0 +1,50 @@
+// What the pose list and the class have in common: lines, comments and the words of the shorthand.
+import unicode
+
+// Something that the teacher has to correct in one of her files.
+pub data Mistake { line: Int, message: Text }
+
+pub data Line { number: Int, text: Str }
+
+pub fn Line.mistake(self, message: Str) -> Mistake { Mistake { line: @number, message } }
+
+// Returns the lines that say something, without their comments.
+pub fn lines(text: Str) -> List<Line> {
+  var found = List<Line>()
+  for index, line in text.lines() {
+    content = unicode.trim(line.cut('#').0)
+    if not content.is_empty() { found.push(Line { number: index + 1, text: content }) }
+  }
+
+  found
+}
+
+// Splits at spaces and commas. A bracket or a ~ is a word even if it touches its neighbors.
+pub fn words(text: Str) -> List<Text> {
+  spaced = text.replace(",", " ").replace("(", " ( ").replace(")", " ) ").replace("~", " ~ ")
+  unicode.words(spaced).map(word => copy word)
+}
+
+pub type Side = left | right
+pub type Word = open | close | mirror | repeat(digits: Text) | side(Side) | hold | abbreviation
+
+// A word that only looks like a hold, such as 2.5, counts as one, so that its error is about
+// breaths. An abbreviation may still begin with a digit, as 3LD does.
+pub fn classify(word: Str) -> Word {
+  match word {
+    "(" => :open
+    ")" => :close
+    "~" => :mirror
+    "L" | "l" => :side(:left)
+    "R" | "r" => :side(:right)
+    else => {
+      count = word.strip_prefix("x") else word.strip_prefix("X") else word.strip_prefix("×")
+      if count is some(digits) and is_numeric(digits) { return :repeat(digits) }
+      if is_numeric(word) { :hold } else { :abbreviation }
+    }
+  }
+}
+
+fn is_numeric(text: Str) -> Bool {
+  not text.is_empty() and text.char_list().all(c => c is '0'..='9' | '-' | '–' | '.')
+}
