@@ -1,0 +1,21 @@
+// A class written out in full, before its holds are fitted.
+import ./holds { Limits }
+import ./poses { Pose }
+import ./source { Side }
+
+// A pose with its limits. Breaths are chosen for a step and not for a cue, so all the cues of one
+// step are held equally long.
+pub data Step { pose: Pose, limits: Limits }
+
+// One time that a step is done. `step` is a position in the sequence's steps.
+pub data Cue { step: Size, side: Side? }
+
+pub type Sequence { pub readonly steps: List<Step> = [], pub readonly cues: List<Cue> = [] }
+  claim every cue in @cues { cue.step < @steps.size }
+
+pub fn Sequence.new() -> Sequence { Sequence {} }
+
+pub fn Sequence.add(edit self, take step: Step, side: Side?) {
+  @cues.push(Cue { step: @steps.size, side })
+  @steps.push(step)
+}
