@@ -19,3 +19,28 @@ pub fn Sequence.add(edit self, take step: Step, side: Side?) {
   @cues.push(Cue { step: @steps.size, side })
   @steps.push(step)
 }
+
+pub type Rounds = Int where it >= 1
+pub data TooManyCues {}
+
+// Does the cues from `first` on again, until they've been done `rounds` times in all.
+pub fn Sequence.repeat(edit self, first: Size, rounds: Rounds) {
+  require first <= @cues.size
+
+  passage = copy @cues[first..]
+  added = Size.of(i128(passage.size) * (rounds - 1)) else fail TooManyCues {}
+  @cues.reserve(added)
+  for _ in 1..rounds { @cues.extend(passage) }
+}
+
+// Does the cues from `first` on again, on the other side.
+pub fn Sequence.mirror(edit self, first: Size) {
+  require first <= @cues.size
+
+  @cues.append(@cues[first..].map(cue => Cue { step: cue.step, side: cue.side.map(opposite) }))
+}
+
+table opposite(side: Side) -> Side {
+  :left  => :right
+  :right => :left
+}

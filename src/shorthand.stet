@@ -2,30 +2,79 @@
 import ./holds { Limits }
 import ./poses { PoseList }
 import ./sequence { Sequence, Step }
-import ./source { Line, Side }
+import ./source { Line, Mistake, Side }
 
 pub fn expand(text: Str, pose_list: PoseList) -> Sequence {
   var expander = Expander {}
   for line in source.lines(text) { expander.add_line(line, pose_list) }
+  if expander.open_brackets.last() is some(bracket) {
+    fail Mistake { line: bracket.line, message: "this ( is never closed" }
+  }
+
   expander.sequence
 }
 
-type Expander { sequence: Sequence = Sequence.new() }
+type Bracket { line: Int, first_cue: Size }
+type Expander { sequence: Sequence = Sequence.new(), open_brackets: List<Bracket> = [] }
 
 fn Expander.add_line(edit self, line: Line, pose_list: PoseList) {
   words = source.words(line.text)
   var at = 0
+
+  // The first cue of the pose or bracket that a mark would apply to. It's forgotten at the end of a
+  // line, where a reader could take a mark to mean the whole line above.
+  var passage: Size? = none
   while words.get(at) is some(word) {
     at += 1
     match source.classify(word) {
       :abbreviation => {
+        passage = @sequence.cues.size
         details = leading_details(words[at..])
         @add_pose(word, details, line, pose_list)
         at += details.size
       }
-      else => fail line.mistake("\"{word}\" has to follow a pose on the same line")
+      :open => {
+        passage = none
+        @open_brackets.push(Bracket { line: line.number, first_cue: @sequence.cues.size })
+      }
+      :close => passage = @close_bracket(line)
+      :repeat(digits) => @repeat(passage else fail stray_mark(word, line), digits, line)
+      :mirror => {
+        if words.get(at) == "~" { fail line.mistake("one ~ is enough for the other side") }
+        @mirror(passage else fail stray_mark(word, line), line)
+      }
+      :side(_) | :hold => fail line.mistake("\"{word}\" has to follow a pose on the same line")
     }
   }
+}
+
+fn stray_mark(word: Str, line: Line) -> Mistake {
+  line.mistake("\"{word}\" has to follow a pose or a ) on the same line")
+}
+
+// Returns the bracket's first cue.
+fn Expander.close_bracket(edit self, line: Line) -> Size {
+  bracket = @open_brackets.pop() else fail line.mistake("this ) has no ( before it")
+  if bracket.first_cue == @sequence.cues.size { fail line.mistake("these brackets are empty") }
+  bracket.first_cue
+}
+
+fn Expander.repeat(edit self, first_cue: Size, digits: Str, line: Line) {
+  too_many = line.mistake("\"x{digits}\": that's too many poses to count")
+  not_rounds = line.mistake("\"x{digits}\": expected 1 or more whole rounds, such as x3")
+  if not digits.bytes.all(byte => byte.is_digit()) { fail not_rounds }
+  number = digits.to_int() else fail too_many
+  rounds = sequence.Rounds.of(number) else fail not_rounds
+  @sequence.repeat(first_cue, rounds) catch sequence.TooManyCues {} { fail too_many }
+}
+
+fn Expander.mirror(edit self, first_cue: Size, line: Line) {
+  // This nearly always means that the brackets were forgotten, as in `W2 R 5, DD 3 ~`.
+  if @sequence.cues[first_cue..].all(cue => cue.side is none) {
+    fail line.mistake("~ follows nothing that has a side: put ( ) around the whole passage")
+  }
+
+  @sequence.mirror(first_cue)
 }
 
 // Returns the sides and holds that the words begin with.

@@ -36,3 +36,79 @@ test "a mistake in a pose gives its line and what's wrong" {
   expect expanded("DD 2.5") == `1: "2.5": expected whole breaths, such as 5 or 4-8`
   expect expanded("TAD\n5") == `2: "5" has to follow a pose on the same line`
 }
+
+test "a repeat applies to the pose or the bracket before it" {
+  expect expanded("TAD DD 1 x2") == "Mountain 2, Dog 1, Dog 1"
+  expect expanded("TAD (DD 1\nTAD 3) x2") == "Mountain 2, Dog 1, Mountain 3, Dog 1, Mountain 3"
+  expect expanded("DD 1 x1") == "Dog 1"
+}
+
+test "the other side swaps every left and right, and keeps the order and the holds" {
+  expect expanded("TAD (W2 R 5, DD 1, TRI L)~")
+    == "Mountain 2, Warrior right 5, Dog 1, Triangle left 3-6, "
+      + "Warrior left 5, Dog 1, Triangle right 3-6"
+}
+
+test "marks nest, and apply from left to right" {
+  expect expanded("W2 R 1 ~ x2") == expanded("W2 R 1, W2 L 1, W2 R 1, W2 L 1")
+  expect expanded("W2 R 1 x2 ~") == expanded("W2 R 1, W2 R 1, W2 L 1, W2 L 1")
+  expect expanded("(TRI R, W2 R 1 ~) ~") == expanded("TRI R W2 R 1 W2 L 1 TRI L W2 L 1 W2 R 1")
+}
+
+test "a mistake in a mark gives its line and what's wrong" {
+  expect expanded("TAD\n(TAD\nTAD") == "2: this ( is never closed"
+  expect expanded("TAD)") == "1: this ) has no ( before it"
+  expect expanded("TAD () x2") == "1: these brackets are empty"
+  expect expanded("TRI R\n~") == `2: "~" has to follow a pose or a ) on the same line`
+  expect expanded("TAD (x2 TAD)") == `1: "x2" has to follow a pose or a ) on the same line`
+  expect expanded("(TAD) 5") == `1: "5" has to follow a pose on the same line`
+  expect expanded("TRI R ~~") == "1: one ~ is enough for the other side"
+  expect expanded("TRI R TAD ~").starts_with("1: ~ follows nothing that has a side")
+  expect expanded("TAD x{each("0", "1.5", "2-3")}").contains("expected 1 or more whole rounds")
+  expect expanded("TAD x{each("9223372036854775807", "99999999999999999999")}")
+    .ends_with("too many poses to count")
+}
+
+expect expanded("(".repeat(50_000) + "TAD" + ")".repeat(50_000)) == "Mountain 2"
+
+type Passage =
+  | mountain
+  | triangle(Side)
+  | both(Passage, Passage)
+  | twice(Passage)
+  | and_other_side(Passage)
+
+// A mirrored passage begins with a triangle, because ~ needs a pose with a side.
+fn as_shorthand(passage: Passage) -> Text {
+  match passage {
+    :mountain => "TAD"
+    :triangle(side) => if side is :left { "TRI L" } else { "TRI R" }
+    :both(first, second) => "{as_shorthand(first)}\n{as_shorthand(second)}"
+    :twice(inner) => "({as_shorthand(inner)}) x2"
+    :and_other_side(inner) => "(TRI R {as_shorthand(inner)}) ~"
+  }
+}
+
+// The model works on the words alone, and swaps sides by replacing them.
+fn in_longhand(passage: Passage) -> Text {
+  match passage {
+    :mountain => "Mountain 2"
+    :triangle(side) => "Triangle {side.name} 3-6"
+    :both(first, second) => "{in_longhand(first)}, {in_longhand(second)}"
+    :twice(inner) => "{in_longhand(inner)}, {in_longhand(inner)}"
+    :and_other_side(inner) => {
+      one_side = "Triangle right 3-6, {in_longhand(inner)}"
+      other_side = one_side.replace("left", "*").replace("right", "left").replace("*", "right")
+      "{one_side}, {other_side}"
+    }
+  }
+}
+
+test "any nesting of marks matches the class written in longhand" (passage: Passage) {
+  expect expanded(as_shorthand(passage)) == in_longhand(passage)
+}
+
+test "no jumble of words crashes the reader" (picks: [u8; 12]) {
+  vocabulary = ["TAD", "TRI", "TRI R", "L", "3", "2-4", "(", ")", "~", "x2", "\n", "#", "é"]
+  _ = expanded(picks.map(pick => vocabulary[pick % vocabulary.size]).join(" "))
+}
