@@ -1,0 +1,42 @@
+import ./poses
+import ./shorthand
+
+const pose_text = """
+  TAD | Mountain | standing
+  W2  | Warrior  | standing | sided
+  DD  | Dog      | between
+  SAV | Corpse   | floor
+  """
+
+fn planned(text: Str, length: Size, breath: BreathSeconds = 5) -> Timetable {
+  plan(shorthand.expand(text, poses.parse(pose_text)), length, breath)
+}
+
+fn Timetable.breaths(self) -> List<Int> { @entries.map(entry => Int(entry.breaths)) }
+
+test "each pose starts when the one before it ends" {
+  timetable = planned("TAD 2, W2 R 3-8 ~", 60)
+  expect timetable.breaths() == [2, 5, 5]
+  expect timetable.entries.map(entry => entry.start) == [0, 10, 35]
+  expect timetable.outcome() == :exact
+}
+
+test "both sides and all rounds keep the same count, even if time is left over" {
+  timetable = planned("W2 R 1-9 ~ x2", 75)
+  expect timetable.breaths() == [3, 3, 3, 3]
+  expect timetable.outcome() == :early(15)
+}
+
+test "part of a breath is never used" {
+  expect planned("SAV 1-99", 60, breath: 7).outcome() == :early(4)
+  expect planned("SAV 9-99", 60, breath: 7).outcome() == :over(3)
+}
+
+test "a class that can't fit keeps every pose, at its shortest" {
+  timetable = planned("TAD 4-6, W2 R 5-8 ~, SAV 10", 60)
+  expect timetable.breaths() == [4, 5, 5, 10]
+  expect timetable.outcome() == :over(60)
+}
+
+expect planned("SAV 9223372036854775807", 60) fails TooLong {}
+expect planned("SAV 1-9223372036854775807", 60).breaths() == [12]
