@@ -1,5 +1,3 @@
-import ./source { Mistake }
-
 test "a pose has a name and a level, and may have sides and a usual hold" {
   list =
     parse("TAD | Mountain | standing\nW2|Warrior II|Standing|sided|4-8\nDD | Dog | between | | 5")

@@ -1,0 +1,99 @@
+import server/scenarios { CommandResult, run_command, start_command }
+
+const pose_text = """
+  TAD | Mountain   | standing
+  W2  | Warrior II | standing | sided
+  DD  | Down Dog   | between
+  SAV | Śavāsana   | floor
+  """
+
+fn with_tool(scene: fn()) {
+  files: [(Str, [u8])] = [
+    ("poses", pose_text),
+    ("class", "TAD 2\n(W2 R 3-8, DD 1) ~\nSAV 5-15\n"),
+    ("latin1", [0xe9]),
+  ]
+
+  scenarios.run(main, autostart: false, files: files, scene)
+}
+
+test "a class is printed as a timed sheet" with scenarios {
+  with_tool(() => {
+    expect run_command("poses class --minutes 2") == CommandResult {
+      stdout: """
+        Start  Pose        Side   Breaths  Limits
+         0:00  Mountain                 2
+         0:10  Warrior II  right        5  3-8
+         0:35  Down Dog                 1
+         0:40  Warrior II  left         5  3-8
+         1:05  Down Dog                 1
+         1:10  Śavāsana                10  5-15
+         2:00  End
+
+        Fills the 2:00 class exactly.
+
+        """,
+    }
+  })
+}
+
+test "an overrun is reported, under the whole sheet" with scenarios {
+  with_tool(() => {
+    overrun = "OVERRUN: 0:06 longer than the 1:00 class, with every hold at its shortest.\n"
+    expect run_command("poses - -m 1 -b 6", input: "DD 10-12 SAV 1") == CommandResult {
+      exit_code: 1,
+      stderr: "cues: {overrun}",
+      stdout: """
+        Start  Pose      Side  Breaths  Limits
+         0:00  Down Dog             10  10-12
+         1:00  Śavāsana              1
+         1:06  End
+
+        {overrun}
+        """,
+    }
+  })
+}
+
+test "spare time is reported, and isn't a failure" with scenarios {
+  with_tool(() => {
+    run = run_command("poses class -m 75")
+    expect run.exit_code == 0
+    expect run.stdout.ends_with(
+      "Leaves 72:05 of the 75:00 class spare. No holds within your limits come closer.\n"
+    )
+  })
+}
+
+fn refusal(message: Str) -> CommandResult {
+  CommandResult { exit_code: 2, stderr: "cues: {message}\n" }
+}
+
+test "bad input names its file, and prints no sheet" with scenarios {
+  with_tool(() => {
+    expect run_command("none class -m 1") == refusal("none: no such file or folder")
+    expect run_command("poses latin1 -m 1") == refusal("latin1: save this as plain text, in UTF-8")
+    expect run_command("class poses -m 1").stderr.starts_with("cues: class: line 1: expected")
+    expect run_command("poses - -m 1", input: "TAD 1\nW3 5")
+      == refusal(`standard input: line 2: "W3" isn't in the pose list`)
+    expect run_command("poses - -m 1", input: "# to do")
+      == refusal("standard input: the class has no poses")
+    expect run_command("poses - -m 1", input: "TAD 9223372036854775807")
+      == refusal("standard input: the class is too long to time")
+  })
+}
+
+test "a wrong option is refused" with scenarios {
+  with_tool(() => {
+    run = run_command("poses class {each("", "-m 0", "-m 1.5", "-m 1 -b 0", "-m 1 extra")}")
+    expect (run.exit_code, run.stdout) == (2, "")
+  })
+}
+
+test "output that can't be written is a failure" with scenarios {
+  with_tool(() => {
+    process = start_command("poses class -m 2")
+    process.close_output()
+    expect process.wait_for_exit(1m) == 3
+  })
+}
