@@ -37,6 +37,23 @@ test "a class is printed as a timed sheet" with scenarios {
   })
 }
 
+test "an abrupt transition is marked on the pose that it leads into" with scenarios {
+  with_tool(() => {
+    expect run_command("poses - -m 1", input: "TAD 2 SAV 1-20 TAD 2") == CommandResult {
+      stdout: """
+        Start  Pose      Side  Breaths  Limits
+         0:00  Mountain              2
+         0:10  Śavāsana              8  1-20    ! abrupt: standing to floor
+         0:50  Mountain              2          ! abrupt: floor to standing
+         1:00  End
+
+        Fills the 1:00 class exactly.
+
+        """,
+    }
+  })
+}
+
 test "an overrun is reported, under the whole sheet" with scenarios {
   with_tool(() => {
     overrun = "OVERRUN: 0:06 longer than the 1:00 class, with every hold at its shortest.\n"

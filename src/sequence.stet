@@ -1,6 +1,6 @@
 // A class written out in full, before its holds are fitted.
 import ./holds { Limits }
-import ./poses { Pose }
+import ./poses { Level, Pose }
 import ./source { Side }
 
 // A pose with its limits. Breaths are chosen for a step and not for a cue, so all the cues of one
@@ -14,6 +14,8 @@ pub type Sequence { pub readonly steps: List<Step> = [], pub readonly cues: List
   claim every cue in @cues { cue.step < @steps.size }
 
 pub fn Sequence.new() -> Sequence { Sequence {} }
+
+pub fn Sequence.level_at(self, at: Size) -> Level { @steps[@cues[at].step].pose.level }
 
 pub fn Sequence.add(edit self, take step: Step, side: Side?) {
   @cues.push(Cue { step: @steps.size, side })

@@ -14,7 +14,8 @@ fn row(entry: Entry, step: Step) -> List<Text> {
   side = entry.cue.side?.name else ""
   limits = step.limits
   range = if limits.is_adjustable() { "{limits.shortest}-{limits.longest}" } else { "" }
-  [clock(entry.start), step.pose.name, side, "{entry.breaths}", range]
+  mark = if entry.abrupt is some(move) { "! abrupt: {move.text}" } else { "" }
+  [clock(entry.start), step.pose.name, side, "{entry.breaths}", range, mark]
 }
 
 pub fn summary(timed: Timetable) -> Text {

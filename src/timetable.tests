@@ -40,3 +40,15 @@ test "a class that can't fit keeps every pose, at its shortest" {
 
 expect planned("SAV 9223372036854775807", 60) fails TooLong {}
 expect planned("SAV 1-9223372036854775807", 60).breaths() == [12]
+
+fn marks(text: Str) -> List<Abrupt?> { planned(text, 60).entries.map(entry => entry.abrupt) }
+
+test "only a move straight between standing and the floor is abrupt" {
+  expect marks("SAV 1, SAV 1, TAD 1, W2 R 1, SAV 1") == [none, none, :up, none, :down]
+  expect marks("TAD 1, DD 1, SAV 1, DD 1, TAD 1").all(mark => mark is none)
+}
+
+test "the move into another round or the other side can be abrupt" {
+  passage = "(W2 R 1, DD 1, SAV 1) {each("x2", "~")}"
+  expect marks(passage) == [none, none, none, :up, none, none]
+}
