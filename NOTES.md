@@ -18,3 +18,8 @@
 5. If it can't fit, I'm told by how much, and no hold is longer than it has to be.
 6. Each pose starts when the one before it ends.
 7. Every abrupt transition is marked, and no other is.
+
+## Other rules
+- A pose with sides that's written more than once with the same limits gets one count everywhere,
+  so `W2 R 3-8, W2 L 3-8` is as even as `W2 R 3-8 ~`. A pose without sides is fitted afresh each
+  time that it's written.

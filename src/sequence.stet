@@ -17,9 +17,12 @@ pub fn Sequence.new() -> Sequence { Sequence {} }
 
 pub fn Sequence.level_at(self, at: Size) -> Level { @steps[@cues[at].step].pose.level }
 
+// A pose with sides joins an earlier step that has the same limits, so that its sides stay even
+// when the teacher writes them both out.
 pub fn Sequence.add(edit self, take step: Step, side: Side?) {
-  @cues.push(Cue { step: @steps.size, side })
-  @steps.push(step)
+  earlier = if side is none { none } else { @steps.find(step) }
+  @cues.push(Cue { step: earlier else @steps.size, side })
+  if earlier is none { @steps.push(step) }
 }
 
 pub type Rounds = Int where it >= 1

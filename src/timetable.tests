@@ -27,6 +27,12 @@ test "both sides and all rounds keep the same count, even if time is left over" 
   expect timetable.outcome() == :early(15)
 }
 
+test "sides that are written out by hand stay even too" {
+  expect planned("W2 R 3-8, DD 1, W2 L 3-8", 60).breaths() == [5, 1, 5]
+  expect planned("W2 R 3-4, DD 1, W2 L 7-8", 65).breaths() == [4, 1, 8]
+  expect planned("TAD 3-8, DD 1, TAD 3-8", 60).outcome() == :exact
+}
+
 test "part of a breath is never used" {
   expect planned("SAV 1-99", 60, breath: 7).outcome() == :early(4)
   expect planned("SAV 9-99", 60, breath: 7).outcome() == :over(3)
