@@ -20,6 +20,11 @@ pub fn Sequence.level_at(self, at: Size) -> Level { @steps[@cues[at].step].pose.
 // A pose with sides joins an earlier step that has the same limits, so that its sides stay even
 // when the teacher writes them both out.
 pub fn Sequence.add(edit self, take step: Step, side: Side?) {
+  // The pose goes at the end, and nothing before it changes.
+  claim @cues.size == old @cues.size + 1 and @cues.starts_with(old @cues)
+  claim @steps.starts_with(old @steps)
+  claim @cues.last() is some(cue) and cue.side == side and @steps[cue.step] == old step
+
   earlier = if side is none { none } else { @steps.find(step) }
   @cues.push(Cue { step: earlier else @steps.size, side })
   if earlier is none { @steps.push(step) }
@@ -32,17 +37,47 @@ pub data TooManyCues {}
 pub fn Sequence.repeat(edit self, first: Size, rounds: Rounds) {
   require first <= @cues.size
 
+  // Each new cue is the same as the one a round before it.
+  spec round_size = (old @cues).size - first
+  claim fails == (round_size * (rounds - 1) > Size.largest())
+  claim @steps == old @steps and @cues.starts_with(old @cues)
+  claim if succeeds { @cues.size == first + round_size * rounds }
+  claim every at in old @cues.size..@cues.size { @cues[at] == @cues[at - round_size] }
+
   passage = copy @cues[first..]
   added = Size.of(i128(passage.size) * (rounds - 1)) else fail TooManyCues {}
   @cues.reserve(added)
-  for _ in 1..rounds { @cues.extend(passage) }
+  for _ in 1..rounds {
+    invariant @cues.size >= old @cues.size
+    invariant every at in 0..round_size { @cues[@cues.size - round_size + at] == passage[at] }
+    invariant every at in old @cues.size..@cues.size { @cues[at] == @cues[at - round_size] }
+
+    @cues.extend(passage)
+  }
 }
 
 // Does the cues from `first` on again, on the other side.
 pub fn Sequence.mirror(edit self, first: Size) {
   require first <= @cues.size
 
+  spec side_size = (old @cues).size - first
+  claim @steps == old @steps and @cues.starts_with(old @cues)
+  claim @cues.size == first + 2 * side_size
+  claim every at in first..old @cues.size { is_reflection(@cues[at], @cues[at + side_size]) }
+
+  // Neither side of the body gets more of any step than the other.
+  claim every step: Size {
+    @cues[first..].count(cue => cue.step == step and cue.side == :left)
+      == @cues[first..].count(cue => cue.step == step and cue.side == :right)
+  }
+
   @cues.append(@cues[first..].map(cue => Cue { step: cue.step, side: cue.side.map(opposite) }))
+}
+
+spec fn is_reflection(a: Cue, b: Cue) -> Bool {
+  a.step == b.step
+    and (a.side == :left) == (b.side == :right)
+    and (a.side == :right) == (b.side == :left)
 }
 
 table opposite(side: Side) -> Side {
