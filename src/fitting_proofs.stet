@@ -1,0 +1,183 @@
+// Why fitting finds the fullest class. None of this runs.
+part of fitting
+
+spec fn is_within_room(holds: [Hold], extras: [Int]) -> Bool {
+  extras.size == holds.size and every at, hold in holds { 0 <= extras[at] <= hold.room() }
+}
+
+spec fn has_total(needed: [Int?], total: Int) -> Bool {
+  0 <= total < needed.size and needed[total] is not none
+}
+
+// Only a total of 0 needs no holds, and the last hold that any other needs can stretch.
+spec fn counts_are_sound(holds: [Hold], needed: [Int?]) -> Bool {
+  every total, entry in needed {
+    if entry is some(count) {
+      (count == 0 and total == 0) or (1 <= count <= holds.size and holds[count - 1].room() > 0)
+    }
+  }
+}
+
+spec fn taken_by_first(holds: [Hold], extras: [Int], count: Int) -> Int {
+  range_list(0, count).sum(at => taken_by(holds, extras, at))
+}
+
+// Every total that the first `count` holds can gain is marked, as far as the list goes.
+spec fn has_all_totals(holds: [Hold], count: Int, needed: [Int?]) -> Bool {
+  every extras: [Int] {
+    if is_within_room(holds, extras) and taken_by_first(holds, extras, count) < needed.size {
+      has_total(needed, taken_by_first(holds, extras, count))
+    }
+  }
+}
+
+// Whether `total` is at most `extra` breaths of one hold beyond a total that's marked.
+spec fn reaches(needed: [Int?], uses: Int, extra: Int, total: Int) -> Bool {
+  decreases extra
+
+  has_total(needed, total)
+    or (extra > 0 and total >= uses and reaches(needed, uses, extra - 1, total - uses))
+}
+
+proof fn stretching_reaches(needed: [Int?], uses: Int, room: Int, from: Int, extra: Int) {
+  require uses >= 1, 0 <= extra <= room, has_total(needed, from)
+  claim reaches(needed, uses, room, from + uses * extra)
+
+  if extra > 0 { stretching_reaches(needed, uses, room - 1, from, extra - 1) }
+  prove reaches(needed, uses, room, from + uses * extra) by {
+    unfold reaches(needed, uses, room, from + uses * extra) 1
+  }
+}
+
+proof fn one_more_hold(holds: [Hold], at: Int, before: [Int?], after: [Int?]) {
+  require 0 <= at < holds.size, after.size == before.size, has_all_totals(holds, at, before)
+  require every total in 0..after.size {
+    if reaches(before, holds[at].uses, holds[at].room(), total) { has_total(after, total) }
+  }
+
+  claim has_all_totals(holds, at + 1, after)
+
+  prove every extras: [Int] {
+    if is_within_room(holds, extras) and taken_by_first(holds, extras, at + 1) < after.size {
+      has_total(after, taken_by_first(holds, extras, at + 1))
+    }
+  } by {
+    spec from = taken_by_first(holds, extras, at)
+    prove taken_by_first(holds, extras, at + 1) == from + holds[at].uses * extras[at]
+    stretching_reaches(before, holds[at].uses, holds[at].room(), from, extras[at])
+  }
+}
+
+proof fn one_changed(holds: [Hold], breaths: [Int], at: Int, now: Int) {
+  require 0 <= at < holds.size, breaths.size == holds.size
+
+  spec after = breaths[..at] + [now] + breaths[at + 1..]
+  claim taken(holds, after) == taken(holds, breaths) + holds[at].uses * (now - breaths[at])
+  sum_differs_at(
+    range_list(0, holds.size),
+    at,
+    i => taken_by(holds, breaths, i),
+    i => taken_by(holds, after, i),
+  )
+}
+
+proof fn taken_is_sum(holds: [Hold], breaths: [Int], term: fn(Hold) -> Int) {
+  require every at, hold in holds { taken_by(holds, breaths, at) == term(hold) }
+  claim taken(holds, breaths) == holds.sum(term)
+
+  sum_by_index(holds, term, at => taken_by(holds, breaths, at))
+}
+
+proof fn sum_by_index<T: Exact>(items: [T], term: fn(T) -> Int, term_at: fn(Int) -> Int) {
+  require every at, item in items { term_at(at) == term(item) }
+  claim range_list(0, items.size).sum(term_at) == items.sum(term)
+
+  if items.size > 0 { sum_by_index(items[..items.size - 1], term, term_at) }
+}
+
+proof fn between_extremes(holds: [Hold], breaths: [Int]) {
+  require is_within_limits(holds, breaths)
+  claim holds.sum(hold => hold.uses * hold.limits.shortest) <= taken(holds, breaths)
+  claim taken(holds, breaths) <= holds.sum(hold => hold.uses * hold.limits.longest)
+
+  spec lows = holds.map(hold => hold.limits.shortest)
+  spec highs = holds.map(hold => hold.limits.longest)
+  taken_is_sum(holds, lows, hold => hold.uses * hold.limits.shortest)
+  taken_is_sum(holds, highs, hold => hold.uses * hold.limits.longest)
+  sum_le(
+    range_list(0, holds.size),
+    at => taken_by(holds, lows, at),
+    at => taken_by(holds, breaths, at),
+  )
+  sum_le(
+    range_list(0, holds.size),
+    at => taken_by(holds, breaths, at),
+    at => taken_by(holds, highs, at),
+  )
+}
+
+// Sorting the holds, and counting from their shortest, only shifts the total.
+proof fn reordered(holds: [Hold], breaths: [Int], order: [Int], sorted: [Hold], extras: [Int]) {
+  require breaths.size == holds.size, order.size == holds.size
+  require sorted.size == holds.size, extras.size == holds.size
+  require is_permutation(order, range_list(0, holds.size))
+  require every at, index in order {
+    0 <= index < holds.size
+      and sorted[at] == holds[index]
+      and breaths[index] == holds[index].limits.shortest + extras[at]
+  }
+
+  claim taken(holds, breaths)
+    == holds.sum(hold => hold.uses * hold.limits.shortest) + taken(sorted, extras)
+
+  spec lows = holds.map(hold => hold.limits.shortest)
+  taken_is_sum(holds, lows, hold => hold.uses * hold.limits.shortest)
+  permutation_sum(
+    order,
+    range_list(0, holds.size),
+    at => taken_by(holds, breaths, at) - taken_by(holds, lows, at),
+  )
+  sum_by_index(
+    order,
+    at => taken_by(holds, breaths, at) - taken_by(holds, lows, at),
+    at => taken_by(sorted, extras, at),
+  )
+}
+
+spec fn gains_most(holds: [Hold], extras: [Int], spare: Int) -> Bool {
+  every other: [Int] {
+    if is_within_room(holds, other) and taken(holds, other) <= spare {
+      taken(holds, other) <= taken(holds, extras)
+    }
+  }
+}
+
+proof fn best_in_any_order(
+  holds: [Hold],
+  breaths: [Int],
+  order: [Int],
+  sorted: [Hold],
+  extras: [Int],
+  budget: Int,
+) {
+  spec shortest = holds.sum(hold => hold.uses * hold.limits.shortest)
+
+  require order.size == holds.size, sorted.size == holds.size
+  require is_permutation(order, range_list(0, holds.size))
+  require every at, index in order { 0 <= index < holds.size and sorted[at] == holds[index] }
+  require taken(holds, breaths) == shortest + taken(sorted, extras)
+  require gains_most(sorted, extras, budget - shortest)
+
+  claim is_fullest(holds, breaths, budget)
+
+  prove every other: [Int] {
+    if is_within_limits(holds, other) and taken(holds, other) <= budget {
+      taken(holds, other) <= taken(holds, breaths)
+    }
+  } by {
+    spec other_extras = order.map(index => other[index] - holds[index].limits.shortest)
+    reordered(holds, other, order, sorted, other_extras)
+    prove is_within_room(sorted, other_extras)
+    prove taken(sorted, other_extras) <= taken(sorted, extras)
+  }
+}
