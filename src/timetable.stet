@@ -1,4 +1,6 @@
 // Gives each cue its breaths and its start. Times are in seconds from the start of the class.
+part timetable_proofs
+
 import ./fitting { Hold, Uses }
 import ./holds { Breaths }
 import ./poses { Level }
@@ -29,9 +31,43 @@ pub type Outcome = exact | early(seconds: Int) | over(seconds: Int)
 pub data TooLong {}
 
 pub fn plan(class: Sequence, length: Size, breath: BreathSeconds) -> Timetable {
-  chosen = fitting.fit(holds_of(class), length / breath)
+  claim if succeeds {
+    has_every_cue(class, result.entries)
+      and keeps_limits(class, result.entries)
+      and has_even_counts(result.entries)
+      and runs_back_to_back(result.entries, breath, result.end)
+      and marks_abrupt_moves(class, result.entries)
+      and result.length == length
+  }
+
+  // If any choice of breaths would fit, the class doesn't run over, and it's at least as full.
+  claim every choice: [Int] {
+    if is_allowed(class, choice) and breaths_in(class.cues, choice) * breath <= length {
+      succeeds and breaths_in(class.cues, choice) * breath <= result.end <= length
+    }
+  }
+
+  // An overrun is as small as it can be, and it's only refused if it can't be counted.
+  spec shortest = class.steps.map(step => step.limits.shortest)
+  claim if succeeds and result.end > length {
+    result.end == breaths_in(class.cues, shortest) * breath
+  }
+
+  claim fails == (breaths_in(class.cues, shortest) * breath > Int.max_value())
+
+  holds = holds_of(class)
+  chosen = fitting.fit(holds, length / breath)
+  proof fitted_to_class(class, holds, chosen, length, breath)
   var entries = List<Entry>(), clock = 0
   for at, cue in class.cues {
+    invariant entries.size == at and clock == breaths_in(class.cues[..at], chosen) * breath
+    invariant every done, entry in entries {
+      entry.cue == class.cues[done] and entry.breaths == chosen[entry.cue.step]
+    }
+
+    invariant runs_back_to_back(entries, breath, clock) and marks_abrupt_moves(class, entries)
+
+    proof one_more_cue(class.cues, chosen, at, breath)
     breaths = chosen[cue.step]
     abrupt = if at == 0 { none } else { abrupt_move(class.level_at(at - 1), class.level_at(at)) }
     entries.push(Entry { cue, start: clock, breaths, abrupt })
@@ -42,12 +78,26 @@ pub fn plan(class: Sequence, length: Size, breath: BreathSeconds) -> Timetable {
 }
 
 fn holds_of(class: Sequence) -> List<Hold> {
+  claim are_holds_of(class, result)
+
   var uses = List.filled(class.steps.size, 0)
-  for cue in class.cues { uses[cue.step] += 1 }
+  for at, cue in class.cues {
+    invariant uses.size == class.steps.size
+    invariant every step, count in uses { count == uses_of(class.cues[..at], step) }
+
+    uses[cue.step] += 1
+  }
+
   List.filled_by(uses.size, at => Hold { limits: class.steps[at].limits, uses: Uses(uses[at]) })
 }
 
 pub fn Timetable.outcome(self) -> Outcome {
+  claim match result {
+    :exact => @end == @length
+    :early(seconds) => seconds > 0 and @end + seconds == @length
+    :over(seconds) => seconds > 0 and @end == @length + seconds
+  }
+
   if @end > @length { return :over(@end - @length) }
   if @end < @length { :early(@length - @end) } else { :exact }
 }

@@ -1,0 +1,159 @@
+// The terms of the timetable's claims, and the lemmas behind them. None of this runs.
+part of timetable
+
+spec fn has_every_cue(class: Sequence, entries: [Entry]) -> Bool {
+  entries.size == class.cues.size and every at, entry in entries { entry.cue == class.cues[at] }
+}
+
+spec fn keeps_limits(class: Sequence, entries: [Entry]) -> Bool {
+  every entry in entries {
+    class.steps.get(entry.cue.step) is some(step)
+      and step.limits.shortest <= entry.breaths <= step.limits.longest
+  }
+}
+
+// Both sides and all rounds of a step are held equally long.
+spec fn has_even_counts(entries: [Entry]) -> Bool {
+  every a in entries {
+    every b in entries {
+      if a.cue.step == b.cue.step { a.breaths == b.breaths }
+    }
+  }
+}
+
+spec fn start_of(entries: [Entry], breath: Int, at: Int) -> Int {
+  if entries.get(at - 1) is some(before) { before.start + before.breaths * breath } else { 0 }
+}
+
+spec fn runs_back_to_back(entries: [Entry], breath: Int, end: Int) -> Bool {
+  end == start_of(entries, breath, entries.size)
+    and every at, entry in entries { entry.start == start_of(entries, breath, at) }
+}
+
+spec fn has_level(class: Sequence, at: Int, level: Level) -> Bool {
+  class.cues.get(at) is some(cue)
+    and class.steps.get(cue.step) is some(step)
+    and step.pose.level == level
+}
+
+spec fn marks_abrupt_moves(class: Sequence, entries: [Entry]) -> Bool {
+  every at, entry in entries {
+    (entry.abrupt == :down)
+        == (has_level(class, at - 1, :standing) and has_level(class, at, :floor))
+      and (entry.abrupt == :up)
+        == (has_level(class, at - 1, :floor) and has_level(class, at, :standing))
+  }
+}
+
+// A choice gives each step its breaths.
+spec fn is_allowed(class: Sequence, choice: [Int]) -> Bool {
+  choice.size == class.steps.size
+    and every at, step in class.steps { step.limits.shortest <= choice[at] <= step.limits.longest }
+}
+
+spec fn breaths_in(cues: [Cue], choice: [Int]) -> Int {
+  cues.sum(cue => choice.get(cue.step) else 0)
+}
+
+spec fn uses_of(cues: [Cue], step: Int) -> Int { cues.count(cue => cue.step == step) }
+
+spec fn are_holds_of(class: Sequence, holds: [Hold]) -> Bool {
+  holds.size == class.steps.size and every at, hold in holds {
+    hold.limits == class.steps[at].limits and hold.uses == uses_of(class.cues, at)
+  }
+}
+
+proof fn one_more_cue(cues: [Cue], choice: [Int], at: Int, breath: Int) {
+  require 0 <= at < cues.size,
+    cues[at].step < choice.size,
+    breath >= 1,
+    every breaths in choice { breaths >= 1 }
+  claim breaths_in(cues[..at + 1], choice) * breath
+    == breaths_in(cues[..at], choice) * breath + choice[cues[at].step] * breath
+  claim breaths_in(cues[..at + 1], choice) * breath <= breaths_in(cues, choice) * breath
+  prove cues == cues[..at + 1] + cues[at + 1..]
+  prove breaths_in(cues[at + 1..], choice) >= 0
+  prove breaths_in(cues[..at + 1], choice) <= breaths_in(cues, choice)
+}
+
+spec fn breaths_of_step(cues: [Cue], choice: [Int], step: Int) -> Int {
+  uses_of(cues, step) * (choice.get(step) else 0)
+}
+
+// Adding up cue by cue gives the same as adding up step by step.
+proof fn sum_by_steps(cues: [Cue], choice: [Int]) {
+  require every cue in cues { cue.step < choice.size }
+
+  spec steps = range_list(0, choice.size)
+  claim breaths_in(cues, choice) == steps.sum(step => breaths_of_step(cues, choice, step))
+  if cues.last() is some(last) {
+    spec earlier = cues[..cues.size - 1]
+    sum_by_steps(earlier, choice)
+    prove every step in steps {
+      uses_of(cues, step) == uses_of(earlier, step) + (if step == last.step { 1 } else { 0 })
+    }
+
+    sum_differs_at(
+      steps,
+      last.step,
+      step => breaths_of_step(earlier, choice, step),
+      step => breaths_of_step(cues, choice, step),
+    )
+  } else {
+    sum_bounds(steps, step => breaths_of_step(cues, choice, step), 0, 0)
+  }
+}
+
+proof fn same_total(class: Sequence, holds: [Hold], choice: [Int]) {
+  require are_holds_of(class, holds), choice.size == holds.size
+  claim breaths_in(class.cues, choice) == fitting.taken(holds, choice)
+
+  sum_by_steps(class.cues, choice)
+  sum_same(
+    range_list(0, holds.size),
+    step => breaths_of_step(class.cues, choice, step),
+    step => fitting.taken_by(holds, choice, step),
+  )
+}
+
+// Carries what fitting claims about breaths over to the class's seconds.
+proof fn fitted_to_class(class: Sequence, holds: [Hold], chosen: [Int], length: Size, breath: Int) {
+  require breath >= 1, are_holds_of(class, holds), fitting.is_within_limits(holds, chosen)
+  require fitting.is_fullest(holds, chosen, length / breath)
+  require if fitting.taken(holds, chosen) > length / breath {
+    every at, hold in holds { chosen[at] == hold.limits.shortest }
+  }
+
+  spec shortest = class.steps.map(step => step.limits.shortest)
+  spec end = breaths_in(class.cues, chosen) * breath
+  claim breaths_in(class.cues, shortest) * breath <= end
+  claim if end > length { end == breaths_in(class.cues, shortest) * breath }
+  claim every choice: [Int] {
+    if is_allowed(class, choice) and breaths_in(class.cues, choice) * breath <= length {
+      breaths_in(class.cues, choice) * breath <= end <= length
+    }
+  }
+
+  same_total(class, holds, chosen)
+  shortest_is_least(class, chosen, breath)
+  prove if end > length { chosen == shortest }
+  prove every choice: [Int] {
+    if is_allowed(class, choice) and breaths_in(class.cues, choice) * breath <= length {
+      breaths_in(class.cues, choice) * breath <= end <= length
+    }
+  } by {
+    same_total(class, holds, choice)
+    shortest_is_least(class, choice, breath)
+    prove fitting.is_within_limits(holds, choice)
+    prove fitting.taken(holds, choice) <= length / breath
+    prove breaths_in(class.cues, choice) <= breaths_in(class.cues, chosen)
+  }
+}
+
+proof fn shortest_is_least(class: Sequence, choice: [Int], breath: Int) {
+  require breath >= 1, is_allowed(class, choice)
+
+  spec shortest = class.steps.map(step => step.limits.shortest)
+  claim breaths_in(class.cues, shortest) * breath <= breaths_in(class.cues, choice) * breath
+  sum_le(class.cues, cue => shortest.get(cue.step) else 0, cue => choice.get(cue.step) else 0)
+}
