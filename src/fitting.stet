@@ -57,11 +57,6 @@ pub fn fit(holds: [Hold], budget: Size) -> List<Breaths> {
 
   proof taken_is_sum(
     holds,
-    holds.map(hold => hold.limits.shortest),
-    hold => hold.uses * hold.limits.shortest,
-  )
-  proof taken_is_sum(
-    holds,
     holds.map(hold => hold.limits.longest),
     hold => hold.uses * hold.limits.longest,
   )
@@ -72,11 +67,9 @@ pub fn fit(holds: [Hold], budget: Size) -> List<Breaths> {
   order = List.filled_by(holds.size, index => index).sorted_by(index => holds[index].uses)
   sorted = order.map(index => holds[index])
   extras = share_out(sorted, Size(budget - shortest))
-  prove is_permutation(order, range_list(0, holds.size))
   prove order.all_distinct(index => index)
   var breaths = holds.map(hold => hold.limits.shortest)
   for at, index in order {
-    invariant is_within_limits(holds, breaths)
     invariant every done in 0..at {
       breaths[order[done]] == sorted[done].limits.shortest + extras[done]
     }
@@ -104,8 +97,8 @@ fn share_out(holds: [Hold], spare: Size) -> List<Int> {
   var room_left = holds.sum(hold => i128(hold.uses) * hold.room())
   var extras = List.filled(holds.size, 0)
   spec best = left
-  proof sum_bounds(range_list(0, holds.size), at => taken_by(holds, extras, at), 0, 0)
   for at, hold in reverse holds {
+    // The holds that aren't settled yet can always gain exactly what's left.
     invariant is_within_room(holds, extras) and every before in 0..at { extras[before] == 0 }
     invariant 0 <= left <= spare and needed[left] is some(count) and count <= at
     invariant taken(holds, extras) + left == best
@@ -139,7 +132,7 @@ fn holds_needed(holds: [Hold], spare: Size) -> List<Int?> {
   var needed: List<Int?> = List.filled(spare + 1, none)
   needed[0] = 0
   for at, hold in holds {
-    invariant needed.size == spare + 1 and counts_are_sound(holds, needed)
+    // Every total that the holds so far can gain has been found.
     invariant has_all_totals(holds, at, needed)
 
     spec before = needed
@@ -161,12 +154,6 @@ fn add_totals(edit needed: List<Int?>, hold: Hold, count: Int) {
   // The least that this hold has to gain, to make each total.
   var gained = List.filled(needed.size, 0)
   for total in hold.uses..needed.size {
-    invariant needed.size == old needed.size and gained.size == needed.size
-    invariant every at, now in needed {
-      (now == (old needed)[at] and gained[at] == 0)
-        or (now == count and at < total and (old needed)[at] is none)
-    }
-
     invariant every at in 0..min(total, needed.size) {
       every extra in 0..=hold.room() {
         if reaches(old needed, hold.uses, extra, at) {

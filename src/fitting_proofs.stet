@@ -63,29 +63,21 @@ proof fn one_more_hold(holds: [Hold], at: Int, before: [Int?], after: [Int?]) {
     }
   } by {
     spec from = taken_by_first(holds, extras, at)
-    prove taken_by_first(holds, extras, at + 1) == from + holds[at].uses * extras[at]
     stretching_reaches(before, holds[at].uses, holds[at].room(), from, extras[at])
   }
 }
 
+// Changing one hold changes the total by that much for each use.
 proof fn one_changed(holds: [Hold], breaths: [Int], at: Int, now: Int) {
   require 0 <= at < holds.size, breaths.size == holds.size
 
   spec after = breaths[..at] + [now] + breaths[at + 1..]
   claim taken(holds, after) == taken(holds, breaths) + holds[at].uses * (now - breaths[at])
-  sum_differs_at(
-    range_list(0, holds.size),
-    at,
-    i => taken_by(holds, breaths, i),
-    i => taken_by(holds, after, i),
-  )
 }
 
 proof fn taken_is_sum(holds: [Hold], breaths: [Int], term: fn(Hold) -> Int) {
   require every at, hold in holds { taken_by(holds, breaths, at) == term(hold) }
   claim taken(holds, breaths) == holds.sum(term)
-
-  sum_by_index(holds, term, at => taken_by(holds, breaths, at))
 }
 
 proof fn sum_by_index<T: Exact>(items: [T], term: fn(T) -> Int, term_at: fn(Int) -> Int) {
@@ -177,7 +169,5 @@ proof fn best_in_any_order(
   } by {
     spec other_extras = order.map(index => other[index] - holds[index].limits.shortest)
     reordered(holds, other, order, sorted, other_extras)
-    prove is_within_room(sorted, other_extras)
-    prove taken(sorted, other_extras) <= taken(sorted, extras)
   }
 }

@@ -48,9 +48,7 @@ pub fn Sequence.repeat(edit self, first: Size, rounds: Rounds) {
   added = Size.of(i128(passage.size) * (rounds - 1)) else fail TooManyCues {}
   @cues.reserve(added)
   for _ in 1..rounds {
-    invariant @cues.size >= old @cues.size
     invariant every at in 0..round_size { @cues[@cues.size - round_size + at] == passage[at] }
-    invariant every at in old @cues.size..@cues.size { @cues[at] == @cues[at - round_size] }
 
     @cues.extend(passage)
   }

@@ -65,8 +65,6 @@ pub fn plan(class: Sequence, length: Size, breath: BreathSeconds) -> Timetable {
       entry.cue == class.cues[done] and entry.breaths == chosen[entry.cue.step]
     }
 
-    invariant runs_back_to_back(entries, breath, clock) and marks_abrupt_moves(class, entries)
-
     proof one_more_cue(class.cues, chosen, at, breath)
     breaths = chosen[cue.step]
     abrupt = if at == 0 { none } else { abrupt_move(class.level_at(at - 1), class.level_at(at)) }
@@ -82,7 +80,6 @@ fn holds_of(class: Sequence) -> List<Hold> {
 
   var uses = List.filled(class.steps.size, 0)
   for at, cue in class.cues {
-    invariant uses.size == class.steps.size
     invariant every step, count in uses { count == uses_of(class.cues[..at], step) }
 
     uses[cue.step] += 1

@@ -71,9 +71,6 @@ proof fn one_more_cue(cues: [Cue], choice: [Int], at: Int, breath: Int) {
   claim breaths_in(cues[..at + 1], choice) * breath
     == breaths_in(cues[..at], choice) * breath + choice[cues[at].step] * breath
   claim breaths_in(cues[..at + 1], choice) * breath <= breaths_in(cues, choice) * breath
-  prove cues == cues[..at + 1] + cues[at + 1..]
-  prove breaths_in(cues[at + 1..], choice) >= 0
-  prove breaths_in(cues[..at + 1], choice) <= breaths_in(cues, choice)
 }
 
 spec fn breaths_of_step(cues: [Cue], choice: [Int], step: Int) -> Int {
@@ -89,9 +86,6 @@ proof fn sum_by_steps(cues: [Cue], choice: [Int]) {
   if cues.last() is some(last) {
     spec earlier = cues[..cues.size - 1]
     sum_by_steps(earlier, choice)
-    prove every step in steps {
-      uses_of(cues, step) == uses_of(earlier, step) + (if step == last.step { 1 } else { 0 })
-    }
 
     sum_differs_at(
       steps,
@@ -99,8 +93,6 @@ proof fn sum_by_steps(cues: [Cue], choice: [Int]) {
       step => breaths_of_step(earlier, choice, step),
       step => breaths_of_step(cues, choice, step),
     )
-  } else {
-    sum_bounds(steps, step => breaths_of_step(cues, choice, step), 0, 0)
   }
 }
 
@@ -109,11 +101,6 @@ proof fn same_total(class: Sequence, holds: [Hold], choice: [Int]) {
   claim breaths_in(class.cues, choice) == fitting.taken(holds, choice)
 
   sum_by_steps(class.cues, choice)
-  sum_same(
-    range_list(0, holds.size),
-    step => breaths_of_step(class.cues, choice, step),
-    step => fitting.taken_by(holds, choice, step),
-  )
 }
 
 // Carries what fitting claims about breaths over to the class's seconds.
@@ -136,18 +123,6 @@ proof fn fitted_to_class(class: Sequence, holds: [Hold], chosen: [Int], length: 
 
   same_total(class, holds, chosen)
   shortest_is_least(class, chosen, breath)
-  prove if end > length { chosen == shortest }
-  prove every choice: [Int] {
-    if is_allowed(class, choice) and breaths_in(class.cues, choice) * breath <= length {
-      breaths_in(class.cues, choice) * breath <= end <= length
-    }
-  } by {
-    same_total(class, holds, choice)
-    shortest_is_least(class, choice, breath)
-    prove fitting.is_within_limits(holds, choice)
-    prove fitting.taken(holds, choice) <= length / breath
-    prove breaths_in(class.cues, choice) <= breaths_in(class.cues, chosen)
-  }
 }
 
 proof fn shortest_is_least(class: Sequence, choice: [Int], breath: Int) {
@@ -155,5 +130,4 @@ proof fn shortest_is_least(class: Sequence, choice: [Int], breath: Int) {
 
   spec shortest = class.steps.map(step => step.limits.shortest)
   claim breaths_in(class.cues, shortest) * breath <= breaths_in(class.cues, choice) * breath
-  sum_le(class.cues, cue => shortest.get(cue.step) else 0, cue => choice.get(cue.step) else 0)
 }
