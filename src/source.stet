@@ -4,19 +4,30 @@ import unicode
 // Something that the teacher has to correct in one of her files.
 pub data Mistake { line: Int, message: Text }
 
-pub data Line { number: Int, text: Str }
+pub data Line { number: Int, text: Text }
 
 pub fn Line.mistake(self, message: Str) -> Mistake { Mistake { line: @number, message } }
 
 // Returns the lines that say something, without their comments.
 pub fn lines(text: Str) -> List<Line> {
   var found = List<Line>()
-  for index, line in text.lines() {
+  for index, line in with_plain_breaks(text).lines() {
     content = unicode.trim(line.cut('#').0)
     if not content.is_empty() { found.push(Line { number: index + 1, text: content }) }
   }
 
   found
+}
+
+// Text pasted from a word processor can have other line breaks. If one were missed, a comment
+// before it would swallow the poses after it.
+fn with_plain_breaks(text: Str) -> Text {
+  var plain = text.replace("\r\n", "\n")
+  for other in ["\r", "\u{b}", "\u{c}", "\u{85}", "\u{2028}", "\u{2029}"] {
+    plain = plain.replace(other, "\n")
+  }
+
+  plain
 }
 
 // Splits at spaces and commas. A bracket or a ~ is a word even if it touches its neighbors.

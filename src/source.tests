@@ -3,6 +3,11 @@ test "comments and blank lines are skipped, and still counted" {
     == [Line { number: 3, text: "DD 5" }, Line { number: 4, text: "TAD" }]
 }
 
+test "a comment ends at any kind of line break" {
+  line_break = each("\n", "\r\n", "\r", "\u{b}", "\u{c}", "\u{85}", "\u{2028}", "\u{2029}")
+  expect lines("# rest{line_break}SAV") == [Line { number: 2, text: "SAV" }]
+}
+
 expect words("(W2 R 4-8,DD\u{a0}5)x2~") == ["(", "W2", "R", "4-8", "DD", "5", ")", "x2", "~"]
 
 test "each kind of word is recognized" {
