@@ -23,3 +23,10 @@
 - A pose with sides that's written more than once with the same limits gets one count everywhere,
   so `W2 R 3-8, W2 L 3-8` is as even as `W2 R 3-8 ~`. A pose without sides is fitted afresh each
   time that it's written.
+- An abbreviation is one word, and can't be `L`, `R`, a breath count or a repeat such as `x2`.
+- `~` is refused after a passage with no sides, and straight after another `~`, since both are
+  nearly always slips. Empty brackets, `x0`, a hold of 0 and a class with no poses are refused too.
+- A mirrored passage repeats its poses that have no sides too.
+- A mistake stops the program before it prints a sheet. Only the first is reported, with its line.
+- An overrun is reported on standard error as well as on the sheet.
+- Times are minutes and seconds, so an hour and a quarter is 75:00.
