@@ -62,8 +62,12 @@ ranges. The sheet's last line gives any time that's spare. If the class can't fi
 still printed, with every hold at its shortest, and the last line gives the overrun.
 
 The exit code is 0 if the class fits, 1 for an overrun, 2 for a mistake in a file or an option, and 3
-if the sheet couldn't be written. Only memory limits a class's size, and a million poses take about
-350 MB.
+if the sheet couldn't be written.
+
+Only memory limits a class's size. A million poses take up to 410 MB, and a million spare breaths to
+share out take up to 40 MB. If the marks or the length would need more than half of the computer's
+memory, the class is refused as a mistake. Should memory run out anyway, as it can with a gigantic
+file or pose name, the exit code is 102. A code of 101 means a bug in this program.
 
 ## What's proved, and what's tested
 These are proved, for every class that gets a sheet:

@@ -38,6 +38,14 @@ pub spec fn is_fullest(holds: [Hold], breaths: [Int], budget: Int) -> Bool {
   }
 }
 
+// Returns how many breaths `fit` has to share out, which is what its memory grows with. That's none
+// if every hold has to be at its shortest, or can be at its longest.
+pub fn breaths_to_share(holds: [Hold], budget: Size) -> Size {
+  shortest = holds.sum(hold => i128(hold.uses) * hold.limits.shortest)
+  longest = holds.sum(hold => i128(hold.uses) * hold.limits.longest)
+  if shortest < budget < longest { Size(budget - shortest) } else { 0 }
+}
+
 // Returns each hold's breaths, for a class that has time for `budget` breaths in all.
 pub fn fit(holds: [Hold], budget: Size) -> List<Breaths> {
   claim is_within_limits(holds, result)

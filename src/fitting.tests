@@ -27,6 +27,11 @@ test "the largest limits don't overflow" {
   expect fit([hold(most, most, uses: 3)], 60) == [most]
 }
 
+test "there are breaths to share only between the shortest class and the longest" {
+  holds = [hold(2, 6, uses: 2), hold(5, 5)]
+  expect [0, 9, 10, 16, 17, 99].map(budget => breaths_to_share(holds, budget)) == [0, 0, 1, 7, 0, 0]
+}
+
 type Small = Int where 1 <= it <= 7
 
 // Tries every choice of breaths.

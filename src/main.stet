@@ -1,6 +1,7 @@
 // cues POSES CLASS --minutes N [--breath SECONDS]
 import cli
 import io
+import ./capacity
 import ./poses
 import ./sheet
 import ./shorthand
@@ -44,9 +45,18 @@ fn parse_file<T: Owned>(path: Path?, name: Str, parse: fn(Str) -> T fails Mistak
 fn print_sheet(options: Options) -> u8 {
   pose_list = parse_file(options.poses.path(), "{options.poses}", text => poses.parse(text))
   name = if options.class.file() is some(file) { "{file}" } else { "standard input" }
-  class = parse_file(options.class.path(), name, text => shorthand.expand(text, pose_list))
+  most = capacity.of_this_computer()
+  class =
+    parse_file(options.class.path(), name, text => shorthand.expand(text, pose_list, most.cues))
   if class.cues.is_empty() { fail BadInput { message: "{name}: the class has no poses" } }
-  timed = timetable.plan(class, options.minutes * 60, options.breath) catch timetable.TooLong {} {
+  length = options.minutes * 60
+  if timetable.breaths_to_share(class, length, options.breath) > most.breaths_to_share {
+    fail BadInput {
+      message: "{name}: too many breaths to share out in this computer's memory: check --minutes",
+    }
+  }
+
+  timed = timetable.plan(class, length, options.breath) catch timetable.TooLong {} {
     fail BadInput { message: "{name}: the class is too long to time" }
   }
 

@@ -4,8 +4,9 @@ import ./poses { PoseList }
 import ./sequence { Sequence, Step }
 import ./source { Line, Mistake, Side }
 
-pub fn expand(text: Str, pose_list: PoseList) -> Sequence {
-  var expander = Expander {}
+// A mark is refused if it would take the class past `max_cues`.
+pub fn expand(text: Str, pose_list: PoseList, max_cues: Size = Size.largest()) -> Sequence {
+  var expander = Expander { max_cues }
   for line in source.lines(text) { expander.add_line(line, pose_list) }
   if expander.open_brackets.last() is some(bracket) {
     fail Mistake { line: bracket.line, message: "this ( is never closed" }
@@ -15,7 +16,12 @@ pub fn expand(text: Str, pose_list: PoseList) -> Sequence {
 }
 
 type Bracket { line: Int, first_cue: Size }
-type Expander { sequence: Sequence = Sequence.new(), open_brackets: List<Bracket> = [] }
+
+type Expander {
+  sequence: Sequence = Sequence.new(),
+  open_brackets: List<Bracket> = [],
+  max_cues: Size,
+}
 
 fn Expander.add_line(edit self, line: Line, pose_list: PoseList) {
   words = source.words(line.text)
@@ -65,6 +71,7 @@ fn Expander.repeat(edit self, first_cue: Size, digits: Str, line: Line) {
   if not digits.bytes.all(byte => byte.is_digit()) { fail not_rounds }
   number = digits.to_int() else fail too_many
   rounds = sequence.Rounds.of(number) else fail not_rounds
+  if not @has_room_for(first_cue, rounds) { fail too_many }
   @sequence.repeat(first_cue, rounds) catch sequence.TooManyCues {} { fail too_many }
 }
 
@@ -74,7 +81,12 @@ fn Expander.mirror(edit self, first_cue: Size, line: Line) {
     fail line.mistake("~ follows nothing that has a side: put ( ) around the whole passage")
   }
 
+  if not @has_room_for(first_cue, 2) { fail line.mistake("\"~\": that's too many poses to count") }
   @sequence.mirror(first_cue)
+}
+
+fn Expander.has_room_for(self, first_cue: Size, rounds: Int) -> Bool {
+  first_cue + i128(@sequence.cues.size - first_cue) * rounds <= @max_cues
 }
 
 // Returns the sides and holds that the words begin with.

@@ -6,8 +6,8 @@ const pose_text = """
   """
 
 // Describes each cue in a few words, or else the mistake.
-fn expanded(text: Str) -> Text {
-  class = expand(text, poses.parse(pose_text)) catch e { return "{e.line}: {e.message}" }
+fn expanded(text: Str, max_cues: Size = Size.largest()) -> Text {
+  class = expand(text, poses.parse(pose_text), max_cues) catch e { return "{e.line}: {e.message}" }
   class.cues
     .map(cue => {
       step = class.steps[cue.step]
@@ -67,6 +67,13 @@ test "a mistake in a mark gives its line and what's wrong" {
   expect expanded("TAD x{each("0", "1.5", "2-3")}").contains("expected 1 or more whole rounds")
   expect expanded("TAD x{each("9223372036854775807", "99999999999999999999")}")
     .ends_with("too many poses to count")
+}
+
+test "a mark is refused on its line, only if the class would be too large" {
+  class = "TAD\n(TRI R, TAD) {each("x2", "~")}"
+  expect expanded(class, max_cues: 5) == expanded(class)
+  expect expanded("TAD\n(TRI R, TAD) x2", max_cues: 4) == `2: "x2": that's too many poses to count`
+  expect expanded("TAD\n(TRI R, TAD) ~", max_cues: 4) == `2: "~": that's too many poses to count`
 }
 
 expect expanded("(".repeat(50_000) + "TAD" + ")".repeat(50_000)) == "Mountain 2"

@@ -75,6 +75,11 @@ pub fn plan(class: Sequence, length: Size, breath: BreathSeconds) -> Timetable {
   Timetable { entries, end: clock, length }
 }
 
+// The memory that `plan` needs for fitting grows with this.
+pub fn breaths_to_share(class: Sequence, length: Size, breath: BreathSeconds) -> Size {
+  fitting.breaths_to_share(holds_of(class), length / breath)
+}
+
 fn holds_of(class: Sequence) -> List<Hold> {
   claim are_holds_of(class, result)
 

@@ -31,6 +31,41 @@ expect_sheet 1 200000 \
 awk 'BEGIN { for (n = 0; n < 5000; n++) print "TAD 1-" 3 + n % 7, "x2" }' > class
 expect_sheet 0 10000 'Fills the 1440:00 class exactly.' --minutes 1440 --breath 3
 
+# Usage: expect_refusal MESSAGE OPTION...
+expect_refusal() {
+  expected="exit 2, 0 bytes, cues: class: $1"
+  shift
+  code=0
+  "$PROGRAM" poses class "$@" > sheet 2> errors || code=$?
+  found="exit $code, $(($(wc -c < sheet))) bytes, $(cat errors)"
+  [ "$found" = "$expected" ] || { echo "expected: $expected"; echo "found: $found"; exit 1; }
+}
+
+# A class that no computer has the memory for gets one line, and no trace.
+too_many_breaths="too many breaths to share out in this computer's memory: check --minutes"
+echo 'TAD 1 x100000000000' > class
+expect_refusal "line 1: \"x100000000000\": that's too many poses to count" --minutes 5
+echo 'TAD 1-100000000000' > class
+expect_refusal "$too_many_breaths" --minutes 1000000000
+
+# A great length is no trouble in itself.
+echo 'TAD 1-12' > class
+expect_sheet 0 1 \
+  'Leaves 999999999:00 of the 1000000000:00 class spare. No holds within your limits come closer.' \
+  --minutes 1000000000
+
+# The limits follow the computer's memory, which STET_MEMORY stands in for.
+(
+  export STET_MEMORY=256M
+  echo 'TAD 1 x240000' > class
+  expect_sheet 0 240000 'Fills the 20000:00 class exactly.' --minutes 20000
+  echo '(W2 R 1 x200000) ~' > class
+  expect_refusal "line 1: \"~\": that's too many poses to count" --minutes 5
+  echo 'TAD 1-100000000000' > class
+  expect_sheet 0 1 'Fills the 200000:00 class exactly.' --minutes 200000
+  expect_refusal "$too_many_breaths" --minutes 250000
+)
+
 # A sheet that can't be written isn't a success.
 if [ -c /dev/full ]; then
   echo 'SAV 12' > class
