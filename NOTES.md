@@ -18,11 +18,15 @@
 5. If it can't fit, I'm told by how much, and no hold is longer than it has to be.
 6. Each pose starts when the one before it ends.
 7. Every abrupt transition is marked, and no other is.
+8. My holds stretch in proportion to their ranges, as far as filling the class allows.
 
 ## Other rules
 - A pose with sides that's written more than once with the same limits gets one count everywhere,
   so `W2 R 3-8, W2 L 3-8` is as even as `W2 R 3-8 ~`. A pose without sides is fitted afresh each
   time that it's written.
+- A hold's share is what it would get if every hold stretched by the same fraction of its range. Each
+  gets its share rounded down or up, unless no such counts fill the class as well. Then the hold that's
+  furthest from its share is kept as near as it can be, counting in whole breaths.
 - An abbreviation is one word, and can't be `L`, `R`, a breath count or a repeat such as `x2`.
 - `~` is refused after a passage with no sides, and straight after another `~`, since both are
   nearly always slips. Empty brackets, `x0`, a hold of 0 and a class with no poses are refused too.

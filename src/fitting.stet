@@ -2,7 +2,8 @@
 //
 // A hold that's done on both sides or in several rounds grows by that many breaths at a time, so
 // just sharing out the spare breaths could miss an exact fit. Instead this works out which totals
-// the holds can make, and then shares out the best of them.
+// the holds can make, and then shares out the best of them. If that leaves a hold far from its
+// share, it does the same again with narrower limits.
 part fitting_proofs
 
 import ./holds { Breaths, Limits }
@@ -48,6 +49,72 @@ pub fn breaths_to_share(holds: [Hold], budget: Size) -> Size {
 
 // Returns each hold's breaths, for a class that has time for `budget` breaths in all.
 pub fn fit(holds: [Hold], budget: Size) -> List<Breaths> {
+  claim is_within_limits(holds, result)
+  claim is_fullest(holds, result, budget)
+  claim if taken(holds, result) > budget {
+    every at, hold in holds { result[at] == hold.limits.shortest }
+  }
+
+  breaths = fill(holds, budget)
+  if breaths_to_share(holds, budget) == 0 { breaths } else { even_out(holds, breaths) }
+}
+
+// Returns a choice that takes as many breaths as `filled`, and whose furthest hold is as near to
+// its share as it can be. `fill` settles one hold at a time, so it can leave all its rounding to
+// the last.
+fn even_out(holds: [Hold], take filled: List<Breaths>) -> List<Breaths> {
+  total = total_of(holds, filled)
+  shares = shares_of(holds, total)
+  var best = filled, low = 0, high = slack_of(shares, best)
+  while low < high {
+    // It's nearly always a small slack that works, and those are the quickest to try.
+    slack = min(2 * low, (low + high) / 2)
+    narrowed = List.filled_by(holds.size, at => holds[at].narrowed(shares[at], slack))
+    nearer = fill(narrowed, total)
+    if total_of(holds, nearer) == total {
+      best = nearer
+      high = slack
+    } else {
+      low = slack + 1
+    }
+  }
+
+  best
+}
+
+fn total_of(holds: [Hold], breaths: [Breaths]) -> Size {
+  List.filled_by(holds.size, at => holds[at].uses * breaths[at]).sum()
+}
+
+// Returns what each hold would get if they all stretched by the same fraction of their room, to
+// take `total` breaths. That may be between two whole numbers, so it's rounded both down and up.
+fn shares_of(holds: [Hold], total: Size) -> List<Limits> {
+  gained = total - holds.sum(hold => i128(hold.uses) * hold.limits.shortest)
+  room = holds.sum(hold => i128(hold.uses) * hold.room())
+  holds.map(hold => Limits {
+    shortest: hold.limits.shortest + Int(gained * hold.room() / room),
+    longest: hold.limits.shortest + Int((gained * hold.room() + room - 1) / room),
+  })
+}
+
+// Returns how far the furthest hold is from its share.
+fn slack_of(shares: [Limits], breaths: [Breaths]) -> Int {
+  var slack = 0
+  for at, share in shares {
+    slack = max(slack, max(share.shortest - breaths[at], breaths[at] - share.longest))
+  }
+
+  slack
+}
+
+fn Hold.narrowed(self, share: Limits, slack: Int) -> Hold {
+  shortest = max(@limits.shortest, share.shortest - slack)
+  longest = min(@limits.longest, share.longest + slack)
+  Hold { limits: Limits { shortest, longest }, uses: @uses }
+}
+
+// Returns one of the fullest choices.
+fn fill(holds: [Hold], budget: Size) -> List<Breaths> {
   claim is_within_limits(holds, result)
   claim is_fullest(holds, result, budget)
   claim if taken(holds, result) > budget {

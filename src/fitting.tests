@@ -7,6 +7,16 @@ test "spare breaths are shared in proportion to each hold's range" {
   expect fit([hold(2, 6, uses: 4), hold(2, 6), hold(2, 6, uses: 2)], 28) == [4, 4, 4]
 }
 
+test "rounding the narrow holds isn't all made up by a wide one" {
+  // Each hold's share is two fifths of its range.
+  breaths = fit([hold(10, 110)] + List.filled(20, hold(1, 2)), 78)
+  expect breaths[0] == 50
+}
+
+test "of two exact fits, the one that's in proportion is chosen" {
+  expect fit([hold(3, 6, uses: 4), hold(5, 6), hold(4, 9, uses: 6)], 53) == [3, 5, 6]
+}
+
 test "holds stop at their limits" {
   expect fit([hold(2, 6), hold(5, 5)], each(0, 6, 7)) == [2, 5]
   expect fit([hold(2, 6), hold(5, 5)], each(11, 12, 1 << 50)) == [6, 5]
@@ -65,5 +75,57 @@ test "holds that are alike end up within a breath of each other" (count: Small, 
   for budget in 0..count * uses * 9 {
     breaths = fit(List.filled(count, hold(2, 9, uses)), budget).sorted()
     expect breaths[count - 1] - breaths[0] <= 1
+  }
+}
+
+fn every_choice(holds: [Hold]) -> List<List<Int>> {
+  [first, ..] = holds else return [[]]
+  var choices = List<List<Int>>()
+  for rest in every_choice(holds[1..]) {
+    for breaths in first.limits.shortest..=first.limits.longest { choices.push([breaths] + rest) }
+  }
+
+  choices
+}
+
+fn breaths_taken(holds: [Hold], choice: [Int]) -> Int {
+  var total = 0
+  for at, breaths in choice { total += breaths * holds[at].uses }
+  total
+}
+
+// The whole breaths between the furthest hold and its exact share.
+fn furthest_from_share(holds: [Hold], choice: [Int]) -> Int {
+  shortest = breaths_taken(holds, holds.map(hold => Int(hold.limits.shortest)))
+  longest = breaths_taken(holds, holds.map(hold => Int(hold.limits.longest)))
+  var furthest = 0
+  for at, hold in holds {
+    stretch = (choice[at] - hold.limits.shortest) * (longest - shortest)
+    share = (hold.limits.longest - hold.limits.shortest) * (breaths_taken(holds, choice) - shortest)
+    furthest = max(furthest, (stretch - share).abs() / max(longest - shortest, 1))
+  }
+
+  furthest
+}
+
+test "no choice that's as full keeps nearer to proportion" (drawn: [(Small, Small, Small)]) {
+  holds =
+    drawn.first_items(4).map(((shortest, size, uses)) => hold(shortest, shortest + size - 1, uses))
+  var nearest = Map<Int, Int>()
+  for choice in every_choice(holds) {
+    distance = furthest_from_share(holds, choice)
+    edit so_far = nearest.get_or_insert(breaths_taken(holds, choice), distance)
+    so_far = min(so_far, distance)
+  }
+
+  for budget, distance in nearest {
+    expect furthest_from_share(holds, fit(holds, budget).map(breaths => Int(breaths))) == distance
+  }
+}
+
+test "holds that are done once are each less than a breath from their share" (sizes: [Small]) {
+  holds = sizes.first_items(12).map(size => hold(1, size * size))
+  for budget in 0..holds.sum(hold => hold.limits.longest) by 3 {
+    expect furthest_from_share(holds, fit(holds, budget).map(breaths => Int(breaths))) == 0
   }
 }
