@@ -39,6 +39,48 @@ pub spec fn is_fullest(holds: [Hold], breaths: [Int], budget: Int) -> Bool {
   }
 }
 
+// Whether a hold is less than `distance` breaths from its share, in a class that has gained
+// `gained` breaths of the `room` that it could.
+pub spec fn is_near_share(
+  limits: Limits,
+  breaths: Int,
+  gained: Int,
+  room: Int,
+  distance: Int,
+) -> Bool {
+  spec error = (breaths - limits.shortest) * room - gained * (limits.longest - limits.shortest)
+  -distance * room < error < distance * room
+}
+
+pub spec fn least_taken(holds: [Hold]) -> Int {
+  holds.sum(hold => hold.uses * hold.limits.shortest)
+}
+
+pub spec fn most_taken(holds: [Hold]) -> Int { holds.sum(hold => hold.uses * hold.limits.longest) }
+
+pub spec fn are_near_shares(holds: [Hold], breaths: [Int], total: Int, distance: Int) -> Bool {
+  spec gained = total - least_taken(holds)
+  spec room = most_taken(holds) - least_taken(holds)
+  breaths.size == holds.size and every at, hold in holds {
+    is_near_share(hold.limits, breaths[at], gained, room, distance)
+  }
+}
+
+// If a choice that's as full keeps all the holds within some distance of their shares, so does
+// this.
+pub spec fn is_in_proportion(holds: [Hold], breaths: [Int]) -> Bool {
+  spec total = taken(holds, breaths)
+  every other: [Int] {
+    every distance: Breaths {
+      if is_within_limits(holds, other)
+          and taken(holds, other) == total
+          and are_near_shares(holds, other, total, distance) {
+        are_near_shares(holds, breaths, total, distance)
+      }
+    }
+  }
+}
+
 // Returns how many breaths `fit` has to share out, which is what its memory grows with. That's none
 // if every hold has to be at its shortest, or can be at its longest.
 pub fn breaths_to_share(holds: [Hold], budget: Size) -> Size {
@@ -55,22 +97,36 @@ pub fn fit(holds: [Hold], budget: Size) -> List<Breaths> {
     every at, hold in holds { result[at] == hold.limits.shortest }
   }
 
+  claim is_in_proportion(holds, result)
+
   breaths = fill(holds, budget)
-  if breaths_to_share(holds, budget) == 0 { breaths } else { even_out(holds, breaths) }
+  if breaths_to_share(holds, budget) > 0 { return even_out(holds, breaths) }
+  proof extremes_are_in_proportion(holds, breaths)
+  breaths
 }
 
 // Returns a choice that takes as many breaths as `filled`, and whose furthest hold is as near to
 // its share as it can be. `fill` settles one hold at a time, so it can leave all its rounding to
 // the last.
 fn even_out(holds: [Hold], take filled: List<Breaths>) -> List<Breaths> {
+  proved require is_within_limits(holds, filled) and least_taken(holds) < most_taken(holds)
+  claim is_within_limits(holds, result) and taken(holds, result) == taken(holds, old filled)
+  claim is_in_proportion(holds, result)
+
+  proof between_extremes(holds, filled)
   total = total_of(holds, filled)
   shares = shares_of(holds, total)
   var best = filled, low = 0, high = slack_of(shares, best)
   while low < high {
+    invariant is_within_limits(holds, best) and taken(holds, best) == total
+    invariant 0 <= low and 0 <= high and are_within_slack(shares, best, high)
+    invariant needs_slack(holds, shares, total, low)
+
     // It's nearly always a small slack that works, and those are the quickest to try.
     slack = min(2 * low, (low + high) / 2)
     narrowed = List.filled_by(holds.size, at => holds[at].narrowed(shares[at], slack))
     nearer = fill(narrowed, total)
+    proof narrowing(holds, shares, slack, narrowed, nearer, total)
     if total_of(holds, nearer) == total {
       best = nearer
       high = slack
@@ -79,26 +135,42 @@ fn even_out(holds: [Hold], take filled: List<Breaths>) -> List<Breaths> {
     }
   }
 
+  proof least_slack_is_in_proportion(holds, shares, best, low)
   best
 }
 
 fn total_of(holds: [Hold], breaths: [Breaths]) -> Size {
+  claim result == taken(holds, breaths)
+
   List.filled_by(holds.size, at => holds[at].uses * breaths[at]).sum()
 }
 
 // Returns what each hold would get if they all stretched by the same fraction of their room, to
 // take `total` breaths. That may be between two whole numbers, so it's rounded both down and up.
 fn shares_of(holds: [Hold], total: Size) -> List<Limits> {
+  proved require least_taken(holds) <= total <= most_taken(holds)
+  proved require least_taken(holds) < most_taken(holds)
+  claim are_shares(holds, total, result)
+
   gained = total - holds.sum(hold => i128(hold.uses) * hold.limits.shortest)
   room = holds.sum(hold => i128(hold.uses) * hold.room())
-  holds.map(hold => Limits {
-    shortest: hold.limits.shortest + Int(gained * hold.room() / room),
-    longest: hold.limits.shortest + Int((gained * hold.room() + room - 1) / room),
-  })
+  prove room == most_taken(holds) - least_taken(holds)
+  holds.map(hold => hold.share(gained, room))
+}
+
+fn Hold.share(self, gained: i128, room: i128) -> Limits {
+  claim if 0 <= gained <= room and room > 0 { is_share(@limits, gained, room, result) }
+
+  Limits {
+    shortest: @limits.shortest + Int(gained * @room() / room),
+    longest: @limits.shortest + Int((gained * @room() + room - 1) / room),
+  }
 }
 
 // Returns how far the furthest hold is from its share.
 fn slack_of(shares: [Limits], breaths: [Breaths]) -> Int {
+  claim result >= 0 and are_within_slack(shares, breaths, result)
+
   var slack = 0
   for at, share in shares {
     slack = max(slack, max(share.shortest - breaths[at], breaths[at] - share.longest))
@@ -119,6 +191,12 @@ fn fill(holds: [Hold], budget: Size) -> List<Breaths> {
   claim is_fullest(holds, result, budget)
   claim if taken(holds, result) > budget {
     every at, hold in holds { result[at] == hold.limits.shortest }
+  }
+
+  claim if budget <= least_taken(holds) {
+    is_shortest(holds, result)
+  } else if most_taken(holds) <= budget {
+    is_longest(holds, result)
   }
 
   // Totals are exact in an i128, however large a limit is.

@@ -47,6 +47,13 @@ pub fn plan(class: Sequence, length: Size, breath: BreathSeconds) -> Timetable {
     }
   }
 
+  // No choice that's as full keeps the holds nearer to their shares.
+  claim if succeeds {
+    any chosen: [Int] {
+      follows(result.entries, chosen) and is_in_proportion(class, chosen)
+    }
+  }
+
   // An overrun is as small as it can be, and it's only refused if it can't be counted.
   spec shortest = class.steps.map(step => step.limits.shortest)
   claim if succeeds and result.end > length {
@@ -58,6 +65,7 @@ pub fn plan(class: Sequence, length: Size, breath: BreathSeconds) -> Timetable {
   holds = holds_of(class)
   chosen = fitting.fit(holds, length / breath)
   proof fitted_to_class(class, holds, chosen, length, breath)
+  proof in_proportion_to_class(class, holds, chosen)
   var entries = List<Entry>(), clock = 0
   for at, cue in class.cues {
     invariant entries.size == at and clock == breaths_in(class.cues[..at], chosen) * breath
@@ -72,6 +80,7 @@ pub fn plan(class: Sequence, length: Size, breath: BreathSeconds) -> Timetable {
     clock = Int.of(i128(breaths) * breath + clock) else fail TooLong {}
   }
 
+  prove follows(entries, chosen)
   Timetable { entries, end: clock, length }
 }
 

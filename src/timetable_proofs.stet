@@ -55,6 +55,31 @@ spec fn breaths_in(cues: [Cue], choice: [Int]) -> Int {
   cues.sum(cue => choice.get(cue.step) else 0)
 }
 
+spec fn follows(entries: [Entry], choice: [Int]) -> Bool {
+  every entry in entries { choice.get(entry.cue.step) == entry.breaths }
+}
+
+spec fn are_near_shares(class: Sequence, choice: [Int], distance: Int) -> Bool {
+  spec least = breaths_in(class.cues, class.steps.map(step => step.limits.shortest))
+  spec most = breaths_in(class.cues, class.steps.map(step => step.limits.longest))
+  spec gained = breaths_in(class.cues, choice) - least
+  choice.size == class.steps.size and every at, step in class.steps {
+    fitting.is_near_share(step.limits, choice[at], gained, most - least, distance)
+  }
+}
+
+spec fn is_in_proportion(class: Sequence, chosen: [Int]) -> Bool {
+  every other: [Int] {
+    every distance: Breaths {
+      if is_allowed(class, other)
+          and breaths_in(class.cues, other) == breaths_in(class.cues, chosen)
+          and are_near_shares(class, other, distance) {
+        are_near_shares(class, chosen, distance)
+      }
+    }
+  }
+}
+
 spec fn uses_of(cues: [Cue], step: Int) -> Int { cues.count(cue => cue.step == step) }
 
 spec fn are_holds_of(class: Sequence, holds: [Hold]) -> Bool {
@@ -130,4 +155,40 @@ proof fn shortest_is_least(class: Sequence, choice: [Int], breath: Int) {
 
   spec shortest = class.steps.map(step => step.limits.shortest)
   claim breaths_in(class.cues, shortest) * breath <= breaths_in(class.cues, choice) * breath
+}
+
+proof fn same_shares(class: Sequence, holds: [Hold], choice: [Int], distance: Int) {
+  require are_holds_of(class, holds), choice.size == holds.size
+  claim are_near_shares(class, choice, distance)
+    == fitting.are_near_shares(holds, choice, fitting.taken(holds, choice), distance)
+
+  spec lows = class.steps.map(step => step.limits.shortest)
+  spec highs = class.steps.map(step => step.limits.longest)
+  same_total(class, holds, choice)
+  same_total(class, holds, lows)
+  same_total(class, holds, highs)
+  fitting.taken_is_sum(holds, lows, hold => hold.uses * hold.limits.shortest)
+  fitting.taken_is_sum(holds, highs, hold => hold.uses * hold.limits.longest)
+}
+
+proof fn in_proportion_to_class(class: Sequence, holds: [Hold], chosen: [Int]) {
+  require are_holds_of(class, holds),
+    chosen.size == holds.size,
+    fitting.is_in_proportion(holds, chosen)
+  claim is_in_proportion(class, chosen)
+
+  same_total(class, holds, chosen)
+  prove every other: [Int] {
+    every distance: Breaths {
+      if is_allowed(class, other)
+          and breaths_in(class.cues, other) == breaths_in(class.cues, chosen)
+          and are_near_shares(class, other, distance) {
+        are_near_shares(class, chosen, distance)
+      }
+    }
+  } by {
+    same_total(class, holds, other)
+    same_shares(class, holds, other, distance)
+    same_shares(class, holds, chosen, distance)
+  }
 }
