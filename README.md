@@ -56,7 +56,11 @@ out of a `between` pose never is. Keep left and right out of the names, which ar
 and span lines. Commas are optional, capitals don't matter, and `#` starts a comment in either file.
 
 ## Fitting the class
-An adjustable hold gets one count for both sides and all its rounds. The class is made as full as it
+An adjustable hold gets one count for both sides and all its rounds. If you write a sided pose more
+than once, those with the same limits share a count, and those with different limits are fitted
+separately. So `W2 R 3-8, W2 L 3-8` is always even, but `W2 R 3-8, W2 L 3-9` may not be.
+
+The class is made as full as it
 can be without running over, and as far as that allows, the holds stretch in proportion to their
 ranges. The sheet's last line gives any time that's spare. If the class can't fit, the whole sheet is
 still printed, with every hold at its shortest, and the last line gives the overrun.

@@ -12,6 +12,12 @@ pub data Cue { step: Size, side: Side? }
 
 pub type Sequence { pub readonly steps: List<Step> = [], pub readonly cues: List<Cue> = [] }
   claim every cue in @cues { cue.step < @steps.size }
+  // A cue has a side just when its pose has sides.
+  claim every cue in @cues { (cue.side is not none) == @steps[cue.step].pose.has_sides }
+  // A pose with sides has only one step for any one pair of limits.
+  claim every a in 0..@steps.size {
+    every b in 0..a { not (@steps[a].pose.has_sides and @steps[a] == @steps[b]) }
+  }
 
 pub fn Sequence.new() -> Sequence { Sequence {} }
 
@@ -20,10 +26,19 @@ pub fn Sequence.level_at(self, at: Size) -> Level { @steps[@cues[at].step].pose.
 // A pose with sides joins an earlier step that has the same limits, so that its sides stay even
 // when the teacher writes them both out.
 pub fn Sequence.add(edit self, take step: Step, side: Side?) {
+  require (side is not none) == step.pose.has_sides
+
   // The pose goes at the end, and nothing before it changes.
   claim @cues.size == old @cues.size + 1 and @cues.starts_with(old @cues)
   claim @steps.starts_with(old @steps)
   claim @cues.last() is some(cue) and cue.side == side and @steps[cue.step] == old step
+
+  // It shares a step only if it has sides.
+  claim if side is none {
+    @steps == old @steps + [old step] and @cues[@cues.size - 1].step == (old @steps).size
+  } else {
+    @steps == old @steps or @steps == old @steps + [old step]
+  }
 
   earlier = if side is none { none } else { @steps.find(step) }
   @cues.push(Cue { step: earlier else @steps.size, side })

@@ -35,6 +35,7 @@ pub fn plan(class: Sequence, length: Size, breath: BreathSeconds) -> Timetable {
     has_every_cue(class, result.entries)
       and keeps_limits(class, result.entries)
       and has_even_counts(result.entries)
+      and has_even_sides(class, result.entries)
       and runs_back_to_back(result.entries, breath, result.end)
       and marks_abrupt_moves(class, result.entries)
       and result.length == length

@@ -33,6 +33,15 @@ test "sides that are written out by hand stay even too" {
   expect planned("TAD 3-8, DD 1, TAD 3-8", 60).outcome() == :exact
 }
 
+test "sides that are written out with different limits are fitted separately" {
+  expect planned("W2 R 3-8, W2 L 3-9", 75).breaths() == [7, 8]
+  expect planned("W2 R 3-8, W2 L 3-8", 75).breaths() == [7, 7]
+}
+
+test "a pose with sides keeps one count wherever it has the same limits" {
+  expect planned("W2 R 1-9 ~, DD 1, W2 R 1-9", 60).breaths() == [3, 3, 1, 3]
+}
+
 test "part of a breath is never used" {
   expect planned("SAV 1-99", 60, breath: 7).outcome() == :early(4)
   expect planned("SAV 9-99", 60, breath: 7).outcome() == :over(3)

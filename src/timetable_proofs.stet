@@ -21,6 +21,18 @@ spec fn has_even_counts(entries: [Entry]) -> Bool {
   }
 }
 
+// A pose with sides is held equally long wherever it has the same limits, even if the teacher wrote
+// each side out by hand.
+spec fn has_even_sides(class: Sequence, entries: [Entry]) -> Bool {
+  every a in entries {
+    every b in entries {
+      if a.cue.side is not none and class.steps.get(a.cue.step) == class.steps.get(b.cue.step) {
+        a.breaths == b.breaths
+      }
+    }
+  }
+}
+
 spec fn start_of(entries: [Entry], breath: Int, at: Int) -> Int {
   if entries.get(at - 1) is some(before) { before.start + before.breaths * breath } else { 0 }
 }
