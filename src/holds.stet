@@ -14,8 +14,21 @@ pub table Problem | message: Str {
 
 pub fn Limits.is_adjustable(self) -> Bool { @shortest < @longest }
 
+// Whether a word is one number that's both limits, or the two limits with a dash between them.
+pub spec fn spells(word: [u8], limits: Limits) -> Bool {
+  plain = word.replace("–", "-")
+  (parsed_int(plain) == limits.shortest and limits.longest == limits.shortest)
+    or any dash in 0..plain.size {
+      plain[dash] == '-'
+        and parsed_int(plain[..dash]) == limits.shortest
+        and parsed_int(plain[dash + 1..]) == limits.longest
+    }
+}
+
 // Reads "5" or "4-8". An en dash will do too, since word processors put one in a range.
 pub fn parse(word: Str) -> Limits {
+  claim if succeeds { spells(word, result) }
+
   plain = word.replace("–", "-")
   (first, second) = plain.cut('-')
   shortest = parse_breaths(first)

@@ -42,6 +42,14 @@ pub type Word = open | close | mirror | repeat(digits: Text) | side(Side) | hold
 // A word that only looks like a hold, such as 2.5, counts as one, so that its error is about
 // breaths. An abbreviation may still begin with a digit, as 3LD does.
 pub fn classify(word: Str) -> Word {
+  claim (result == :open) == (word == "(") and (result == :close) == (word == ")")
+  claim (result == :mirror) == (word == "~")
+  claim (result == :side(:left)) == (word == "L" or word == "l")
+  claim (result == :side(:right)) == (word == "R" or word == "r")
+  claim if result is :repeat(digits) {
+    word == "x{digits}" or word == "X{digits}" or word == "×{digits}"
+  }
+
   match word {
     "(" => :open
     ")" => :close
