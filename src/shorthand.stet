@@ -1,13 +1,26 @@
 // Reads a class's shorthand, and expands it as it goes.
+part shorthand_meaning, shorthand_proofs
+
 import ./holds { Limits }
-import ./poses { PoseList }
-import ./sequence { Sequence, Step }
+import ./poses { Pose, PoseList }
+import ./sequence { Cue, Sequence, Step }
 import ./source { Line, Mistake, Side }
 
 // A mark is refused if it would take the class past `max_cues`.
 pub fn expand(text: Str, pose_list: PoseList, max_cues: Size = Size.largest()) -> Sequence {
+  // The cues are just the poses that were written, in order, each with its own side and limits, and
+  // with what each mark adds.
+  claim if succeeds { longhand(result) == meaning(source.lines(text), pose_list) }
+
+  lines = source.lines(text)
   var expander = Expander { max_cues }
-  for line in source.lines(text) { expander.add_line(line, pose_list) }
+  for at, line in lines {
+    invariant expander.agrees_with(after_lines(lines[..at], pose_list))
+
+    prove lines[..at + 1][..at] == lines[..at]
+    expander.add_line(line, pose_list, proof_only(after_lines(lines[..at], pose_list)))
+  }
+
   if expander.open_brackets.last() is some(bracket) {
     fail Mistake { line: bracket.line, message: "this ( is never closed" }
   }
@@ -23,7 +36,13 @@ type Expander {
   max_cues: Size,
 }
 
-fn Expander.add_line(edit self, line: Line, pose_list: PoseList) {
+// `start` is what the lines before this one mean.
+fn Expander.add_line(edit self, line: Line, pose_list: PoseList, start: ProofOnly<Draft>) {
+  proved require @agrees_with(start)
+  claim if succeeds {
+    @agrees_with(after_words(start, source.words(line.text), pose_list))
+  }
+
   words = source.words(line.text)
   var at = 0
 
@@ -31,19 +50,32 @@ fn Expander.add_line(edit self, line: Line, pose_list: PoseList) {
   // line, where a reader could take a mark to mean the whole line above.
   var passage: Size? = none
   while words.get(at) is some(word) {
+    invariant 0 <= at <= words.size and @agrees_with(after_words(start, words[..at], pose_list))
+    invariant if passage is some(first) {
+      first + after_words(start, words[..at], pose_list).passage.size == @sequence.cues.size
+    }
+
+    spec draft = after_words(start, words[..at], pose_list)
+    proof one_more_word(start, words, at, pose_list)
     at += 1
     match source.classify(word) {
       :abbreviation => {
         passage = @sequence.cues.size
         details = leading_details(words[at..])
         @add_pose(word, details, line, pose_list)
+        proof read_details(start, words, at, at + details.size, pose_list)
         at += details.size
       }
       :open => {
         passage = none
-        @open_brackets.push(Bracket { line: line.number, first_cue: @sequence.cues.size })
+        bracket = Bracket { line: line.number, first_cue: @sequence.cues.size }
+        proof opened(draft.outside, @open_brackets, draft.before + draft.passage, bracket)
+        @open_brackets.push(bracket)
       }
-      :close => passage = @close_bracket(line)
+      :close => {
+        proof closed(draft.outside, @open_brackets)
+        passage = @close_bracket(line)
+      }
       :repeat(digits) => @repeat(passage else fail stray_mark(word, line), digits, line)
       :mirror => {
         if words.get(at) == "~" { fail line.mistake("one ~ is enough for the other side") }
@@ -66,6 +98,13 @@ fn Expander.close_bracket(edit self, line: Line) -> Size {
 }
 
 fn Expander.repeat(edit self, first_cue: Size, digits: Str, line: Line) {
+  spec rows = longhand(old @sequence)
+  claim @open_brackets == old @open_brackets and @sequence.steps == old @sequence.steps
+  claim if succeeds {
+    parsed_int(digits) is some(rounds)
+      and longhand(@sequence) == rows[..first_cue] + in_rounds(rows[first_cue..], rounds)
+  }
+
   too_many = line.mistake("\"x{digits}\": that's too many poses to count")
   not_rounds = line.mistake("\"x{digits}\": expected 1 or more whole rounds, such as x3")
   if not digits.bytes.all(byte => byte.is_digit()) { fail not_rounds }
@@ -73,9 +112,16 @@ fn Expander.repeat(edit self, first_cue: Size, digits: Str, line: Line) {
   rounds = sequence.Rounds.of(number) else fail not_rounds
   if not @has_room_for(first_cue, rounds) { fail too_many }
   @sequence.repeat(first_cue, rounds) catch sequence.TooManyCues {} { fail too_many }
+  proof repeated(old @sequence, @sequence, first_cue, rounds)
 }
 
 fn Expander.mirror(edit self, first_cue: Size, line: Line) {
+  spec rows = longhand(old @sequence)
+  claim @open_brackets == old @open_brackets and @sequence.steps == old @sequence.steps
+  claim if succeeds {
+    longhand(@sequence) == rows + rows[first_cue..].map(on_other_side)
+  }
+
   // This nearly always means that the brackets were forgotten, as in `W2 R 5, DD 3 ~`.
   if @sequence.cues[first_cue..].all(cue => cue.side is none) {
     fail line.mistake("~ follows nothing that has a side: put ( ) around the whole passage")
@@ -91,6 +137,8 @@ fn Expander.has_room_for(self, first_cue: Size, rounds: Int) -> Bool {
 
 // Returns the sides and holds that the words begin with.
 fn leading_details(words: [Text]) -> [Text] {
+  claim words.starts_with(result) and every word in result { is_detail(word) }
+
   end = words.find_where(word => source.classify(word) is not :side(_) | :hold) else words.size
   words[..end]
 }
@@ -102,11 +150,25 @@ fn Expander.add_pose(
   line: Line,
   pose_list: PoseList,
 ) {
+  spec earlier = count_without_sides((old @sequence).steps)
+  claim @open_brackets == old @open_brackets
+  claim if succeeds {
+    pose_list.find(abbreviation) is some(pose)
+      and count_without_sides(@sequence.steps) == earlier + if pose.has_sides { 0 } else { 1 }
+      and longhand(@sequence)
+        == longhand(old @sequence) + [with_details(as_listed(pose, earlier + 1), details)]
+  }
+
   pose =
     pose_list.find(abbreviation) else fail line.mistake("\"{abbreviation}\" isn't in the pose list")
 
   var side: Side? = none, hold: Limits? = none
-  for word in details {
+  spec listed = as_listed(pose, earlier + 1)
+  for at, word in details {
+    invariant with_details(listed, details[..at])
+      == Planned { ..listed, side, limits: hold else pose.usual_hold }
+
+    prove details[..at + 1][..at] == details[..at]
     if source.classify(word) is :side(named) {
       if not pose.has_sides {
         fail line.mistake("{abbreviation} has no sides in the pose list")
@@ -125,4 +187,5 @@ fn Expander.add_pose(
     else pose.usual_hold
     else fail line.mistake("{abbreviation} needs a breath count, here or in the pose list")
   @sequence.add(Step { pose, limits }, side)
+  proof added(old @sequence, @sequence)
 }

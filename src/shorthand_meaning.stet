@@ -1,0 +1,98 @@
+// What a class's shorthand means, a word at a time. None of this runs. It keeps each passage as a
+// list of its own, where the code keeps positions, so that one slip can't be in both.
+part of shorthand
+
+// One row of the class in longhand. A pose without sides is fitted afresh each time that it's
+// written, so `number` says which of those it is, counting from 1. It's 0 for a pose with sides.
+pub spec data Planned { pose: Pose, side: Side?, limits: Limits?, number: Int }
+
+// The class so far. `passage` is what a mark would apply to, and `before` is the rest since the
+// last ( that's still open. `outside` has what came before each of those.
+spec data Draft {
+  outside: List<List<Planned>>,
+  before: List<Planned>,
+  passage: List<Planned>,
+  without_sides: Int,
+}
+
+spec fn Draft.rows(self) -> [Planned] { joined(@outside) + @before + @passage }
+spec fn joined(parts: [List<Planned>]) -> [Planned] { parts.flat_map(rows => rows) }
+
+pub spec fn meaning(lines: [Line], pose_list: PoseList) -> [Planned] {
+  after_lines(lines, pose_list).rows()
+}
+
+spec fn after_lines(lines: [Line], pose_list: PoseList) -> Draft {
+  last = lines.last() else return Draft { outside: [], before: [], passage: [], without_sides: 0 }
+  after_words(after_lines(lines[..lines.size - 1], pose_list), source.words(last.text), pose_list)
+}
+
+spec fn after_words(draft: Draft, words: [Text], pose_list: PoseList) -> Draft {
+  last = words.last() else return draft
+  after_word(after_words(draft, words[..words.size - 1], pose_list), last, pose_list)
+}
+
+// A word that the reader would refuse changes nothing.
+spec fn after_word(draft: Draft, word: Text, pose_list: PoseList) -> Draft {
+  so_far = draft.before + draft.passage
+  match source.classify(word) {
+    :abbreviation => {
+      pose = pose_list.find(word) else return draft
+      without_sides = draft.without_sides + if pose.has_sides { 0 } else { 1 }
+      Draft { ..draft, before: so_far, passage: [as_listed(pose, without_sides)], without_sides }
+    }
+    :side(side) => Draft { ..draft, passage: draft.passage.map(row => Planned { ..row, side }) }
+    :hold => {
+      limits = holds.parse(word) catch _ { return draft }
+      Draft { ..draft, passage: draft.passage.map(row => Planned { ..row, limits }) }
+    }
+    :open => Draft { ..draft, outside: draft.outside + [so_far], before: [], passage: [] }
+    :close => {
+      before = draft.outside.last() else return draft
+      Draft { ..draft, outside: draft.outside[..draft.outside.size - 1], before, passage: so_far }
+    }
+    :repeat(digits) => Draft {
+      ..draft,
+      passage: in_rounds(draft.passage, parsed_int(digits) else 1),
+    }
+    :mirror => Draft { ..draft, passage: draft.passage + draft.passage.map(on_other_side) }
+  }
+}
+
+spec fn as_listed(pose: Pose, number: Int) -> Planned {
+  Planned {
+    pose,
+    side: none,
+    limits: pose.usual_hold,
+    number: if pose.has_sides { 0 } else { number },
+  }
+}
+
+spec fn in_rounds(passage: [Planned], rounds: Int) -> [Planned] {
+  decreases rounds
+
+  if rounds <= 1 { passage } else { in_rounds(passage, rounds - 1) + passage }
+}
+
+spec fn on_other_side(row: Planned) -> Planned {
+  match row.side {
+    some(:left) => Planned { ..row, side: :right }
+    some(:right) => Planned { ..row, side: :left }
+    none => row
+  }
+}
+
+// The same rows, as a sequence has them.
+pub spec fn longhand(class: Sequence) -> [Planned] {
+  class.cues.map(cue => row_of(class.steps, cue))
+}
+
+spec fn row_of(steps: [Step], cue: Cue) -> Planned {
+  require cue.step < steps.size
+
+  step = steps[cue.step]
+  number = if step.pose.has_sides { 0 } else { count_without_sides(steps[..cue.step]) + 1 }
+  Planned { pose: step.pose, side: cue.side, limits: step.limits, number }
+}
+
+spec fn count_without_sides(steps: [Step]) -> Int { steps.count(step => not step.pose.has_sides) }
