@@ -69,6 +69,7 @@ spec fn as_listed(pose: Pose, number: Int) -> Planned {
 }
 
 spec fn in_rounds(passage: [Planned], rounds: Int) -> [Planned] {
+  claim passage.is_prefix_of(result)
   decreases rounds
 
   if rounds <= 1 { passage } else { in_rounds(passage, rounds - 1) + passage }
@@ -96,3 +97,41 @@ spec fn row_of(steps: [Step], cue: Cue) -> Planned {
 }
 
 spec fn count_without_sides(steps: [Step]) -> Int { steps.count(step => not step.pose.has_sides) }
+
+// Two cues are given one count just when they come from one pose that was written without sides, or
+// are the same pose with sides and the same limits.
+pub proof fn which_cues_share_a_count(class: Sequence, a: Int, b: Int) {
+  require 0 <= a < class.cues.size, 0 <= b < class.cues.size
+
+  spec first = longhand(class)[a]
+  spec second = longhand(class)[b]
+  claim (class.cues[a].step == class.cues[b].step)
+    == (first.pose == second.pose
+      and first.limits == second.limits
+      and first.number == second.number)
+
+  numbers_rise(class.steps, class.cues[a].step, class.cues[b].step)
+  numbers_rise(class.steps, class.cues[b].step, class.cues[a].step)
+}
+
+spec fn poses_in(rows: [Planned]) -> [Pose] { rows.map(row => row.pose) }
+
+// The harm that must never happen: whatever follows a pose that I wrote, it's still in the class,
+// after everything that I wrote before it.
+pub proof fn no_pose_is_lost(lines: [Line], line: Int, at: Int, pose: Pose, pose_list: PoseList) {
+  require 0 <= line < lines.size
+
+  spec words = source.words(lines[line].text)
+
+  require 0 <= at < words.size, source.classify(words[at]) == :abbreviation
+  require pose_list.find(words[at]) == pose
+
+  spec start = after_lines(lines[..line], pose_list)
+  spec earlier = after_words(start, words[..at], pose_list).rows()
+  claim (poses_in(earlier) + [pose]).is_prefix_of(poses_in(meaning(lines, pose_list)))
+
+  one_more_word(start, words, at, pose_list)
+  words_keep_poses(start, words, at + 1, pose_list)
+  prove lines[..line + 1][..line] == lines[..line]
+  lines_keep_poses(lines, line + 1, pose_list)
+}

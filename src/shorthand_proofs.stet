@@ -100,3 +100,50 @@ proof fn added(before: Sequence, after: Sequence) {
     prove after.steps[..cue.step] == before.steps[..cue.step]
   }
 }
+
+proof fn numbers_rise(steps: [Step], a: Int, b: Int) {
+  require 0 <= a < steps.size, 0 <= b < steps.size
+  claim if a < b and not steps[a].pose.has_sides {
+    count_without_sides(steps[..a]) < count_without_sides(steps[..b])
+  }
+}
+
+spec fn keeps_poses(before: Draft, after: Draft) -> Bool {
+  poses_in(before.rows()).is_prefix_of(poses_in(after.rows()))
+}
+
+proof fn word_keeps_poses(draft: Draft, word: Text, pose_list: PoseList) {
+  claim keeps_poses(draft, after_word(draft, word, pose_list))
+}
+
+proof fn words_keep_poses(start: Draft, words: [Text], at: Int, pose_list: PoseList) {
+  require 0 <= at <= words.size
+  claim keeps_poses(
+    after_words(start, words[..at], pose_list),
+    after_words(start, words, pose_list),
+  )
+  decreases words.size - at
+
+  if at < words.size {
+    one_more_word(start, words, at, pose_list)
+    word_keeps_poses(after_words(start, words[..at], pose_list), words[at], pose_list)
+    words_keep_poses(start, words, at + 1, pose_list)
+  }
+}
+
+proof fn lines_keep_poses(lines: [Line], at: Int, pose_list: PoseList) {
+  require 0 <= at <= lines.size
+  claim keeps_poses(after_lines(lines[..at], pose_list), after_lines(lines, pose_list))
+  decreases lines.size - at
+
+  if at < lines.size {
+    prove lines[..at + 1][..at] == lines[..at]
+    words_keep_poses(
+      after_lines(lines[..at], pose_list),
+      source.words(lines[at].text),
+      0,
+      pose_list,
+    )
+    lines_keep_poses(lines, at + 1, pose_list)
+  }
+}
