@@ -4,13 +4,54 @@ import ./sequence { Sequence, Step }
 import ./timetable { Entry, Timetable }
 
 pub fn render(class: Sequence, timed: Timetable) -> Text {
+  "{unicode.format_table(rows_of(class, timed), [:right, :left, :left, :right])}\n{summary(timed)}\n"
+}
+
+fn rows_of(class: Sequence, timed: Timetable) -> List<List<Text>> {
+  // Between the headings and the end, there's a row for each entry, and nothing else.
+  claim result.size == timed.entries.size + 2
+  claim every at, entry in timed.entries {
+    class.steps.get(entry.cue.step) is some(step) and shows(result[at + 1], entry, step)
+  }
+
+  claim result.last() is some([time, "End"]) and time == as_clock(timed.end)
+
   var rows: List<List<Text>> = [["Start", "Pose", "Side", "Breaths", "Limits"]]
   for entry in timed.entries { rows.push(row(entry, class.steps[entry.cue.step])) }
   rows.push([clock(timed.end), "End"])
-  "{unicode.format_table(rows, [:right, :left, :left, :right])}\n{summary(timed)}\n"
+  rows
+}
+
+spec fn shows(cells: [Text], entry: Entry, step: Step) -> Bool {
+  [start, name, side, breaths, range, mark] = cells else return false
+  limits = step.limits
+  start == as_clock(entry.start)
+    and name == step.pose.name
+    and side == match entry.cue.side {
+      some(:left) => "left"
+      some(:right) => "right"
+      none => ""
+    }
+    and breaths == "{entry.breaths}"
+    and (if limits.shortest == limits.longest {
+      range == ""
+    } else {
+      range == "{limits.shortest}-{limits.longest}"
+    })
+    and mark == match entry.abrupt {
+      some(:down) => "! abrupt: standing to floor"
+      some(:up) => "! abrupt: floor to standing"
+      none => ""
+    }
+}
+
+spec fn as_clock(seconds: Int) -> [u8] {
+  signed_decimal(seconds / 60) + ":" + zero_padded(seconds % 60, 2)
 }
 
 fn row(entry: Entry, step: Step) -> List<Text> {
+  claim shows(result, entry, step)
+
   side = entry.cue.side?.name else ""
   limits = step.limits
   range = if limits.is_adjustable() { "{limits.shortest}-{limits.longest}" } else { "" }
@@ -19,6 +60,15 @@ fn row(entry: Entry, step: Step) -> List<Text> {
 }
 
 pub fn summary(timed: Timetable) -> Text {
+  // An overrun is always reported, with its size, and so is spare time.
+  claim if timed.end > timed.length {
+    result.bytes.starts_with("OVERRUN: " + as_clock(timed.end - timed.length) + " ")
+  } else if timed.end < timed.length {
+    result.bytes.starts_with("Leaves " + as_clock(timed.length - timed.end) + " ")
+  } else {
+    result.starts_with("Fills ")
+  }
+
   class = "the {clock(timed.length)} class"
   match timed.outcome() {
     :exact => "Fills {class} exactly."
