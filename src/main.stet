@@ -43,6 +43,29 @@ fn parse_file<T: Owned>(path: Path?, name: Str, parse: fn(Str) -> T fails Mistak
 }
 
 fn print_sheet(options: Options) -> u8 {
+  // The sheet is for the class that was read, timed by the options that were given.
+  claim before sheet.render(class, _) {
+    last shorthand.expand(_, _, _) returned expanded and expanded == class
+  }
+
+  claim before sheet.render(class, timed) {
+    last timetable.plan(planned, length, breath) returned plan
+      and (planned, plan) == (class, timed)
+      and length == options.minutes * 60
+      and breath == options.breath
+  }
+
+  claim before io.write_stdout(output) {
+    last sheet.render(_, _) returned text and output == text.bytes
+  }
+
+  // The code is only 0 or 1 once the sheet is written, and then it's 1 just for an overrun.
+  claim if succeeds and result != 3 {
+    io.write_stdout returned _
+      and last timetable.plan(_, _, _) returned plan
+      and result == if plan.end > plan.length { 1 } else { 0 }
+  }
+
   pose_list = parse_file(options.poses.path(), "{options.poses}", text => poses.parse(text))
   name = if options.class.file() is some(file) { "{file}" } else { "standard input" }
   most = capacity.of_this_computer()
