@@ -3,8 +3,14 @@ import unicode
 import ./sequence { Sequence, Step }
 import ./timetable { Entry, Timetable }
 
+const alignments: List<unicode.Align> = [:right, :left, :left, :right]
+
 pub fn render(class: Sequence, timed: Timetable) -> Text {
-  "{unicode.format_table(rows_of(class, timed), [:right, :left, :left, :right])}\n{summary(timed)}\n"
+  // All the rows are printed, and the summary is the last line.
+  claim result.starts_with(unicode.format_table(rows_of(class, timed), alignments))
+  claim result.bytes.ends_with("\n" + summary(timed) + "\n")
+
+  "{unicode.format_table(rows_of(class, timed), alignments)}\n{summary(timed)}\n"
 }
 
 fn rows_of(class: Sequence, timed: Timetable) -> List<List<Text>> {

@@ -18,7 +18,7 @@ pub fn expand(text: Str, pose_list: PoseList, max_cues: Size = Size.largest()) -
     invariant expander.agrees_with(after_lines(lines[..at], pose_list))
 
     prove lines[..at + 1][..at] == lines[..at]
-    expander.add_line(line, pose_list, proof_only(after_lines(lines[..at], pose_list)))
+    expander.add_line(line, pose_list, proof_only(lines[..at]))
   }
 
   if expander.open_brackets.last() is some(bracket) {
@@ -36,8 +36,8 @@ type Expander {
   max_cues: Size,
 }
 
-// `start` is what the lines before this one mean.
-fn Expander.add_line(edit self, line: Line, pose_list: PoseList, start: ProofOnly<Draft>) {
+fn Expander.add_line(edit self, line: Line, pose_list: PoseList, earlier: ProofOnly<List<Line>>) {
+  spec start = after_lines(earlier, pose_list)
   proved require @agrees_with(start)
   claim if succeeds {
     @agrees_with(after_words(start, source.words(line.text), pose_list))
