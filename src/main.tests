@@ -1,4 +1,5 @@
 import server/scenarios { CommandResult, run_command, start_command }
+import ./model
 
 const pose_text = """
   TAD | Mountain   | standing
@@ -112,5 +113,47 @@ test "output that can't be written is a failure" with scenarios {
     process = start_command("poses class -m 2")
     process.close_output()
     expect process.wait_for_exit(1m) == 3
+  })
+}
+
+type Seconds = Int where 1 <= it <= 9
+type Percent = Int where 0 <= it <= 120
+
+test "a drawn class's whole sheet matches a plain model" (
+  first: model.Passage,
+  rest: List<model.Passage>,
+  breath: Seconds,
+  fullness: Percent,
+) with scenarios {
+  class = model.written_out(:bracket(first, copy rest.first_items(6), []))
+  rows = class.rows
+
+  // The length goes from too short for the class to longer than it can stretch.
+  shortest = rows.sum(row => row.hold.shortest)
+  longest = rows.sum(row => row.hold.longest)
+  minutes = max((shortest + (longest - shortest) * (fullness - 10) / 100) * breath / 60, 1)
+
+  // Several choices of breaths can be right, so the timetable's are checked and then used.
+  expanded = shorthand.expand(class.shorthand, poses.parse(model.pose_list()))
+  breaths = timetable.plan(expanded, minutes * 60, breath).entries.map(entry => Int(entry.breaths))
+  expect breaths.size == rows.size
+  expect breaths.sum() == model.best_total(rows, minutes * 60 / breath)
+  var counts = Map<Text, Int>()
+  for at, row in rows {
+    expect row.hold.shortest <= breaths[at] <= row.hold.longest
+    expect counts.get_or_insert(row.count_name, breaths[at]) == breaths[at]
+  }
+
+  end = breaths.sum() * breath
+  is_over = end > minutes * 60
+  expected = CommandResult {
+    exit_code: if is_over { 1 } else { 0 },
+    stdout: model.sheet(rows, breaths, breath, minutes),
+    stderr: if is_over { "cues: {model.last_line(end, minutes)}" } else { "" },
+  }
+
+  list = model.pose_list()
+  scenarios.run(main, autostart: false, files: [("poses", list.bytes)], () => {
+    expect run_command("poses - -m {minutes} -b {breath}", input: class.shorthand) == expected
   })
 }

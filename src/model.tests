@@ -1,0 +1,181 @@
+// A slow, plain version of the whole program, for tests on drawn classes. It starts from the shape
+// of a class and not from its text, and uses none of the program's code.
+
+pub table Asana | abbreviation: Str | title: Str   | level: Str | has_sides: Bool {
+  mountain      | "TAD"             | "Mountain"   | "standing" | false
+  warrior       | "W2"              | "Warrior II" | "standing" | true
+  lunge         | "3LD"             | "Low Lunge"  | "between"  | true
+  dog           | "DD"              | "Dog"        | "between"  | false
+  pigeon        | "PIG"             | "Pigeon"     | "floor"    | true
+  corpse        | "ŚAV"             | "Śavāsana"   | "floor"    | false
+}
+
+// Every pose's usual hold is 2-4, so that it sometimes equals one that's written out.
+pub fn pose_list() -> Text {
+  Asana.all
+    .map(asana => {
+      sided = if asana.has_sides { "sided" } else { "" }
+      "{asana.abbreviation} | {asana.title} | {asana.level} | {sided} | 2-4"
+    })
+    .join("\n")
+}
+
+pub table Hold | written: Str | shortest: Int | longest: Int {
+  usual        | ""           | 2             | 4
+  same         | "2-4"        | 2             | 4
+  wider        | "2–9"        | 2             | 9
+  brief        | "1"          | 1             | 1
+  long         | "12"         | 12            | 12
+  widest       | "5-40"       | 5             | 40
+}
+
+pub table Gap | written: Str {
+  space       | " "
+  comma       | ","
+  line        | "\n"
+  comment     | " # DD 5 ) ~\r\n"
+}
+
+pub type Mark = once | twice | thrice | other_side
+
+pub data Written { asana: Asana, is_left: Bool, hold: Hold, is_side_last: Bool, gap: Gap }
+pub type Passage = pose(Written, List<Mark>) | bracket(Passage, List<Passage>, List<Mark>)
+
+// Rows with the same `count_name` have to be held equally long.
+pub data Row { asana: Asana, side: Text, hold: Hold, count_name: Text }
+
+pub data Class { shorthand: Text = "", rows: List<Row> = [] }
+
+// Marks multiply, so they're left off once a passage is this long.
+const max_marked_rows = 12
+
+// `path` is different for each passage in the class.
+pub fn written_out(passage: Passage, path: Str = "") -> Class {
+  match passage {
+    :pose(written, marks) => with_marks(one_pose(written, path), marks, written.gap)
+    :bracket(first, rest, marks) => {
+      var class = written_out(first, "{path}.")
+      for at, inner in rest {
+        next = written_out(inner, "{path}.{at}")
+        class.shorthand.add(next.shorthand)
+        class.rows.extend(next.rows)
+      }
+
+      with_marks(Class { ..class, shorthand: "({class.shorthand})" }, marks, :space)
+    }
+  }
+}
+
+fn one_pose(written: Written, path: Str) -> Class {
+  (asana, hold) = (written.asana, written.hold)
+  (letter, side) = if not asana.has_sides {
+    ("", "")
+  } else if written.is_left {
+    ("L", "left")
+  } else {
+    ("r", "right")
+  }
+
+  details = if written.is_side_last { "{hold.written} {letter}" } else { "{letter} {hold.written}" }
+  count_name = if asana.has_sides {
+    "{asana.title} {hold.shortest}-{hold.longest}"
+  } else {
+    "at {path}"
+  }
+
+  Class {
+    shorthand: "{asana.abbreviation} {details}",
+    rows: [Row { asana, side, hold, count_name }],
+  }
+}
+
+fn with_marks(take class: Class, marks: [Mark], gap: Gap) -> Class {
+  for mark in marks.first_items(3) {
+    rows = copy class.rows
+    if rows.size > max_marked_rows { break }
+    match mark {
+      :once => class.shorthand.add(" x1")
+      :twice => class = Class { shorthand: "{class.shorthand} X2", rows: rows + rows }
+      :thrice => class = Class { shorthand: "{class.shorthand} ×3", rows: rows + rows + rows }
+      // The program refuses any other ~ as a slip.
+      :other_side => if rows.any(row => row.asana.has_sides)
+          and not class.shorthand.ends_with("~") {
+        class.shorthand.add("~")
+        class.rows.extend(rows.map(row => Row { ..row, side: other_side(row.side) }))
+      }
+    }
+  }
+
+  class.shorthand.add(gap.written)
+  class
+}
+
+table other_side(side: Str) -> Str {
+  "left"  => "right"
+  "right" => "left"
+  else    => ""
+}
+
+// Returns the most breaths that fit the budget, or else the fewest that the class can take.
+pub fn best_total(rows: [Row], budget: Int) -> Int {
+  var totals = Set.of([0])
+  for _, alike in rows.group_by(row => copy row.count_name) {
+    var next = Set<Int>()
+    for total in totals {
+      for breaths in alike[0].hold.shortest..=alike[0].hold.longest {
+        next.add(total + breaths * alike.size)
+      }
+    }
+
+    totals = next
+  }
+
+  possible = totals.keys().sorted()
+  possible.last_where(total => total <= budget) else possible[0]
+}
+
+fn clock(seconds: Int) -> Text { "{seconds / 60}:{seconds % 60 / 10}{seconds % 10}" }
+
+pub fn last_line(end: Int, minutes: Int) -> Text {
+  spare = minutes * 60 - end
+  if spare == 0 {
+    "Fills the {minutes}:00 class exactly.\n"
+  } else if spare > 0 {
+    "Leaves {clock(spare)} of the {minutes}:00 class spare. No holds within your limits come closer.\n"
+  } else {
+    "OVERRUN: {clock(-spare)} longer than the {minutes}:00 class, with every hold at its shortest.\n"
+  }
+}
+
+pub fn sheet(rows: [Row], breaths: [Int], breath: Int, minutes: Int) -> Text {
+  var cells: List<List<Text>> = [["Start", "Pose", "Side", "Breaths", "Limits", ""]]
+  var time = 0, level_before: Str = "between"
+  for at, row in rows {
+    (hold, level) = (row.hold, row.asana.level)
+    limits = if hold.shortest == hold.longest { "" } else { "{hold.shortest}-{hold.longest}" }
+    is_abrupt = level != level_before and level != "between" and level_before != "between"
+    mark = if is_abrupt { "! abrupt: {level_before} to {level}" } else { "" }
+    cells.push([clock(time), row.asana.title, row.side, "{breaths[at]}", limits, mark])
+    time += breaths[at] * breath
+    level_before = level
+  }
+
+  cells.push([clock(time), "End", "", "", "", ""])
+  "{in_columns(cells)}\n{last_line(time, minutes)}"
+}
+
+// The start and the breaths are aligned to the right.
+fn in_columns(cells: [List<Text>]) -> Text {
+  widths = List.filled_by(6, column => cells.map(row => row[column].char_count()).max() else 0)
+  var text = ""
+  for row in cells {
+    padded = List.filled_by(6, column => {
+      padding = " ".repeat(widths[column] - row[column].char_count())
+      if column == 0 or column == 3 { "{padding}{row[column]}" } else { "{row[column]}{padding}" }
+    })
+
+    text.add("{padded.join("  ").trim_end()}\n")
+  }
+
+  text
+}
