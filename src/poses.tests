@@ -37,3 +37,20 @@ test "an abbreviation that a class couldn't use is refused" {
 }
 
 test "no text crashes the reader" (text: Text) { _ = mistake_in(text) }
+
+test "each pose of a drawn list is found as it was written" (
+  drawn: [(Level, Bool, Limits?, Bool)],
+) {
+  var text = "", expected = List<Pose>()
+  for at, (level, has_sides, usual_hold, is_hold_first) in drawn {
+    sided = if has_sides { "sided" } else { "" }
+    hold = if usual_hold is some(limits) { "{limits.shortest}-{limits.longest}" } else { "" }
+    details = if is_hold_first { "{hold} | {sided}" } else { "{sided} | {hold}" }
+    text.add("P{at} | Pose, no. {at} | {level.name} | {details}\n")
+    expected.push(Pose { name: "Pose, no. {at}", level, has_sides, usual_hold })
+  }
+
+  list = parse(text)
+  for at, pose in expected { expect list.find("p{at}") == pose }
+  expect list.find("p{expected.size}") is none
+}

@@ -17,3 +17,33 @@ test "each kind of word is recognized" {
   expect classify(each("l", "L")) == :side(:left)
   expect classify(each("r", "R")) == :side(:right)
 }
+
+// The proofs begin with the words, so these two check that splitting loses nothing.
+test "words keep every character but spaces and commas" (text: Text, picks: [u8]) {
+  pieces = ["(", ")", "~", ",", " ", "\t", "\u{a0}", "W2", "4-8", text]
+  line = picks.map(pick => pieces[pick % pieces.size]).join("")
+  found = words(line)
+  expect found.join("").char_list() == line.char_list().filter(c => not c.is_space() and c != ',')
+  expect found.all(word => word.size == 1 or not word.bytes.any(byte => byte is '(' | ')' | '~'))
+}
+
+type Break = lf | cr_lf | line_separator
+
+test "every line with a pose is kept, under its own number" (drawn: [(Bool, Bool, Break)]) {
+  var text = "", expected = List<Line>()
+  for index, (has_pose, has_comment, ending) in drawn {
+    if has_pose {
+      text.add(" DD {index} ")
+      expected.push(Line { number: index + 1, text: "DD {index}" })
+    }
+
+    if has_comment { text.add("# TAD # SAV") }
+    text.add(match ending {
+      :lf => "\n"
+      :cr_lf => "\r\n"
+      :line_separator => "\u{2028}"
+    })
+  }
+
+  expect lines(text) == expected
+}
