@@ -119,6 +119,8 @@ fn even_out(holds: [Hold], take filled: List<Breaths>) -> List<Breaths> {
   var best = filled, low = 0, high = slack_of(shares, best)
   while low < high {
     invariant is_within_limits(holds, best) and taken(holds, best) == total
+
+    // The least slack that works is between `low` and `high`.
     invariant 0 <= low and 0 <= high and are_within_slack(shares, best, high)
     invariant needs_slack(holds, shares, total, low)
 
@@ -154,7 +156,6 @@ fn shares_of(holds: [Hold], total: Size) -> List<Limits> {
 
   gained = total - holds.sum(hold => i128(hold.uses) * hold.limits.shortest)
   room = holds.sum(hold => i128(hold.uses) * hold.room())
-  prove room == most_taken(holds) - least_taken(holds)
   holds.map(hold => hold.share(gained, room))
 }
 

@@ -260,24 +260,10 @@ proof fn narrowing(
   } by {
     same_uses(holds, narrowed, other)
     prove is_within_limits(narrowed, other)
-    between_extremes(narrowed, other)
     if is_shortest(narrowed, nearer) {
       taken_is_sum(narrowed, nearer, hold => hold.uses * hold.limits.shortest)
     }
   }
-}
-
-proof fn slack_is_distance(
-  limits: Limits,
-  gained: Int,
-  room: Int,
-  share: Limits,
-  breaths: Int,
-  distance: Int,
-) {
-  require room > 0, is_share(limits, gained, room, share)
-  claim is_near_share(limits, breaths, gained, room, distance)
-    == (share.shortest - distance < breaths < share.longest + distance)
 }
 
 proof fn slacks_are_distances(
@@ -287,20 +273,12 @@ proof fn slacks_are_distances(
   breaths: [Int],
   distance: Int,
 ) {
-  spec gained = total - least_taken(holds)
   spec room = most_taken(holds) - least_taken(holds)
 
   require room > 0, are_shares(holds, total, shares), breaths.size == holds.size
 
   claim are_near_shares(holds, breaths, total, distance)
     == are_within_slack(shares, breaths, distance - 1)
-
-  prove every at, hold in holds {
-    is_near_share(hold.limits, breaths[at], gained, room, distance)
-      == (shares[at].shortest - distance < breaths[at] < shares[at].longest + distance)
-  } by {
-    slack_is_distance(hold.limits, gained, room, shares[at], breaths[at], distance)
-  }
 }
 
 proof fn least_slack_is_in_proportion(holds: [Hold], shares: [Limits], best: [Int], slack: Int) {
@@ -323,6 +301,5 @@ proof fn least_slack_is_in_proportion(holds: [Hold], shares: [Limits], best: [In
     }
   } by {
     slacks_are_distances(holds, shares, total, other, distance)
-    slacks_are_distances(holds, shares, total, best, distance)
   }
 }

@@ -15,9 +15,9 @@ pub fn expand(text: Str, pose_list: PoseList, max_cues: Size = Size.largest()) -
   lines = source.lines(text)
   var expander = Expander { max_cues }
   for at, line in lines {
+    // The cues and the open brackets are what the lines so far mean.
     invariant expander.agrees_with(after_lines(lines[..at], pose_list))
 
-    prove lines[..at + 1][..at] == lines[..at]
     expander.add_line(line, pose_list, proof_only(lines[..at]))
   }
 
@@ -168,7 +168,6 @@ fn Expander.add_pose(
     invariant with_details(listed, details[..at])
       == Planned { ..listed, side, limits: hold else pose.usual_hold }
 
-    prove details[..at + 1][..at] == details[..at]
     if source.classify(word) is :side(named) {
       if not pose.has_sides {
         fail line.mistake("{abbreviation} has no sides in the pose list")
@@ -187,5 +186,4 @@ fn Expander.add_pose(
     else pose.usual_hold
     else fail line.mistake("{abbreviation} needs a breath count, here or in the pose list")
   @sequence.add(Step { pose, limits }, side)
-  proof added(old @sequence, @sequence)
 }

@@ -109,9 +109,6 @@ pub proof fn which_cues_share_a_count(class: Sequence, a: Int, b: Int) {
     == (first.pose == second.pose
       and first.limits == second.limits
       and first.number == second.number)
-
-  numbers_rise(class.steps, class.cues[a].step, class.cues[b].step)
-  numbers_rise(class.steps, class.cues[b].step, class.cues[a].step)
 }
 
 spec fn poses_in(rows: [Planned]) -> [Pose] { rows.map(row => row.pose) }
@@ -130,7 +127,6 @@ pub proof fn no_pose_is_lost(lines: [Line], line: Int, at: Int, pose: Pose, pose
   spec earlier = after_words(start, words[..at], pose_list).rows()
   claim (poses_in(earlier) + [pose]).is_prefix_of(poses_in(meaning(lines, pose_list)))
 
-  one_more_word(start, words, at, pose_list)
   words_keep_poses(start, words, at + 1, pose_list)
   prove lines[..line + 1][..line] == lines[..line]
   lines_keep_poses(lines, line + 1, pose_list)

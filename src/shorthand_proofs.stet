@@ -51,19 +51,13 @@ proof fn read_details(start: Draft, words: [Text], from: Int, to: Int, pose_list
 
   decreases to
 
-  if to > from {
-    read_details(start, words, from, to - 1, pose_list)
-    one_more_word(start, words, to - 1, pose_list)
-    prove words[from..to][..to - from - 1] == words[from..to - 1]
-  }
+  if to > from { read_details(start, words, from, to - 1, pose_list) }
 }
 
 proof fn one_more_word(start: Draft, words: [Text], at: Int, pose_list: PoseList) {
   require 0 <= at < words.size
   claim after_words(start, words[..at + 1], pose_list)
     == after_word(after_words(start, words[..at], pose_list), words[at], pose_list)
-
-  prove words[..at + 1][..at] == words[..at]
 }
 
 // Rows that each equal the one a round before are the first round, over and over.
@@ -87,25 +81,6 @@ proof fn repeated(before: Sequence, after: Sequence, first: Int, rounds: Int) {
   claim longhand(after) == longhand(before)[..first] + in_rounds(longhand(before)[first..], rounds)
 
   are_rounds(longhand(after)[first..], size, rounds)
-  prove longhand(after)[first..][..size] == longhand(before)[first..]
-  prove longhand(after)[..first] == longhand(before)[..first]
-}
-
-proof fn added(before: Sequence, after: Sequence) {
-  require after.steps.starts_with(before.steps), after.cues.starts_with(before.cues)
-  require after.cues.size == before.cues.size + 1
-  claim longhand(after) == longhand(before) + [row_of(after.steps, after.cues[before.cues.size])]
-
-  prove every cue in before.cues { row_of(after.steps, cue) == row_of(before.steps, cue) } by {
-    prove after.steps[..cue.step] == before.steps[..cue.step]
-  }
-}
-
-proof fn numbers_rise(steps: [Step], a: Int, b: Int) {
-  require 0 <= a < steps.size, 0 <= b < steps.size
-  claim if a < b and not steps[a].pose.has_sides {
-    count_without_sides(steps[..a]) < count_without_sides(steps[..b])
-  }
 }
 
 spec fn keeps_poses(before: Draft, after: Draft) -> Bool {
@@ -125,7 +100,6 @@ proof fn words_keep_poses(start: Draft, words: [Text], at: Int, pose_list: PoseL
   decreases words.size - at
 
   if at < words.size {
-    one_more_word(start, words, at, pose_list)
     word_keeps_poses(after_words(start, words[..at], pose_list), words[at], pose_list)
     words_keep_poses(start, words, at + 1, pose_list)
   }
@@ -137,7 +111,6 @@ proof fn lines_keep_poses(lines: [Line], at: Int, pose_list: PoseList) {
   decreases lines.size - at
 
   if at < lines.size {
-    prove lines[..at + 1][..at] == lines[..at]
     words_keep_poses(
       after_lines(lines[..at], pose_list),
       source.words(lines[at].text),

@@ -177,8 +177,6 @@ proof fn same_shares(class: Sequence, holds: [Hold], choice: [Int], distance: In
   spec lows = class.steps.map(step => step.limits.shortest)
   spec highs = class.steps.map(step => step.limits.longest)
   same_total(class, holds, choice)
-  same_total(class, holds, lows)
-  same_total(class, holds, highs)
   fitting.taken_is_sum(holds, lows, hold => hold.uses * hold.limits.shortest)
   fitting.taken_is_sum(holds, highs, hold => hold.uses * hold.limits.longest)
 }
