@@ -97,6 +97,11 @@ fn report(code: u8, message: Str) -> u8 {
 }
 
 fn main() -> u8 {
+  // Once the options are read, the code is just what print_sheet gave, or that of a mistake.
+  claim if result <= 1 {
+    (last print_sheet(_) returned code and result == code) or cli.report called
+  }
+
   options = cli.read<Options>("cues") catch e { return cli.report(e) }
   print_sheet(options) catch e { report(exit_bad_input, e.message) }
 }
