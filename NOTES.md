@@ -9,24 +9,24 @@
   both do.
 - The spec doesn't say what happens if the holds can't stretch far enough. Here the class ends
   early, and the sheet says by how much.
+- The spec gives no largest class. Here one is refused if it would need more than half of the
+  computer's memory, so the limit differs between computers.
 
 ## Rules that must always hold
 1. Every pose that I planned is on the sheet, in my order, even if the class runs over.
-2. The other side swaps every left and right, and holds each pose for just as many breaths.
+2. The other side that `~` adds swaps every left and right, and holds each pose for just as many
+   breaths.
 3. Every hold is a whole number of breaths within my limits.
 4. If my class can fit, it doesn't run over, and it ends as near to the end as my limits allow.
 5. If it can't fit, I'm told by how much, and no hold is longer than it has to be.
 6. Each pose starts when the one before it ends.
 7. Every abrupt transition is marked, and no other is.
 8. My holds stretch in proportion to their ranges, as far as filling the class allows.
+9. Each printed row has its pose's start, name, side, breaths and mark.
 
 ## Other rules
-- A pose with sides that's written more than once with the same limits gets one count everywhere,
-  so `W2 R 3-8, W2 L 3-8` is as even as `W2 R 3-8 ~`. A pose without sides is fitted afresh each
-  time that it's written.
-- A hold's share is what it would get if every hold stretched by the same fraction of its range. Each
-  gets its share rounded down or up, unless no such counts fill the class as well. Then the hold that's
-  furthest from its share is kept as near as it can be, counting in whole breaths.
+- A pose without sides is fitted afresh each time that it's written.
+- A hold's share may be rounded down or up, and not always to the nearer whole breath.
 - An abbreviation is one word, and can't be `L`, `R`, a breath count or a repeat such as `x2`.
 - `~` is refused after a passage with no sides, and straight after another `~`, since both are
   nearly always slips. Empty brackets, `x0`, a hold of 0 and a class with no poses are refused too.

@@ -60,31 +60,52 @@ An adjustable hold gets one count for both sides and all its rounds. If you writ
 than once, those with the same limits share a count, and those with different limits are fitted
 separately. So `W2 R 3-8, W2 L 3-8` is always even, but `W2 R 3-8, W2 L 3-9` may not be.
 
-The class is made as full as it
-can be without running over, and as far as that allows, the holds stretch in proportion to their
-ranges. The sheet's last line gives any time that's spare. If the class can't fit, the whole sheet is
-still printed, with every hold at its shortest, and the last line gives the overrun.
+The class is made as full as it can be without running over, and as far as that allows, the holds
+stretch in proportion to their ranges. The sheet's last line gives any time that's spare. If the class
+can't fit, the whole sheet is still printed, with every hold at its shortest, and the last line gives
+the overrun.
 
 The exit code is 0 if the class fits, 1 for an overrun, 2 for a mistake in a file or an option, and 3
 if the sheet couldn't be written.
 
-Only memory limits a class's size. A million poses take up to 410 MB, and a million spare breaths to
+Only memory limits a class's size. A million poses take about 400 MB, and a million spare breaths to
 share out take up to 40 MB. If the marks or the length would need more than half of the computer's
 memory, the class is refused as a mistake. Should memory run out anyway, as it can with a gigantic
 file or pose name, the exit code is 102. A code of 101 means a bug in this program.
 
 ## What's proved, and what's tested
 These are proved, for every class that gets a sheet:
-- The other side has the same poses in the same order, with every left and right swapped. A repeat
-  adds just the rounds that were asked for.
+- Every pose that you wrote becomes a cue, in your order, with the side and the limits that you wrote,
+  or else its usual hold. The only other cues are those that your marks add.
+- A mark takes the whole of the pose or the bracket before it, with any earlier marks on that. `~`
+  adds the same poses in the same order, with every left and right swapped. A repeat adds just the
+  rounds that were asked for.
 - Timing drops no pose and changes no order, even in an overrun.
-- Every hold is whole breaths within its limits, and is the same on both sides and in every round.
+- Every hold is whole breaths within its limits. A pose that you wrote once has one count, in every
+  round and on the side that `~` adds. Two that you wrote separately share a count if they're the same
+  sided pose with the same limits, and otherwise each has its own.
 - If any such counts would fit the class, it doesn't run over, and no others would fill it better.
-  Otherwise the overrun is the smallest possible. (Here a sided pose that's written twice with the
-  same limits counts as one hold.)
+  Otherwise the overrun is the smallest possible.
+- If any counts that are as full would keep every hold less than 1 breath from its share, these do
+  too. The same goes for 2 breaths, 3 and so on. A hold's share is what it would get if every hold
+  stretched by the same fraction of its range.
 - Each pose starts when the one before it ends.
 - Every move straight between standing and the floor is marked, and no other is.
+- The sheet has one row for each cue, with its start, name, side, breaths, limits and mark. The last
+  line gives the size of any overrun or spare time.
+- The sheet that's printed is for the class that was read, with your `--minutes` and `--breath`.
+- Once the options are accepted, a run that ends with 0 has written the sheet of a class that fits,
+  and one that ends with 1 has written the sheet of a class that runs over.
 
-Reading the two files, including which passage a mark applies to and which holds count as one, is
-only tested. So are how evenly the holds stretch, the printed text and the exit codes. Freedom from
-crashes isn't proved: indexes and arithmetic are checked as the program runs.
+The proofs begin at the class's words and the parsed pose list, and end at the cells of the table.
+src/shorthand_meaning.stet says what they take each word to mean. These are only tested:
+- Splitting a file into lines and words, telling a hold or a repeat from an abbreviation, reading the
+  pose list and finding a pose in it.
+- That a correct class is accepted, that a mistake is refused, and the messages and other exit codes.
+- Lining the cells up in columns, the headings, and the rest of the last line's wording. Whole sheets
+  for drawn classes are compared with a plain model, in src/model.tests.
+- That a class which is too large for memory is refused in time. The sizes behind that are measured.
+
+Freedom from crashes isn't proved: indexes and arithmetic are checked as the program runs, and so is
+each step of the search for a fit. Nor is it proved that a run ends. Fitting takes time in proportion
+to the adjustable holds times the spare breaths.
