@@ -101,6 +101,16 @@ test "bad input names its file, and prints no sheet" with scenarios {
   })
 }
 
+test "the other side is never cued with a name that's for the first" with scenarios {
+  list = "LUNGE | Lunge, right foot forward | between | sided"
+  scenarios.run(main, autostart: false, files: [("poses", list.bytes)], () => {
+    expect run_command("poses - -m 1", input: "LUNGE R 6 ~") == refusal(
+      `standard input: line 1: ~ can't swap the side in the name "Lunge, right foot forward": `
+        + "take it out of the name, and use R or L on a sided pose"
+    )
+  })
+}
+
 test "a wrong option is refused" with scenarios {
   with_tool(() => {
     run = run_command("poses class {each("", "-m 0", "-m 1.5", "-m 1 -b 0", "-m 1 extra")}")
