@@ -115,6 +115,40 @@ test "any nesting of marks matches the class written in longhand" (passage: Pass
   expect expanded(as_shorthand(passage)) == in_longhand(passage)
 }
 
+table NamePart | written: Str  | on_other_side: Str {
+  lunge        | "Lunge"       | "Lunge"
+  right        | "Right"       | "Left"
+  left         | "LEFT"        | "RIGHT"
+  upright      | "upright"     | "upright"
+  cleft        | "Cleft"       | "Cleft"
+  side_angle   | "Side Angle"  | "Side Angle"
+  right_angle  | "Right Angle" | "Right Angle"
+}
+
+test "a mirrored name is true of the other side, or else the ~ is refused" (
+  first: NamePart,
+  rest: List<NamePart>,
+  has_sides: Bool,
+) {
+  parts = [first] + rest.first_items(2)
+  gap = each(" ", "-", ", ", " (", "\u{a0}")
+  name = parts.map(piece => piece.written).join(gap)
+  other_name = parts.map(piece => piece.on_other_side).join(gap)
+  (sided, pose) = if has_sides { ("sided", "P R") } else { ("", "P") }
+  list = poses.parse("{pose_text}\nP | {name} | floor | {sided} | 1")
+
+  for class in ["({pose} TRI R) ~", "(TRI R ({pose} TAD) x2) ~"] {
+    if name == other_name {
+      expect expand(class, list).steps.any(step => step.pose.name == name)
+    } else {
+      expect expand(class, list) fails Mistake { line: 1, .. }
+    }
+  }
+
+  // Outside the mirrored passage, any name will do.
+  expect expand("{pose} TRI R ~ {pose} x2", list).cues.size == 5
+}
+
 test "no jumble of words crashes the reader" (picks: [u8; 12]) {
   vocabulary = ["TAD", "TRI", "TRI R", "L", "3", "2-4", "(", ")", "~", "x2", "\n", "#", "é"]
   _ = expanded(picks.map(pick => vocabulary[pick % vocabulary.size]).join(" "))
