@@ -9,6 +9,9 @@
   both do.
 - The spec doesn't say what happens if the holds can't stretch far enough. Here the class ends
   early, and the sheet says by how much.
+- The spec swaps every left and right, but doesn't say whether that includes a pose's name. Here `~`
+  refuses a name with either word. It could rewrite the name instead. A side that's written another
+  way, such as "Lunge (R)" or in another language, isn't noticed.
 - The spec gives no largest class. Here one is refused if it would need more than half of the
   computer's memory, so the limit differs between computers.
 

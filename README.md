@@ -40,7 +40,10 @@ and a right, and its usual hold if it has one.
     SAV | Savasana     | floor
 
 Going straight from a `standing` pose to a `floor` pose, or back, is marked as abrupt. A move into or
-out of a `between` pose never is. Keep left and right out of the names, which are printed as they are.
+out of a `between` pose never is.
+
+Names are printed as they are, so `~` refuses to mirror a pose whose name has the word "left" or
+"right". "Right Angle" is fine.
 
 ## The shorthand
 | Write | For |

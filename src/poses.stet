@@ -9,6 +9,17 @@ pub type Level = standing | between | floor
 
 pub data Pose { name: Text, level: Level, has_sides: Bool = false, usual_hold: Limits? = none }
 
+// Whether the name has the word left or right, other than in a right angle.
+pub fn Pose.has_side_in_name(self) -> Bool {
+  name = @name.lower_ascii()
+  words = unicode.split_where(name, c => not unicode.is_letter(c)).filter(word => word != "")
+  for at, word in words {
+    if word == "left" or (word == "right" and words.get(at + 1) != "angle") { return true }
+  }
+
+  false
+}
+
 pub type PoseList { by_abbreviation: Map<Text, Pose> }
 
 // Capitals don't matter in an abbreviation.

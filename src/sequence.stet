@@ -21,7 +21,9 @@ pub type Sequence { pub readonly steps: List<Step> = [], pub readonly cues: List
 
 pub fn Sequence.new() -> Sequence { Sequence {} }
 
-pub fn Sequence.level_at(self, at: Size) -> Level { @steps[@cues[at].step].pose.level }
+pub fn Sequence.pose_of(self, cue: Cue) -> read Pose { @steps[cue.step].pose }
+
+pub fn Sequence.level_at(self, at: Size) -> Level { @pose_of(@cues[at]).level }
 
 // A pose with sides joins an earlier step that has the same limits, so that its sides stay even
 // when the teacher writes them both out.

@@ -127,6 +127,17 @@ fn Expander.mirror(edit self, first_cue: Size, line: Line) {
     fail line.mistake("~ follows nothing that has a side: put ( ) around the whole passage")
   }
 
+  // A name is printed as it is, so one that says a side would be wrong on the other.
+  for cue in @sequence.cues[first_cue..] {
+    pose = @sequence.pose_of(cue)
+    if pose.has_side_in_name() {
+      fail line.mistake(
+        "~ can't swap the side in the name \"{pose.name}\": "
+          + "take it out of the name, and use R or L on a sided pose"
+      )
+    }
+  }
+
   if not @has_room_for(first_cue, 2) { fail line.mistake("\"~\": that's too many poses to count") }
   @sequence.mirror(first_cue)
 }
