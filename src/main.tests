@@ -83,6 +83,16 @@ test "spare time is reported, and isn't a failure" with scenarios {
   })
 }
 
+test "time that's spare to keep counts the same isn't blamed on the limits" with scenarios {
+  with_tool(() => {
+    reason = "class spare, so that repeated poses keep the same count.\n"
+    expect run_command("poses - -m 3", input: "DD 1-2 x20").stdout
+      .ends_with("Leaves 1:20 of the 3:00 {reason}")
+    expect run_command("poses - -m 2", input: "W2 R 3-8 ~, DD 2, W2 R 3-8 ~").stdout
+      .ends_with("Leaves 0:10 of the 2:00 {reason}")
+  })
+}
+
 fn refusal(message: Str) -> CommandResult {
   CommandResult { exit_code: 2, stderr: "cues: {message}\n" }
 }
