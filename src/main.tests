@@ -174,6 +174,12 @@ test "a drawn class's whole sheet matches a plain model" (
 
   list = model.pose_list()
   scenarios.run(main, autostart: false, files: [("poses", list.bytes)], () => {
-    expect run_command("poses - -m {minutes} -b {breath}", input: class.shorthand) == expected
+    run = run_command("poses - -m {minutes} -b {breath}", input: class.shorthand)
+    expect run == expected
+
+    // By their limits alone, the rows can take any total from the shortest to the longest.
+    if run.stdout.contains("No holds within your limits") {
+      expect breaths.sum() == min(longest, minutes * 60 / breath)
+    }
   })
 }
