@@ -9,6 +9,10 @@
   both do.
 - The spec doesn't say what happens if the holds can't stretch far enough. Here the class ends
   early, and the sheet says by how much.
+- The spec only asks for the same counts in a mirrored passage. Here all the rounds of a repeat share
+  a count too, and so does a sided pose wherever it has the same limits. That can leave time spare:
+  `DD 1-2 x20` leaves 1:20 of 3 minutes, and `W2 R 3-8 ~, DD 2, W2 R 3-8 ~` leaves 0:10 of 2.
+  Fitting each round or passage separately would fill both, less evenly.
 - The spec swaps every left and right, but doesn't say whether that includes a pose's name. Here `~`
   refuses a name with either word. It could rewrite the name instead. A side that's written another
   way, such as "Lunge (R)" or in another language, isn't noticed.
@@ -20,7 +24,8 @@
 2. The other side that `~` adds swaps every left and right, and holds each pose for just as many
    breaths.
 3. Every hold is a whole number of breaths within my limits.
-4. If my class can fit, it doesn't run over, and it ends as near to the end as my limits allow.
+4. If my class can fit, it doesn't run over, and it ends as near to the end as my limits and the
+   shared counts allow. The reason that I'm given for any spare time is true.
 5. If it can't fit, I'm told by how much, and no hold is longer than it has to be.
 6. Each pose starts when the one before it ends.
 7. Every abrupt transition is marked, and no other is.

@@ -88,7 +88,7 @@ fn print_sheet(options: Options) -> u8 {
   }
 
   // The sheet says this too, but it may have gone to a file or a printer.
-  if timed.outcome() is :over(_) { report(exit_overrun, sheet.summary(timed)) } else { 0 }
+  if timed.outcome() is :over(_) { report(exit_overrun, sheet.summary(class, timed)) } else { 0 }
 }
 
 fn report(code: u8, message: Str) -> u8 {

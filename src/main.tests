@@ -93,6 +93,13 @@ test "time that's spare to keep counts the same isn't blamed on the limits" with
   })
 }
 
+test "less than a breath of spare time is no hold's to take" with scenarios {
+  with_tool(() => {
+    expect run_command("poses - -m 1 -b 59", input: "DD 1-2").stdout
+      .ends_with("Leaves 0:01 of the 1:00 class spare. No holds within your limits come closer.\n")
+  })
+}
+
 fn refusal(message: Str) -> CommandResult {
   CommandResult { exit_code: 2, stderr: "cues: {message}\n" }
 }
@@ -169,7 +176,7 @@ test "a drawn class's whole sheet matches a plain model" (
   expected = CommandResult {
     exit_code: if is_over { 1 } else { 0 },
     stdout: model.sheet(rows, breaths, breath, minutes),
-    stderr: if is_over { "cues: {model.last_line(end, minutes)}" } else { "" },
+    stderr: if is_over { "cues: {model.last_line(rows, end, breath, minutes)}" } else { "" },
   }
 
   list = model.pose_list()

@@ -136,10 +136,13 @@ pub fn best_total(rows: [Row], budget: Int) -> Int {
 
 fn clock(seconds: Int) -> Text { "{seconds / 60}:{seconds % 60 / 10}{seconds % 10}" }
 
-pub fn last_line(end: Int, minutes: Int) -> Text {
+pub fn last_line(rows: [Row], end: Int, breath: Int, minutes: Int) -> Text {
   spare = minutes * 60 - end
+  end_by_limits_alone = min(rows.sum(row => row.hold.longest), minutes * 60 / breath) * breath
   if spare == 0 {
     "Fills the {minutes}:00 class exactly.\n"
+  } else if end < end_by_limits_alone {
+    "Leaves {clock(spare)} of the {minutes}:00 class spare, so that repeated poses keep the same count.\n"
   } else if spare > 0 {
     "Leaves {clock(spare)} of the {minutes}:00 class spare. No holds within your limits come closer.\n"
   } else {
@@ -161,7 +164,7 @@ pub fn sheet(rows: [Row], breaths: [Int], breath: Int, minutes: Int) -> Text {
   }
 
   cells.push([clock(time), "End", "", "", "", ""])
-  "{in_columns(cells)}\n{last_line(time, minutes)}"
+  "{in_columns(cells)}\n{last_line(rows, time, breath, minutes)}"
 }
 
 // The start and the breaths are aligned to the right.

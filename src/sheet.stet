@@ -8,9 +8,9 @@ const alignments: List<unicode.Align> = [:right, :left, :left, :right]
 pub fn render(class: Sequence, timed: Timetable) -> Text {
   // All the rows are printed, and the summary is the last line.
   claim result.starts_with(unicode.format_table(rows_of(class, timed), alignments))
-  claim result.bytes.ends_with("\n" + summary(timed) + "\n")
+  claim result.bytes.ends_with("\n" + summary(class, timed) + "\n")
 
-  "{unicode.format_table(rows_of(class, timed), alignments)}\n{summary(timed)}\n"
+  "{unicode.format_table(rows_of(class, timed), alignments)}\n{summary(class, timed)}\n"
 }
 
 fn rows_of(class: Sequence, timed: Timetable) -> List<List<Text>> {
@@ -65,7 +65,7 @@ fn row(entry: Entry, step: Step) -> List<Text> {
   [clock(entry.start), step.pose.name, side, "{entry.breaths}", range, mark]
 }
 
-pub fn summary(timed: Timetable) -> Text {
+pub fn summary(class: Sequence, timed: Timetable) -> Text {
   // An overrun is always reported, with its size, and so is spare time.
   claim if timed.end > timed.length {
     result.bytes.starts_with("OVERRUN: " + as_clock(timed.end - timed.length) + " ")
@@ -75,14 +75,20 @@ pub fn summary(timed: Timetable) -> Text {
     result.starts_with("Fills ")
   }
 
-  class = "the {clock(timed.length)} class"
+  the_class = "the {clock(timed.length)} class"
   match timed.outcome() {
-    :exact => "Fills {class} exactly."
+    :exact => "Fills {the_class} exactly."
+    :early(seconds) if seconds >= timed.breath and not are_all_longest(class, timed.entries) =>
+      "Leaves {clock(seconds)} of {the_class} spare, so that repeated poses keep the same count."
     :early(seconds) =>
-      "Leaves {clock(seconds)} of {class} spare. No holds within your limits come closer."
+      "Leaves {clock(seconds)} of {the_class} spare. No holds within your limits come closer."
     :over(seconds) =>
-      "OVERRUN: {clock(seconds)} longer than {class}, with every hold at its shortest."
+      "OVERRUN: {clock(seconds)} longer than {the_class}, with every hold at its shortest."
   }
+}
+
+fn are_all_longest(class: Sequence, entries: [Entry]) -> Bool {
+  entries.all(entry => entry.breaths == class.steps[entry.cue.step].limits.longest)
 }
 
 // Minutes go on past 59, as they do when people speak of a 75-minute class.

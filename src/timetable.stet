@@ -23,7 +23,7 @@ table abrupt_move(before: Level, after: Level) -> Abrupt? {
 pub data Entry { cue: Cue, start: Int, breaths: Breaths, abrupt: Abrupt? }
 
 // `end` is when the last pose ends, and `length` is when the class is meant to.
-pub data Timetable { entries: List<Entry>, end: Int, length: Size }
+pub data Timetable { entries: List<Entry>, end: Int, length: Size, breath: BreathSeconds }
 
 pub type Outcome = exact | early(seconds: Int) | over(seconds: Int)
 
@@ -39,6 +39,7 @@ pub fn plan(class: Sequence, length: Size, breath: BreathSeconds) -> Timetable {
       and runs_back_to_back(result.entries, breath, result.end)
       and marks_abrupt_moves(class, result.entries)
       and result.length == length
+      and result.breath == breath
   }
 
   // If any choice of breaths would fit, the class doesn't run over, and it's at least as full.
@@ -82,7 +83,7 @@ pub fn plan(class: Sequence, length: Size, breath: BreathSeconds) -> Timetable {
   }
 
   prove follows(entries, chosen)
-  Timetable { entries, end: clock, length }
+  Timetable { entries, end: clock, length, breath }
 }
 
 // The memory that `plan` needs for fitting grows with this.
