@@ -64,6 +64,19 @@ expect_sheet 0 1 \
   echo 'TAD 1-100000000000' > class
   expect_sheet 0 1 'Fills the 200000:00 class exactly.' --minutes 200000
   expect_refusal "$too_many_breaths" --minutes 250000
+
+  # Poses that are written out count too, and so does the text itself.
+  awk 'BEGIN { print "TAD 1 x200000"; for (n = 0; n < 120000; n++) printf "SAV 1 " }' > class
+  expect_refusal "line 2: \"SAV\": that's too many poses to count" --minutes 5
+  awk 'BEGIN { for (n = 0; n < 3000000; n++) printf "(" }' > class
+  expect_refusal "this is too large for this computer's memory" --minutes 5
+
+  # One long name makes every row as wide.
+  awk 'BEGIN { printf "LONG | "; for (n = 0; n < 1000; n++) printf "a"; print " | floor" }' >> poses
+  echo 'LONG 1, TAD 1 x200000' > class
+  expect_refusal "line 1: \"x200000\": that's too many poses to count" --minutes 5
+  echo 'LONG 1, TAD 1 x11999' > class
+  expect_sheet 0 12000 'Fills the 1000:00 class exactly.' --minutes 1000
 )
 
 # A sheet that can't be written isn't a success.
