@@ -1,6 +1,7 @@
 // cues POSES CLASS --minutes N [--breath SECONDS]
 import cli
 import io
+import system
 import ./capacity
 import ./poses
 import ./sheet
@@ -58,6 +59,9 @@ fn print_sheet(options: Options) -> u8 {
   claim before io.write_stdout(output) {
     last sheet.render(_, _) returned text and output == text.bytes
   }
+
+  // No input is read without a limit on its size.
+  claim before io.Reader.read_all(_, max_bytes) { max_bytes < system.no_limit }
 
   // The code is only 0 or 1 once the sheet is written, and then it's 1 just for an overrun.
   claim if succeeds and result != 3 {

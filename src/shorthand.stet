@@ -11,6 +11,7 @@ pub fn expand(text: Str, pose_list: PoseList, max_cues: Size = Size.largest()) -
   // The cues are just the poses that were written, in order, each with its own side and limits, and
   // with what each mark adds.
   claim if succeeds { longhand(result) == meaning(source.lines(text), pose_list) }
+  claim if succeeds { result.cues.size <= max_cues }
 
   lines = source.lines(text)
   var expander = Expander { max_cues }
