@@ -16,8 +16,8 @@
 - The spec swaps every left and right, but doesn't say whether that includes a pose's name. Here `~`
   refuses a name with either word. It could rewrite the name instead. A side that's written another
   way, such as "Lunge (R)" or in another language, isn't noticed.
-- The spec gives no largest class. Here one is refused if it would need more than half of the
-  computer's memory, so the limit differs between computers.
+- The spec gives no largest class. Here one is refused if either file, its poses or its length could
+  need more than half of the computer's memory, so the limit differs between computers.
 
 ## Rules that must always hold
 1. Every pose that I planned is on the sheet, in my order, even if the class runs over.

@@ -71,10 +71,11 @@ whole sheet is still printed, with every hold at its shortest, and the last line
 The exit code is 0 if the class fits, 1 for an overrun, 2 for a mistake in a file or an option, and 3
 if the sheet couldn't be written.
 
-Only memory limits a class's size. A million poses take about 400 MB, and a million spare breaths to
-share out take up to 40 MB. If the marks or the length would need more than half of the computer's
-memory, the class is refused as a mistake. Should memory run out anyway, as it can with a gigantic
-file or pose name, the exit code is 102. A code of 101 means a bug in this program.
+Only memory limits a class's size. A million poses take about 500 MB, or more if a name is long, and a
+million spare breaths to share out take up to 40 MB. If a file, the poses or the length could need
+more than half of the computer's memory, the class is refused as a mistake. Should memory run out
+anyway, the exit code is 102, unless the system kills the program first. A code of 101 means a bug in
+this program.
 
 ## What's proved, and what's tested
 These are proved, for every class that gets a sheet:

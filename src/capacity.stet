@@ -1,15 +1,25 @@
-// How large a class this computer can work out. One slip in a number can ask for any amount of
-// memory, so the two things that grow with a number are checked before they're allocated.
+// How large a class this computer can work out. One slip in a number or a file's name can ask for
+// any amount of memory, so each thing that grows is checked before it's allocated.
 import runtime
 
-pub data Capacity { cues: Size, breaths_to_share: Size }
+pub type Capacity { bytes: Size }
 
 // These were measured on the built program, and rounded up.
-const bytes_per_cue = 450
+const bytes_per_file_byte = 100
+const bytes_per_cue = 480
+const bytes_per_name_byte = 7
 const bytes_per_breath_to_share = 48
 
 // Half of the memory is left for everything else on the computer.
 pub fn of_this_computer() -> Capacity {
-  bytes = min(runtime.read(:memory_limit) else Size.largest(), Size.largest()) / 2
-  Capacity { cues: bytes / bytes_per_cue, breaths_to_share: bytes / bytes_per_breath_to_share }
+  Capacity { bytes: min(runtime.read(:memory_limit) else Size.largest(), Size.largest()) / 2 }
 }
+
+pub fn Capacity.file_bytes(self) -> Size { @bytes / bytes_per_file_byte }
+
+// Every row of the sheet can be as wide as the longest name.
+pub fn Capacity.cues(self, longest_name: Size) -> Size {
+  @bytes / (bytes_per_cue + bytes_per_name_byte * longest_name)
+}
+
+pub fn Capacity.breaths_to_share(self) -> Size { @bytes / bytes_per_breath_to_share }

@@ -32,8 +32,17 @@ const exit_output_lost: u8 = 3
 data BadInput { message: Text }
 
 // Reads standard input if there's no path. `name` is what messages call the file.
-fn parse_file<T: Owned>(path: Path?, name: Str, parse: fn(Str) -> T fails Mistake) -> T {
-  bytes = io.reader_or_stdin(path).read_all() catch e {
+fn parse_file<T: Owned>(
+  path: Path?,
+  name: Str,
+  max_bytes: Size,
+  parse: fn(Str) -> T fails Mistake,
+) -> T {
+  bytes = io.reader_or_stdin(path).read_all(max_bytes) catch e {
+    if e.reason is :too_large {
+      fail BadInput { message: "{name}: this is too large for this computer's memory" }
+    }
+
     fail BadInput { message: "{name}: {e.reason}" }
   }
 
@@ -70,14 +79,21 @@ fn print_sheet(options: Options) -> u8 {
       and result == if plan.end > plan.length { 1 } else { 0 }
   }
 
-  pose_list = parse_file(options.poses.path(), "{options.poses}", text => poses.parse(text))
-  name = if options.class.file() is some(file) { "{file}" } else { "standard input" }
   most = capacity.of_this_computer()
-  class =
-    parse_file(options.class.path(), name, text => shorthand.expand(text, pose_list, most.cues))
+  pose_list = parse_file(
+    options.poses.path(),
+    "{options.poses}",
+    most.file_bytes(),
+    text => poses.parse(text),
+  )
+  name = if options.class.file() is some(file) { "{file}" } else { "standard input" }
+  class = parse_file(options.class.path(), name, most.file_bytes(), text => {
+    shorthand.expand(text, pose_list, most.cues(pose_list.longest_name_size()))
+  })
+
   if class.cues.is_empty() { fail BadInput { message: "{name}: the class has no poses" } }
   length = options.minutes * 60
-  if timetable.breaths_to_share(class, length, options.breath) > most.breaths_to_share {
+  if timetable.breaths_to_share(class, length, options.breath) > most.breaths_to_share() {
     fail BadInput {
       message: "{name}: too many breaths to share out in this computer's memory: check --minutes",
     }

@@ -27,6 +27,10 @@ pub fn PoseList.find(self, abbreviation: Str) -> read Pose? {
   @by_abbreviation.get(unicode.name_key(abbreviation))
 }
 
+pub fn PoseList.longest_name_size(self) -> Size {
+  @by_abbreviation.map((_, pose) => pose.name.size).max() else 0
+}
+
 pub fn parse(text: Str) -> PoseList {
   var by_abbreviation = Map<Text, Pose>()
   for line in source.lines(text) {

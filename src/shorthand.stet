@@ -6,7 +6,7 @@ import ./poses { Pose, PoseList }
 import ./sequence { Cue, Sequence, Step }
 import ./source { Line, Mistake, Side }
 
-// A mark is refused if it would take the class past `max_cues`.
+// A pose or a mark is refused if it would take the class past `max_cues`.
 pub fn expand(text: Str, pose_list: PoseList, max_cues: Size = Size.largest()) -> Sequence {
   // The cues are just the poses that were written, in order, each with its own side and limits, and
   // with what each mark adds.
@@ -18,6 +18,7 @@ pub fn expand(text: Str, pose_list: PoseList, max_cues: Size = Size.largest()) -
   for at, line in lines {
     // The cues and the open brackets are what the lines so far mean.
     invariant expander.agrees_with(after_lines(lines[..at], pose_list))
+    invariant expander.max_cues == max_cues and expander.sequence.cues.size <= max_cues
 
     expander.add_line(line, pose_list, proof_only(lines[..at]))
   }
@@ -39,7 +40,8 @@ type Expander {
 
 fn Expander.add_line(edit self, line: Line, pose_list: PoseList, earlier: ProofOnly<List<Line>>) {
   spec start = after_lines(earlier, pose_list)
-  proved require @agrees_with(start)
+  proved require @agrees_with(start) and @sequence.cues.size <= @max_cues
+  claim if succeeds { @sequence.cues.size <= @max_cues }
   claim if succeeds {
     @agrees_with(after_words(start, source.words(line.text), pose_list))
   }
@@ -52,6 +54,7 @@ fn Expander.add_line(edit self, line: Line, pose_list: PoseList, earlier: ProofO
   var passage: Size? = none
   while words.get(at) is some(word) {
     invariant 0 <= at <= words.size and @agrees_with(after_words(start, words[..at], pose_list))
+    invariant @sequence.cues.size <= @max_cues
     invariant if passage is some(first) {
       first + after_words(start, words[..at], pose_list).passage.size == @sequence.cues.size
     }
@@ -91,6 +94,10 @@ fn stray_mark(word: Str, line: Line) -> Mistake {
   line.mistake("\"{word}\" has to follow a pose or a ) on the same line")
 }
 
+fn too_many_poses(word: Str, line: Line) -> Mistake {
+  line.mistake("\"{word}\": that's too many poses to count")
+}
+
 // Returns the bracket's first cue.
 fn Expander.close_bracket(edit self, line: Line) -> Size {
   bracket = @open_brackets.pop() else fail line.mistake("this ) has no ( before it")
@@ -100,13 +107,14 @@ fn Expander.close_bracket(edit self, line: Line) -> Size {
 
 fn Expander.repeat(edit self, first_cue: Size, digits: Str, line: Line) {
   spec rows = longhand(old @sequence)
+  claim if succeeds { @sequence.cues.size <= @max_cues }
   claim @open_brackets == old @open_brackets and @sequence.steps == old @sequence.steps
   claim if succeeds {
     parsed_int(digits) is some(rounds)
       and longhand(@sequence) == rows[..first_cue] + in_rounds(rows[first_cue..], rounds)
   }
 
-  too_many = line.mistake("\"x{digits}\": that's too many poses to count")
+  too_many = too_many_poses("x{digits}", line)
   not_rounds = line.mistake("\"x{digits}\": expected 1 or more whole rounds, such as x3")
   if not digits.bytes.all(byte => byte.is_digit()) { fail not_rounds }
   number = digits.to_int() else fail too_many
@@ -118,6 +126,7 @@ fn Expander.repeat(edit self, first_cue: Size, digits: Str, line: Line) {
 
 fn Expander.mirror(edit self, first_cue: Size, line: Line) {
   spec rows = longhand(old @sequence)
+  claim if succeeds { @sequence.cues.size <= @max_cues }
   claim @open_brackets == old @open_brackets and @sequence.steps == old @sequence.steps
   claim if succeeds {
     longhand(@sequence) == rows + rows[first_cue..].map(on_other_side)
@@ -139,7 +148,7 @@ fn Expander.mirror(edit self, first_cue: Size, line: Line) {
     }
   }
 
-  if not @has_room_for(first_cue, 2) { fail line.mistake("\"~\": that's too many poses to count") }
+  if not @has_room_for(first_cue, 2) { fail too_many_poses("~", line) }
   @sequence.mirror(first_cue)
 }
 
@@ -163,6 +172,7 @@ fn Expander.add_pose(
   pose_list: PoseList,
 ) {
   spec earlier = count_without_sides((old @sequence).steps)
+  claim if succeeds { @sequence.cues.size <= @max_cues }
   claim @open_brackets == old @open_brackets
   claim if succeeds {
     pose_list.find(abbreviation) is some(pose)
@@ -197,5 +207,6 @@ fn Expander.add_pose(
   limits = hold
     else pose.usual_hold
     else fail line.mistake("{abbreviation} needs a breath count, here or in the pose list")
+  if @sequence.cues.size >= @max_cues { fail too_many_poses(abbreviation, line) }
   @sequence.add(Step { pose, limits }, side)
 }

@@ -76,6 +76,11 @@ test "a mark is refused on its line, only if the class would be too large" {
   expect expanded("TAD\n(TRI R, TAD) ~", max_cues: 4) == `2: "~": that's too many poses to count`
 }
 
+test "a pose that's written out is refused only if it's one too many" {
+  expect expanded("TAD x2\nDD 1", max_cues: 3) == "Mountain 2, Mountain 2, Dog 1"
+  expect expanded("TAD x2\nDD 1", max_cues: 2) == `2: "DD": that's too many poses to count`
+}
+
 expect expanded("(".repeat(50_000) + "TAD" + ")".repeat(50_000)) == "Mountain 2"
 
 type Passage =
