@@ -53,6 +53,18 @@ fn parse_file<T: Owned>(
 }
 
 fn print_sheet(options: Options) -> u8 {
+  // All that's read is parsed, unchanged, and the class uses the pose list that was read.
+  claim before poses.parse(text) {
+    last io.Reader.read_all(_, _) returned bytes and text.bytes == bytes
+  }
+
+  claim before shorthand.expand(text, pose_list, _) {
+    last io.Reader.read_all(_, _) returned bytes
+      and text.bytes == bytes
+      and last poses.parse(_) returned parsed
+      and parsed == pose_list
+  }
+
   // The sheet is for the class that was read, timed by the options that were given.
   claim before sheet.render(class, _) {
     last shorthand.expand(_, _, _) returned expanded and expanded == class
@@ -68,6 +80,10 @@ fn print_sheet(options: Options) -> u8 {
   claim before io.write_stdout(output) {
     last sheet.render(_, _) returned text and output == text.bytes
   }
+
+  // Nothing else is printed.
+  claim io.write_stdout.calls.size <= 1
+  claim never uses Stdout except [io.write_stdout]
 
   // No input is read without a limit on its size.
   claim before io.Reader.read_all(_, max_bytes) { max_bytes < system.no_limit }
@@ -117,9 +133,11 @@ fn report(code: u8, message: Str) -> u8 {
 }
 
 fn main() -> u8 {
+  claim before print_sheet(options) { last cli.read<Options> returned given and given == options }
+
   // Once the options are read, the code is just what print_sheet gave, or that of a mistake.
   claim if result <= 1 {
-    (last print_sheet(_) returned code and result == code) or cli.report called
+    (last print_sheet(_) returned code and result == code) or cli.read<Options> failed
   }
 
   options = cli.read<Options>("cues") catch e { return cli.report(e) }

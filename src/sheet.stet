@@ -6,9 +6,9 @@ import ./timetable { Entry, Timetable }
 const alignments: List<unicode.Align> = [:right, :left, :left, :right]
 
 pub fn render(class: Sequence, timed: Timetable) -> Text {
-  // All the rows are printed, and the summary is the last line.
-  claim result.starts_with(unicode.format_table(rows_of(class, timed), alignments))
-  claim result.bytes.ends_with("\n" + summary(class, timed) + "\n")
+  // All the rows are printed, then the summary as the last line, and nothing else.
+  claim result.bytes
+    == unicode.format_table(rows_of(class, timed), alignments) + "\n" + summary(class, timed) + "\n"
 
   "{unicode.format_table(rows_of(class, timed), alignments)}\n{summary(class, timed)}\n"
 }
