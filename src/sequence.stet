@@ -48,7 +48,6 @@ pub fn Sequence.add(edit self, take step: Step, side: Side?) {
 }
 
 pub type Rounds = Int where it >= 1
-pub data TooManyCues {}
 
 // Does the cues from `first` on again, until they've been done `rounds` times in all.
 pub fn Sequence.repeat(edit self, first: Size, rounds: Rounds) {
@@ -56,14 +55,12 @@ pub fn Sequence.repeat(edit self, first: Size, rounds: Rounds) {
 
   // Each new cue is the same as the one a round before it.
   spec round_size = (old @cues).size - first
-  claim fails == (round_size * (rounds - 1) > Size.largest())
   claim @steps == old @steps and @cues.starts_with(old @cues)
-  claim if succeeds { @cues.size == first + round_size * rounds }
+  claim @cues.size == first + round_size * rounds
   claim every at in old @cues.size..@cues.size { @cues[at] == @cues[at - round_size] }
 
   passage = copy @cues[first..]
-  added = Size.of(i128(passage.size) * (rounds - 1)) else fail TooManyCues {}
-  @cues.reserve(added)
+  @cues.reserve(passage.size * (rounds - 1))
   for _ in 1..rounds {
     invariant every at in 0..round_size { @cues[@cues.size - round_size + at] == passage[at] }
 

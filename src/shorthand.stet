@@ -120,7 +120,7 @@ fn Expander.repeat(edit self, first_cue: Size, digits: Str, line: Line) {
   number = digits.to_int() else fail too_many
   rounds = sequence.Rounds.of(number) else fail not_rounds
   if not @has_room_for(first_cue, rounds) { fail too_many }
-  @sequence.repeat(first_cue, rounds) catch sequence.TooManyCues {} { fail too_many }
+  @sequence.repeat(first_cue, rounds)
   proof repeated(old @sequence, @sequence, first_cue, rounds)
 }
 
