@@ -143,6 +143,20 @@ test "output that can't be written is a failure" with scenarios {
   })
 }
 
+const example_poses: [u8] = embed "../examples/poses.txt"
+const example_class: [u8] = embed "../examples/morning.txt"
+
+// These files have every part of both formats, so they're good ones for stet to damage.
+test "the example class fills its 20 minutes" with scenarios {
+  files: [(Str, [u8])] = [("poses", example_poses), ("class", example_class)]
+  scenarios.run(main, autostart: false, files: files, () => {
+    run = run_command("poses class --minutes 20")
+    expect (run.exit_code, run.stderr) == (0, "")
+    expect ["left", "right", "abrupt"].map(word => run.stdout.count(word)) == [7, 7, 1]
+    expect run.stdout.ends_with("20:00  End\n\nFills the 20:00 class exactly.\n")
+  })
+}
+
 type Seconds = Int where 1 <= it <= 9
 type Percent = Int where 0 <= it <= 120
 
