@@ -13,6 +13,12 @@
   a count too, and so does a sided pose wherever it has the same limits. That can leave time spare:
   `DD 1-2 x20` leaves 1:20 of 3 minutes, and `W2 R 3-8 ~, DD 2, W2 R 3-8 ~` leaves 0:10 of 2.
   Fitting each round or passage separately would fill both, less evenly.
+- The spec doesn't say whether two sides that are written out by hand are a mirrored passage. Here
+  they only stay even if their limits are the same, so `W2 R 3-8, W2 L 3-9` can get 7 and 8. They
+  could share a count wherever their limits overlap.
+- The spec doesn't say how far back the mark reaches. Here it takes one pose or one bracket, so
+  `W2 R, TRI R ~` does W2 on the right only, with no warning. It could take the whole line, or the
+  sheet could point out a pose that's done on just one side.
 - The spec swaps every left and right, but doesn't say whether that includes a pose's name. Here `~`
   refuses a name with either word. It could rewrite the name instead. A side that's written another
   way, such as "Lunge (R)" or in another language, isn't noticed.
@@ -34,6 +40,8 @@
 
 ## Other rules
 - A pose without sides is fitted afresh each time that it's written.
+- Two lines of the pose list that differ only in their abbreviations are the same pose.
+- A fuller class always wins over a more even one, even if it's fuller by just one breath.
 - A hold's share may be rounded down or up, and not always to the nearer whole breath.
 - An abbreviation is one word, and can't be `L`, `R`, a breath count or a repeat such as `x2`.
 - `~` is refused after a passage with no sides, and straight after another `~`, since both are

@@ -82,7 +82,7 @@ These are proved, for every class that gets a sheet:
 - Every pose that you wrote becomes a cue, in your order, with the side and the limits that you wrote,
   or else its usual hold. The only other cues are those that your marks add.
 - A mark takes the whole of the pose or the bracket before it, with any earlier marks on that. `~`
-  adds the same poses in the same order, with every left and right swapped. A repeat adds just the
+  adds the same poses in the same order, with every `L` and `R` swapped. A repeat adds just the
   rounds that were asked for.
 - Timing drops no pose and changes no order, even in an overrun.
 - Every hold is whole breaths within its limits. A pose that you wrote once has one count, in every
@@ -97,7 +97,8 @@ These are proved, for every class that gets a sheet:
 - Every move straight between standing and the floor is marked, and no other is.
 - The sheet has one row for each cue, with its start, name, side, breaths, limits and mark. The last
   line gives the size of any overrun or spare time.
-- The sheet that's printed is for the class that was read, with your `--minutes` and `--breath`.
+- The sheet that's printed is for the whole of the class and the pose list that were read, with your
+  `--minutes` and `--breath`. It's printed once, with no lines added.
 - Once the options are accepted, a run that ends with 0 has written the sheet of a class that fits,
   and one that ends with 1 has written the sheet of a class that runs over.
 
@@ -105,11 +106,14 @@ The proofs begin at the class's words and the parsed pose list, and end at the c
 src/shorthand_meaning.stet says what they take each word to mean. These are only tested:
 - Splitting a file into lines and words, telling a hold or a repeat from an abbreviation, reading the
   pose list and finding a pose in it.
+- That the files which are read are the ones that you named.
 - That a correct class is accepted, that a mistake is refused, and the messages and other exit codes.
-- Lining the cells up in columns, the headings, and the rest of the last line's wording. Whole sheets
-  for drawn classes are compared with a plain model, in src/model.tests.
+  That includes refusing to mirror a name with "left" or "right" in it.
+- Lining the cells up in columns, the headings, and the rest of the last line's wording, such as why
+  time is spare. Whole sheets for drawn classes are compared with a plain model, in src/model.tests.
 - That a class which is too large for memory is refused in time. The sizes behind that are measured.
 
 Freedom from crashes isn't proved: indexes and arithmetic are checked as the program runs, and so is
 each step of the search for a fit. Nor is it proved that a run ends. Fitting takes time in proportion
-to the adjustable holds times the spare breaths.
+to the adjustable holds times the spare breaths. Reading can take time in proportion to the square of
+the poses that are written out, such as 10 seconds for 80,000.
