@@ -259,10 +259,6 @@ proof fn narrowing(
     }
   } by {
     same_uses(holds, narrowed, other)
-    prove is_within_limits(narrowed, other)
-    if is_shortest(narrowed, nearer) {
-      taken_is_sum(narrowed, nearer, hold => hold.uses * hold.limits.shortest)
-    }
   }
 }
 

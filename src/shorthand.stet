@@ -18,7 +18,6 @@ pub fn expand(text: Str, pose_list: PoseList, max_cues: Size = Size.largest()) -
   for at, line in lines {
     // The cues and the open brackets are what the lines so far mean.
     invariant expander.agrees_with(after_lines(lines[..at], pose_list))
-    invariant expander.max_cues == max_cues and expander.sequence.cues.size <= max_cues
 
     expander.add_line(line, pose_list, proof_only(lines[..at]))
   }

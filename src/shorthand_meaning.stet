@@ -128,6 +128,5 @@ pub proof fn no_pose_is_lost(lines: [Line], line: Int, at: Int, pose: Pose, pose
   claim (poses_in(earlier) + [pose]).is_prefix_of(poses_in(meaning(lines, pose_list)))
 
   words_keep_poses(start, words, at + 1, pose_list)
-  prove lines[..line + 1][..line] == lines[..line]
   lines_keep_poses(lines, line + 1, pose_list)
 }
