@@ -41,7 +41,7 @@
 ## Other rules
 - A pose without sides is fitted afresh each time that it's written.
 - Two lines of the pose list that differ only in their abbreviations are the same pose.
-- A fuller class always wins over a more even one, even if it's fuller by just one breath.
+- Filling the class comes before proportion, even where that gains just one breath.
 - A hold's share may be rounded down or up, and not always to the nearer whole breath.
 - An abbreviation is one word, and can't be `L`, `R`, a breath count or a repeat such as `x2`.
 - `~` is refused after a passage with no sides, and straight after another `~`, since both are

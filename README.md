@@ -98,7 +98,7 @@ These are proved, for every class that gets a sheet:
 - The sheet has one row for each cue, with its start, name, side, breaths, limits and mark. The last
   line gives the size of any overrun or spare time.
 - The sheet that's printed is for the whole of the class and the pose list that were read, with your
-  `--minutes` and `--breath`. It's printed once, with no lines added.
+  `--minutes` and `--breath`. It's printed once, and nothing else goes to standard output.
 - Once the options are accepted, a run that ends with 0 has written the sheet of a class that fits,
   and one that ends with 1 has written the sheet of a class that runs over.
 

@@ -134,6 +134,7 @@ fn report(code: u8, message: Str) -> u8 {
 
 fn main() -> u8 {
   claim before print_sheet(options) { last cli.read<Options> returned given and given == options }
+  claim never uses Stdout except [print_sheet, cli.read, cli.report]
 
   // Once the options are read, the code is just what print_sheet gave, or that of a mistake.
   claim if result <= 1 {
