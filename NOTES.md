@@ -1,29 +1,7 @@
 # Notes
 
 ## Open questions
-- The spec doesn't say what makes a transition abrupt. Here it's a move straight from a standing
-  pose to a floor pose, or back. With only those two levels no class could avoid the mark, so the
-  pose list may also call a pose `between`, such as a forward fold or a lunge.
-- The spec doesn't say where the teacher's limits are written. Here each hold in the class has its
-  own, and the pose list may give a usual hold for when the class gives none. The class wins if
-  both do.
-- The spec doesn't say what happens if the holds can't stretch far enough. Here the class ends
-  early, and the sheet says by how much.
-- The spec only asks for the same counts in a mirrored passage. Here all the rounds of a repeat share
-  a count too, and so does a sided pose wherever it has the same limits. That can leave time spare:
-  `DD 1-2 x20` leaves 1:20 of 3 minutes, and `W2 R 3-8 ~, DD 2, W2 R 3-8 ~` leaves 0:10 of 2.
-  Fitting each round or passage separately would fill both, less evenly.
-- The spec doesn't say whether two sides that are written out by hand are a mirrored passage. Here
-  they only stay even if their limits are the same, so `W2 R 3-8, W2 L 3-9` can get 7 and 8. They
-  could share a count wherever their limits overlap.
-- The spec doesn't say how far back the mark reaches. Here it takes one pose or one bracket, so
-  `W2 R, TRI R ~` does W2 on the right only, with no warning. It could take the whole line, or the
-  sheet could point out a pose that's done on just one side.
-- The spec swaps every left and right, but doesn't say whether that includes a pose's name. Here `~`
-  refuses a name with either word. It could rewrite the name instead. A side that's written another
-  way, such as "Lunge (R)" or in another language, isn't noticed.
-- The spec gives no largest class. Here one is refused if either file, its poses or its length could
-  need more than half of the computer's memory, so the limit differs between computers.
+None.
 
 ## Rules that must always hold
 1. Every pose that I planned is on the sheet, in my order, even if the class runs over.
@@ -37,10 +15,27 @@
 7. Every abrupt transition is marked, and no other is.
 8. My holds stretch in proportion to their ranges, as far as filling the class allows.
 9. Each printed row has its pose's start, name, side, breaths and mark.
+10. Every pose that gets more breaths on one side than on the other is pointed out once, with its true
+    totals, and no other pose is.
+11. A class in which every sided pose is inside a passage that `~` mirrors is never called uneven.
+12. Pointing out a pose changes no row of the sheet and no exit code.
 
 ## Other rules
+- A transition is abrupt if it goes straight from standing to the floor, or back. A move into or out
+  of a `between` pose never is.
+- Limits that are written in the class win over the pose list's usual hold.
+- If the holds can't stretch far enough, the class ends early, with exit code 0.
+- `~` takes one pose or one bracket, so `W2 R, TRI R ~` does W2 on the right only.
+- All the rounds of a repeat share a count, and so does a sided pose wherever it has the same limits,
+  even if that leaves time spare. Two sides with different limits are fitted separately.
+- `~` refuses a name that says left or right, and never rewrites it. A side that's written another
+  way, such as "Lunge (R)", isn't noticed.
+- A class is refused if either file, its poses or its length could need more than half of the
+  computer's memory, so the limit differs between computers.
+- Sides are added up by the name that the table prints, which shows a tab or another control character
+  as U+FFFD, and leaves out invisible direction marks. An "Uneven sides" line has that name too.
 - A pose without sides is fitted afresh each time that it's written.
-- Two lines of the pose list that differ only in their abbreviations are the same pose.
+- For fitting, two lines of the pose list are the same pose if only their abbreviations differ.
 - Filling the class comes before proportion, even where that gains just one breath.
 - A hold's share may be rounded down or up, and not always to the nearer whole breath.
 - An abbreviation is one word, and can't be `L`, `R`, a breath count or a repeat such as `x2`.
