@@ -1,7 +1,8 @@
 # cues
 
 Expands a yoga teacher's pose shorthand into a timed cue sheet. It writes out repeats and second
-sides, stretches the adjustable holds to fill the class, and marks abrupt transitions.
+sides, stretches the adjustable holds to fill the class, marks abrupt transitions, and points out
+poses whose sides are uneven.
 
 Build it with `stet build`, which writes tmp/main. Give it your pose list, your class and the length:
 
@@ -43,7 +44,7 @@ Going straight from a `standing` pose to a `floor` pose, or back, is marked as a
 out of a `between` pose never is.
 
 Names are printed as they are, so `~` refuses to mirror a pose whose name has the word "left" or
-"right". "Right Angle" is fine.
+"right". "Right Angle" is fine. A side that's written another way, such as "Lunge (R)", isn't noticed.
 
 ## The shorthand
 | Write | For |
@@ -76,6 +77,17 @@ million spare breaths to share out take up to 40 MB. If a file, the poses or the
 more than half of the computer's memory, the class is refused as a mistake. Should memory run out
 anyway, the exit code is 102, unless the system kills the program first. A code of 101 means a bug in
 this program.
+
+## Uneven sides
+If a pose gets more breaths on one side than on the other, the sheet says so just before its last
+line. `W2 R 6, TRI R 6 ~` has no brackets, so it mirrors only the Triangle, and you're told:
+
+    Uneven sides: Warrior II has 6 breaths on the right and 0 on the left.
+
+The totals are for the whole class as it was fitted, however many rows make them up. Rows with exactly
+the same printed name are one pose, whatever their abbreviations, and rows without a side don't count.
+Each uneven pose gets one line, in the order of their first rows with a side. You may have meant it,
+so the class and the exit code aren't changed.
 
 ## What's proved, and what's tested
 These are proved, for every class that gets a sheet:

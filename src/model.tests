@@ -1,12 +1,15 @@
 // A slow, plain version of the whole program, for tests on drawn classes. It starts from the shape
 // of a class and not from its text, and uses none of the program's code.
 
+// Some poses share a title, since sides are added up by that.
 pub table Asana | abbreviation: Str | title: Str   | level: Str | has_sides: Bool {
   mountain      | "TAD"             | "Mountain"   | "standing" | false
   warrior       | "W2"              | "Warrior II" | "standing" | true
   lunge         | "3LD"             | "Low Lunge"  | "between"  | true
   dog           | "DD"              | "Dog"        | "between"  | false
   pigeon        | "PIG"             | "Pigeon"     | "floor"    | true
+  kneeling      | "KW2"             | "Warrior II" | "between"  | true
+  both_legs     | "PIG2"            | "Pigeon"     | "floor"    | false
   corpse        | "ŚAV"             | "Śavāsana"   | "floor"    | false
 }
 
@@ -78,7 +81,7 @@ fn one_pose(written: Written, path: Str) -> Class {
 
   details = if written.is_side_last { "{hold.written} {letter}" } else { "{letter} {hold.written}" }
   count_name = if asana.has_sides {
-    "{asana.title} {hold.shortest}-{hold.longest}"
+    "{asana.abbreviation} {hold.shortest}-{hold.longest}"
   } else {
     "at {path}"
   }
@@ -164,7 +167,28 @@ pub fn sheet(rows: [Row], breaths: [Int], breath: Int, minutes: Int) -> Text {
   }
 
   cells.push([clock(time), "End", "", "", "", ""])
-  "{in_columns(cells)}\n{last_line(rows, time, breath, minutes)}"
+  "{in_columns(cells)}\n{uneven_lines(rows, breaths)}{last_line(rows, time, breath, minutes)}"
+}
+
+fn uneven_lines(rows: [Row], breaths: [Int]) -> Text {
+  var titles = List<Text>(), text = ""
+  for row in rows {
+    if row.side != "" { titles.push_unique(row.asana.title) }
+  }
+
+  for title in titles {
+    var right = 0, left = 0
+    for at, row in rows {
+      if row.asana.title == title and row.side == "right" { right += breaths[at] }
+      if row.asana.title == title and row.side == "left" { left += breaths[at] }
+    }
+
+    if right == left { continue }
+    on_right = if right == 1 { "1 breath" } else { "{right} breaths" }
+    text.add("Uneven sides: {title} has {on_right} on the right and {left} on the left.\n")
+  }
+
+  text
 }
 
 // The start and the breaths are aligned to the right.

@@ -1,16 +1,23 @@
 // Writes a timetable out for the teacher to read.
 import unicode
 import ./sequence { Sequence, Step }
+import ./sides { Totals }
 import ./timetable { Entry, Timetable }
 
 const alignments: List<unicode.Align> = [:right, :left, :left, :right]
 
 pub fn render(class: Sequence, timed: Timetable) -> Text {
-  // All the rows are printed, then the summary as the last line, and nothing else.
+  // All the rows are printed, then any uneven poses, then the summary as the last line, and nothing
+  // else.
   claim result.bytes
-    == unicode.format_table(rows_of(class, timed), alignments) + "\n" + summary(class, timed) + "\n"
+    == unicode.format_table(rows_of(class, timed), alignments)
+      + "\n"
+      + uneven_lines(class, timed.entries)
+      + summary(class, timed)
+      + "\n"
 
-  "{unicode.format_table(rows_of(class, timed), alignments)}\n{summary(class, timed)}\n"
+  rows = unicode.format_table(rows_of(class, timed), alignments)
+  "{rows}\n{uneven_lines(class, timed.entries)}{summary(class, timed)}\n"
 }
 
 fn rows_of(class: Sequence, timed: Timetable) -> List<List<Text>> {
@@ -63,6 +70,20 @@ fn row(entry: Entry, step: Step) -> List<Text> {
   range = if limits.is_adjustable() { "{limits.shortest}-{limits.longest}" } else { "" }
   mark = if entry.abrupt is some(move) { "! abrupt: {move.text}" } else { "" }
   [clock(entry.start), step.pose.name, side, "{entry.breaths}", range, mark]
+}
+
+fn uneven_lines(class: Sequence, entries: [Entry]) -> Text {
+  var lines = ""
+  for name, totals in sides.totals_by_name(class, entries) {
+    if totals.right != totals.left { lines.add(uneven_line(name, totals)) }
+  }
+
+  lines
+}
+
+fn uneven_line(name: Str, totals: Totals) -> Text {
+  breaths = if totals.right == 1 { "breath" } else { "breaths" }
+  "Uneven sides: {name} has {totals.right} {breaths} on the right and {totals.left} on the left.\n"
 }
 
 pub fn summary(class: Sequence, timed: Timetable) -> Text {
