@@ -31,6 +31,17 @@ expect_sheet 1 200000 \
 awk 'BEGIN { for (n = 0; n < 5000; n++) print "TAD 1-" 3 + n % 7, "x2" }' > class
 expect_sheet 0 10000 'Fills the 1440:00 class exactly.' --minutes 1440 --breath 3
 
+# 5,000 uneven poses among 200,000 rows get a line each, in order.
+awk 'BEGIN { for (n = 0; n < 5000; n++) print "P" n " | Pose " n " | floor | sided" }' > many_poses
+awk 'BEGIN { print "("; for (n = 0; n < 5000; n++) print "P" n, "R 1"; print ") x40" }' > class
+awk 'BEGIN {
+  for (n = 0; n < 5000; n++)
+    print "Uneven sides: Pose " n " has 40 breaths on the right and 0 on the left."
+  print "Fills the 10000:00 class exactly."
+}' > below_table
+"$PROGRAM" many_poses class --minutes 10000 --breath 3 > sheet
+sed '1,/^$/d' sheet | diff below_table -
+
 # Usage: expect_refusal MESSAGE OPTION...
 expect_refusal() {
   expected="exit 2, 0 bytes, cues: class: $1"
