@@ -7,6 +7,8 @@ import ./timetable { Entry, Timetable }
 const alignments: List<unicode.Align> = [:right, :left, :left, :right]
 
 pub fn render(class: Sequence, timed: Timetable) -> Text {
+  proved require timetable.has_every_cue(class, timed.entries)
+
   // All the rows are printed, then any uneven poses, then the summary as the last line, and nothing
   // else.
   claim result.bytes
@@ -73,15 +75,43 @@ fn row(entry: Entry, step: Step) -> List<Text> {
 }
 
 fn uneven_lines(class: Sequence, entries: [Entry]) -> Text {
+  proved require timetable.has_every_cue(class, entries)
+
+  // Each uneven pose has one line, in order and with its true totals, and no other pose has any.
+  spec names = sides.names_with_sides(class, entries)
+  claim result.bytes == names.flat_map(name => said_of(name, class, entries))
+
+  by_name = sides.totals_by_name(class, entries)
   var lines = ""
-  for name, totals in sides.totals_by_name(class, entries) {
-    if totals.right != totals.left { lines.add(uneven_line(name, totals)) }
+  for at, (name, totals) in by_name.into_list() {
+    invariant lines.bytes == names[..at].flat_map(done => said_of(done, class, entries))
+
+    prove name == names[at]
+    line = uneven_line(name, totals)
+    prove line.bytes == said_of(name, class, entries)
+    lines.add(line)
   }
 
   lines
 }
 
+spec fn said_of(name: Text, class: Sequence, entries: [Entry]) -> [u8] {
+  right = sides.breaths_on(:right, name, class, entries)
+  left = sides.breaths_on(:left, name, class, entries)
+  if right == left { return [] }
+  "Uneven sides: "
+    + name.bytes
+    + " has "
+    + signed_decimal(right)
+    + (if right == 1 { " breath" } else { " breaths" })
+    + " on the right and "
+    + signed_decimal(left)
+    + " on the left.\n"
+}
+
+// This is empty if the sides are even.
 fn uneven_line(name: Str, totals: Totals) -> Text {
+  if totals.right == totals.left { return "" }
   breaths = if totals.right == 1 { "breath" } else { "breaths" }
   "Uneven sides: {name} has {totals.right} {breaths} on the right and {totals.left} on the left.\n"
 }

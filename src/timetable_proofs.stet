@@ -1,7 +1,7 @@
 // The terms of the timetable's claims, and the lemmas behind them. None of this runs.
 part of timetable
 
-spec fn has_every_cue(class: Sequence, entries: [Entry]) -> Bool {
+pub spec fn has_every_cue(class: Sequence, entries: [Entry]) -> Bool {
   entries.size == class.cues.size and every at, entry in entries { entry.cue == class.cues[at] }
 }
 
