@@ -387,3 +387,23 @@ test "a drawn class's whole sheet matches a plain model" (
     }
   })
 }
+
+type ClassMinutes = Int where 1 <= it <= 90
+
+test "a drawn class whose sided poses are all mirrored is never called uneven" (
+  passages: List<model.Passage>,
+  minutes: ClassMinutes,
+) with scenarios {
+  var class = "TAD 1-9\n"
+  for passage in passages.first_items(4) {
+    written = model.written_out(passage)
+    mark = if written.rows.any(row => row.asana.has_sides) { "~" } else { "" }
+    class.add("({written.shorthand}) {mark}\n")
+  }
+
+  with_poses(model.pose_list(), () => {
+    run = run_command("poses - -m {minutes}", input: class)
+    expect run.stdout.contains("  End\n\n")
+    expect not run.stdout.contains("Uneven")
+  })
+}

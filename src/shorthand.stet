@@ -1,5 +1,5 @@
 // Reads a class's shorthand, and expands it as it goes.
-part shorthand_meaning, shorthand_proofs
+part shorthand_meaning, shorthand_mirroring, shorthand_proofs
 
 import ./holds { Limits }
 import ./poses { Pose, PoseList }

@@ -1,4 +1,6 @@
 // Adds up the breaths that each pose gets on the right and on the left.
+part sides_proofs
+
 import ./sequence { Cue, Sequence }
 import ./source { Side }
 import ./timetable { Entry }
@@ -13,8 +15,7 @@ pub fn totals_by_name(class: Sequence, entries: [Entry]) -> Map<Text, Totals> {
       and totals.left == breaths_on(:left, name, class, entries)
   }
 
-  // Printing a name is slow, so it's done once for each step that has sides, and not for each
-  // entry.
+  // Printing a name is slow, so it's done once for each step that has sides, and not for each row.
   names = class.steps.map(step => if step.pose.has_sides { step.pose.printed_name() } else { "" })
   var by_name = Map<Text, Totals>()
   for at, entry in entries {

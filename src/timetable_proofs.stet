@@ -23,7 +23,7 @@ spec fn has_even_counts(entries: [Entry]) -> Bool {
 
 // A pose with sides is held equally long wherever it has the same limits, even if the teacher wrote
 // each side out by hand.
-spec fn has_even_sides(class: Sequence, entries: [Entry]) -> Bool {
+pub spec fn has_even_sides(class: Sequence, entries: [Entry]) -> Bool {
   every a in entries {
     every b in entries {
       if a.cue.side is not none and class.steps.get(a.cue.step) == class.steps.get(b.cue.step) {

@@ -1,0 +1,135 @@
+// Why a class that's mirrored throughout favors neither side. None of this runs.
+part of shorthand
+
+// Whether every pose with a side is inside a passage that a ~ mirrors.
+pub spec fn is_all_mirrored(lines: [Line], pose_list: PoseList) -> Bool {
+  found = unmirrored_in_lines(lines, pose_list)
+  found.outside.is_empty() and not found.before and not found.passage
+}
+
+// Which parts of a Draft have a pose with a side that no ~ has mirrored yet.
+spec data Unmirrored { outside: List<Bool>, before: Bool, passage: Bool }
+
+spec fn unmirrored_in_lines(lines: [Line], pose_list: PoseList) -> Unmirrored {
+  last = lines.last() else return Unmirrored { outside: [], before: false, passage: false }
+  earlier = lines[..lines.size - 1]
+  start = unmirrored_in_lines(earlier, pose_list)
+  start.after_words(after_lines(earlier, pose_list), source.words(last.text), pose_list)
+}
+
+spec fn Unmirrored.after_words(
+  self,
+  start: Draft,
+  words: [Text],
+  pose_list: PoseList,
+) -> Unmirrored {
+  last = words.last() else return self
+  earlier = @after_words(start, words[..words.size - 1], pose_list)
+  earlier.after_word(last, after_words(start, words, pose_list).passage)
+}
+
+// `passage` is the draft's, once it has the word.
+spec fn Unmirrored.after_word(self, word: Text, passage: [Planned]) -> Unmirrored {
+  so_far = @before or @passage
+  match source.classify(word) {
+    :abbreviation => Unmirrored { ..self, before: so_far, passage: has_side(passage) }
+    :side(_) | :hold => Unmirrored { ..self, passage: has_side(passage) }
+    :open => Unmirrored { outside: @outside + [so_far], before: false, passage: false }
+    :close => {
+      before = @outside.last() else return self
+      Unmirrored { outside: @outside[..@outside.size - 1], before, passage: so_far }
+    }
+    :repeat(_) => self
+    :mirror => Unmirrored { ..self, passage: false }
+  }
+}
+
+spec fn has_side(rows: [Planned]) -> Bool {
+  any row in rows { row.side is not none }
+}
+
+// How much more the right gets than the left, if what a row weighs doesn't depend on its side.
+pub spec fn lean(rows: [Planned], weight: fn(Pose, Limits?) -> Int) -> Int {
+  rows.sum(row => match row.side {
+    some(:right) => weight(row.pose, row.limits)
+    some(:left) => -weight(row.pose, row.limits)
+    none => 0
+  })
+}
+
+pub proof fn mirrored_class_is_level(
+  lines: [Line],
+  pose_list: PoseList,
+  weight: fn(Pose, Limits?) -> Int,
+) {
+  require is_all_mirrored(lines, pose_list)
+  claim lean(meaning(lines, pose_list), weight) == 0
+
+  lines_keep_level(lines, pose_list, weight)
+}
+
+spec fn Unmirrored.is_rest_level(self, draft: Draft, weight: fn(Pose, Limits?) -> Int) -> Bool {
+  (@before or lean(draft.before, weight) == 0)
+    and (@passage or lean(draft.passage, weight) == 0)
+    and @outside.size == draft.outside.size
+    and every at, rows in draft.outside { @outside[at] or lean(rows, weight) == 0 }
+}
+
+proof fn rounds_keep_level(passage: [Planned], rounds: Int, weight: fn(Pose, Limits?) -> Int) {
+  claim if lean(passage, weight) == 0 { lean(in_rounds(passage, rounds), weight) == 0 }
+  decreases rounds
+
+  if rounds > 1 { rounds_keep_level(passage, rounds - 1, weight) }
+}
+
+proof fn word_keeps_level(
+  found: Unmirrored,
+  draft: Draft,
+  word: Text,
+  pose_list: PoseList,
+  weight: fn(Pose, Limits?) -> Int,
+) {
+  require found.is_rest_level(draft, weight)
+
+  spec next = after_word(draft, word, pose_list)
+  claim found.after_word(word, next.passage).is_rest_level(next, weight)
+
+  prove has_side(next.passage) or lean(next.passage, weight) == 0
+
+  // This is the heart of it: the other side cancels the first.
+  prove lean(draft.passage.map(on_other_side), weight) == -lean(draft.passage, weight)
+  if source.classify(word) is :repeat(digits) {
+    rounds_keep_level(draft.passage, parsed_int(digits) else 1, weight)
+  }
+}
+
+proof fn words_keep_level(
+  found: Unmirrored,
+  start: Draft,
+  words: [Text],
+  pose_list: PoseList,
+  weight: fn(Pose, Limits?) -> Int,
+) {
+  require found.is_rest_level(start, weight)
+  claim found.after_words(start, words, pose_list)
+    .is_rest_level(after_words(start, words, pose_list), weight)
+
+  if words.last() is some(last) {
+    spec earlier = words[..words.size - 1]
+    spec draft = after_words(start, earlier, pose_list)
+    words_keep_level(found, start, earlier, pose_list, weight)
+    word_keeps_level(found.after_words(start, earlier, pose_list), draft, last, pose_list, weight)
+  }
+}
+
+proof fn lines_keep_level(lines: [Line], pose_list: PoseList, weight: fn(Pose, Limits?) -> Int) {
+  claim unmirrored_in_lines(lines, pose_list).is_rest_level(after_lines(lines, pose_list), weight)
+
+  if lines.last() is some(last) {
+    spec earlier = lines[..lines.size - 1]
+    spec found = unmirrored_in_lines(earlier, pose_list)
+    spec draft = after_lines(earlier, pose_list)
+    lines_keep_level(earlier, pose_list, weight)
+    words_keep_level(found, draft, source.words(last.text), pose_list, weight)
+  }
+}
