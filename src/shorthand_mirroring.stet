@@ -94,8 +94,6 @@ proof fn word_keeps_level(
   spec next = after_word(draft, word, pose_list)
   claim found.after_word(word, next.passage).is_rest_level(next, weight)
 
-  prove has_side(next.passage) or lean(next.passage, weight) == 0
-
   // This is the heart of it: the other side cancels the first.
   prove lean(draft.passage.map(on_other_side), weight) == -lean(draft.passage, weight)
   if source.classify(word) is :repeat(digits) {

@@ -27,12 +27,6 @@ pub proof fn mirrored_class_is_even(
     pose_list,
     (pose, limits) => breaths_toward(name, pose, limits, class, entries),
   )
-  prove every entry in entries {
-    if entry.cue.side is not none and class.steps.get(entry.cue.step) is some(step) {
-      breaths_toward(name, step.pose, step.limits, class, entries)
-        == if name_of(class, entry.cue) == name { entry.breaths } else { 0 }
-    }
-  }
 
   lean_is_difference(
     shorthand.longhand(class),
