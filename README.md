@@ -109,13 +109,17 @@ These are proved, for every class that gets a sheet:
 - Every move straight between standing and the floor is marked, and no other is.
 - The sheet has one row for each cue, with its start, name, side, breaths, limits and mark. The last
   line gives the size of any overrun or spare time.
+- Each pose whose right and left totals differ gets one "Uneven sides" line, with those totals, and no
+  other pose does. The lines have the wording, the order and the place that are given above.
+- If every sided pose is inside a passage that `~` mirrors, every pose's two totals are equal.
 - The sheet that's printed is for the whole of the class and the pose list that were read, with your
   `--minutes` and `--breath`. It's printed once, and nothing else goes to standard output.
 - Once the options are accepted, a run that ends with 0 has written the sheet of a class that fits,
   and one that ends with 1 has written the sheet of a class that runs over.
 
-The proofs begin at the class's words and the parsed pose list, and end at the cells of the table.
-src/shorthand_meaning.stet says what they take each word to mean. These are only tested:
+The proofs begin at the class's words and the parsed pose list, and end at the cells of the table and
+the lines below it. src/shorthand_meaning.stet says what they take each word to mean. These are only
+tested:
 - Splitting a file into lines and words, telling a hold or a repeat from an abbreviation, reading the
   pose list and finding a pose in it.
 - That the files which are read are the ones that you named.
@@ -123,6 +127,7 @@ src/shorthand_meaning.stet says what they take each word to mean. These are only
   That includes refusing to mirror a name with "left" or "right" in it.
 - Lining the cells up in columns, the headings, and the rest of the last line's wording, such as why
   time is spare. Whole sheets for drawn classes are compared with a plain model, in src/model.tests.
+- That the name by which sides are added up is the one that the table shows.
 - That a class which is too large for memory is refused in time. The sizes behind that are measured.
 
 Freedom from crashes isn't proved: indexes and arithmetic are checked as the program runs, and so is
