@@ -13,12 +13,19 @@ None.
 5. If it can't fit, I'm told by how much, and no hold is longer than it has to be.
 6. Each pose starts when the one before it ends.
 7. Every abrupt transition is marked, and no other is.
-8. My holds stretch in proportion to their ranges, as far as filling the class allows.
+8. Within each part of my class, the holds stretch in proportion to their ranges, as far as making up
+   that part's total allows. Only a heading with a time begins a new part.
 9. Each printed row has its pose's start, name, side, breaths and mark.
 10. Every pose that gets more breaths on one side than on the other is pointed out once, with its true
     totals, and no other pose is.
 11. A class in which every sided pose is inside a passage that `~` mirrors is never called uneven.
 12. Pointing out a pose changes no row of the sheet and no exit code.
+13. Giving sections times never makes a class run over that would have fitted, and never leaves it
+    less full.
+14. Each timed section starts as near to its time as a full class and the timed sections before it
+    allow, and at the earlier of two starts that are equally near.
+15. Every miss of a breath or more is reported truly, and no other is.
+16. A heading without a time changes no pose's row, nothing below the table and no exit code.
 
 ## Other rules
 - A transition is abrupt if it goes straight from standing to the floor, or back. A move into or out
@@ -26,8 +33,9 @@ None.
 - Limits that are written in the class win over the pose list's usual hold.
 - If the holds can't stretch far enough, the class ends early, with exit code 0.
 - `~` takes one pose or one bracket, so `W2 R, TRI R ~` does W2 on the right only.
-- All the rounds of a repeat share a count, and so does a sided pose wherever it has the same limits,
-  even if that leaves time spare. Two sides with different limits are fitted separately.
+- All the rounds of a repeat share a count, and so does a sided pose wherever it has the same limits
+  within one part, even if that leaves time spare. Two sides with different limits, or in different
+  parts, are fitted separately.
 - `~` refuses a name that says left or right, and never rewrites it. A side that's written another
   way, such as "Lunge (R)", isn't noticed.
 - A class is refused if either file, its poses or its length could need more than half of the
@@ -38,7 +46,11 @@ None.
 - For fitting, two lines of the pose list are the same pose if only their abbreviations differ.
 - Filling the class comes before proportion, even where that gains just one breath.
 - A hold's share may be rounded down or up, and not always to the nearer whole breath.
-- An abbreviation is one word, and can't be `L`, `R`, a breath count or a repeat such as `x2`.
+- An abbreviation is one word, and can't be `L`, `R`, a breath count or a repeat such as `x2`. Nor can
+  it begin with `=`.
+- A heading's minutes may have leading zeros. Its minus is a plain `-`, straight before the digits, so
+  a word processor's dash is refused there.
+- A section with no pose is reported on its own heading's line.
 - `~` is refused after a passage with no sides, and straight after another `~`, since both are
   nearly always slips. Empty brackets, `x0`, a hold of 0 and a class with no poses are refused too.
 - A mirrored passage repeats its poses that have no sides too.
