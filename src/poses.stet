@@ -2,6 +2,7 @@
 //
 //     W2 | Warrior II | standing | sided | 4-8
 import unicode
+import ./headings
 import ./holds { Limits }
 import ./source { Line }
 
@@ -60,6 +61,10 @@ fn parse_line(line: Line) -> (Text, Pose) {
     fail line.mistake(
       "\"{abbreviation}\" can't be an abbreviation: use one word that isn't a side, a count or a mark"
     )
+  }
+
+  if headings.is_heading(abbreviation) {
+    fail line.mistake("\"{abbreviation}\" can't be an abbreviation: = begins a heading")
   }
 
   if name.is_empty() { fail line.mistake("\"{abbreviation}\" needs a name") }

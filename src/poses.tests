@@ -36,6 +36,11 @@ test "an abbreviation that a class couldn't use is refused" {
   expect mistake_in("{abbreviation} | One | floor").contains("can't be an abbreviation")
 }
 
+test "an abbreviation can't begin as a heading does" {
+  expect mistake_in("A= | One | floor\n =A | Two | floor")
+    == `2: "=A" can't be an abbreviation: = begins a heading`
+}
+
 test "no text crashes the reader" (text: Text) { _ = mistake_in(text) }
 
 test "each pose of a drawn list is found as it was written" (

@@ -1,0 +1,47 @@
+// A line of the class that begins a section, and may say when it should start:
+//
+//     = Savasana @ -8:00
+import unicode
+import ./source { Line }
+
+// `wanted` is in seconds from the start of the class, however it was written.
+pub data Heading { line: Int, name: Text, wanted: Size? }
+
+pub fn is_heading(text: Str) -> Bool { text.starts_with("=") }
+
+// `length` is the class's, in seconds.
+pub fn parse(line: Line, length: Size) -> Heading {
+  (before, after) = line.text.trim_prefix("=").cut('@')
+  name = unicode.trim(before)
+  if name.is_empty() { fail line.mistake("this heading needs a name") }
+  time = unicode.trim(after else return Heading { line: line.number, name, wanted: none })
+  wanted = parse_time(time, length) catch e { fail line.mistake("\"{time}\": {e.message}") }
+  Heading { line: line.number, name, wanted }
+}
+
+table Problem | message: Str {
+  malformed   | "expected a time such as 30:00, or -8:00 to count back from the end"
+  too_early   | "that's before the class starts"
+  too_late    | "that's at or after the end of the class"
+}
+
+fn parse_time(time: Str, length: Size) -> Size {
+  counts_back = time.starts_with("-")
+  (minute_digits, some(second_digits)) = time.trim_prefix("-").cut(':') else fail Problem.malformed
+  if not is_digits(minute_digits) or not is_digits(second_digits) { fail Problem.malformed }
+  seconds = second_digits.to_int() else fail Problem.malformed
+  if second_digits.size != 2 or seconds > 59 { fail Problem.malformed }
+
+  // Minutes that can't be counted are more than any class has.
+  minutes = minute_digits.to_int()
+    else fail if counts_back { Problem.too_early } else { Problem.too_late }
+  written = i128(minutes) * 60 + seconds
+  start = if counts_back { length - written } else { written }
+  if start < 0 { fail Problem.too_early }
+  if start >= length { fail Problem.too_late }
+  Size(start)
+}
+
+fn is_digits(text: Str) -> Bool {
+  not text.is_empty() and text.bytes.all(byte => byte.is_digit())
+}
