@@ -58,16 +58,17 @@ fn print_sheet(options: Options) -> u8 {
     last io.Reader.read_all(_, _) returned bytes and text.bytes == bytes
   }
 
-  claim before shorthand.expand(text, pose_list, _) {
+  claim before shorthand.expand(text, pose_list, length, _) {
     last io.Reader.read_all(_, _) returned bytes
       and text.bytes == bytes
       and last poses.parse(_) returned parsed
       and parsed == pose_list
+      and length == options.minutes * 60
   }
 
   // The sheet is for the class that was read, timed by the options that were given.
   claim before sheet.render(class, _) {
-    last shorthand.expand(_, _, _) returned expanded and expanded == class
+    last shorthand.expand(_, _, _, _) returned expanded and expanded == class
   }
 
   claim before sheet.render(class, timed) {
@@ -103,12 +104,12 @@ fn print_sheet(options: Options) -> u8 {
     text => poses.parse(text),
   )
   name = if options.class.file() is some(file) { "{file}" } else { "standard input" }
+  length = options.minutes * 60
   class = parse_file(options.class.path(), name, most.file_bytes(), text => {
-    shorthand.expand(text, pose_list, most.cues(pose_list.longest_name_size()))
+    shorthand.expand(text, pose_list, length, most.cues(pose_list.longest_name_size()))
   })
 
   if class.cues.is_empty() { fail BadInput { message: "{name}: the class has no poses" } }
-  length = options.minutes * 60
   if timetable.breaths_to_share(class, length, options.breath) > most.breaths_to_share() {
     fail BadInput {
       message: "{name}: too many breaths to share out in this computer's memory: check --minutes",

@@ -358,7 +358,7 @@ test "a drawn class's whole sheet matches a plain model" (
   minutes = max((shortest + (longest - shortest) * (fullness - 10) / 100) * breath / 60, 1)
 
   // Several choices of breaths can be right, so the timetable's are checked and then used.
-  expanded = shorthand.expand(class.shorthand, poses.parse(model.pose_list()))
+  expanded = shorthand.expand(class.shorthand, poses.parse(model.pose_list()), minutes * 60)
   breaths = timetable.plan(expanded, minutes * 60, breath).entries.map(entry => Int(entry.breaths))
   expect breaths.size == rows.size
   expect breaths.sum() == model.best_total(rows, minutes * 60 / breath)

@@ -1,4 +1,5 @@
 // A class written out in full, before its holds are fitted.
+import ./headings { Heading }
 import ./holds { Limits }
 import ./poses { Level, Pose }
 import ./source { Side }
@@ -10,7 +11,17 @@ pub data Step { pose: Pose, limits: Limits }
 // One time that a step is done. `step` is a position in the sequence's steps.
 pub data Cue { step: Size, side: Side? }
 
-pub type Sequence { pub readonly steps: List<Step> = [], pub readonly cues: List<Cue> = [] }
+// A point in the class, by how many cues and steps come before it.
+pub data Place { cues: Size, steps: Size }
+
+// A section runs to the start of the next, or to the end.
+pub data Section { heading: Heading, start: Place }
+
+pub type Sequence {
+  pub readonly steps: List<Step> = [],
+  pub readonly cues: List<Cue> = [],
+  pub readonly sections: List<Section> = [],
+}
   claim every cue in @cues { cue.step < @steps.size }
   // A cue has a side just when its pose has sides.
   claim every cue in @cues { (cue.side is not none) == @steps[cue.step].pose.has_sides }
@@ -24,6 +35,20 @@ pub fn Sequence.new() -> Sequence { Sequence {} }
 pub fn Sequence.pose_of(self, cue: Cue) -> read Pose { @steps[cue.step].pose }
 
 pub fn Sequence.level_at(self, at: Size) -> Level { @pose_of(@cues[at]).level }
+
+pub fn Sequence.end(self) -> Place { Place { cues: @cues.size, steps: @steps.size } }
+
+// Returns the last heading, if no pose has followed it.
+pub fn Sequence.bare_heading(self) -> read Heading? {
+  last = try @sections.last()
+  if last.start.cues == @cues.size { last.heading } else { none }
+}
+
+pub fn Sequence.begin_section(edit self, take heading: Heading) {
+  require @bare_heading() is none
+
+  @sections.push(Section { heading, start: @end() })
+}
 
 // A pose with sides joins an earlier step that has the same limits, so that its sides stay even
 // when the teacher writes them both out.

@@ -1,13 +1,20 @@
 // Reads a class's shorthand, and expands it as it goes.
 part shorthand_meaning, shorthand_mirroring, shorthand_proofs
 
+import ./headings { Heading }
 import ./holds { Limits }
 import ./poses { Pose, PoseList }
 import ./sequence { Cue, Sequence, Step }
 import ./source { Line, Mistake, Side }
 
-// A pose or a mark is refused if it would take the class past `max_cues`.
-pub fn expand(text: Str, pose_list: PoseList, max_cues: Size = Size.largest()) -> Sequence {
+// `length` is the class's, in seconds, which a heading's time has to be within. A pose or a mark is
+// refused if it would take the class past `max_cues`.
+pub fn expand(
+  text: Str,
+  pose_list: PoseList,
+  length: Size,
+  max_cues: Size = Size.largest(),
+) -> Sequence {
   // The cues are just the poses that were written, in order, each with its own side and limits, and
   // with what each mark adds.
   claim if succeeds { longhand(result) == meaning(source.lines(text), pose_list) }
@@ -19,9 +26,14 @@ pub fn expand(text: Str, pose_list: PoseList, max_cues: Size = Size.largest()) -
     // The cues and the open brackets are what the lines so far mean.
     invariant expander.agrees_with(after_lines(lines[..at], pose_list))
 
-    expander.add_line(line, pose_list, proof_only(lines[..at]))
+    if headings.is_heading(line.text) {
+      expander.add_heading(line, length)
+    } else {
+      expander.add_line(line, pose_list, proof_only(lines[..at]))
+    }
   }
 
+  expander.end_section()
   if expander.open_brackets.last() is some(bracket) {
     fail Mistake { line: bracket.line, message: "this ( is never closed" }
   }
@@ -35,6 +47,32 @@ type Expander {
   sequence: Sequence = Sequence.new(),
   open_brackets: List<Bracket> = [],
   max_cues: Size,
+}
+
+fn Expander.add_heading(edit self, line: Line, length: Size) {
+  @end_section()
+  if @open_brackets.last() is some(bracket) {
+    fail line.mistake(
+      "a heading can't be inside brackets: close the ( on line {bracket.line} first"
+    )
+  }
+
+  heading = headings.parse(line, length)
+  if heading.wanted is some(wanted)
+      and @sequence.sections.last_where(section => section.heading.wanted is not none)
+        is some(earlier)
+      and earlier.heading.wanted is some(before)
+      and wanted <= before {
+    fail line.mistake("this time has to be later than the one on line {earlier.heading.line}")
+  }
+
+  @sequence.begin_section(heading)
+}
+
+fn Expander.end_section(self) {
+  if @sequence.bare_heading() is some(heading) {
+    fail Mistake { line: heading.line, message: "this section has no poses" }
+  }
 }
 
 fn Expander.add_line(edit self, line: Line, pose_list: PoseList, earlier: ProofOnly<List<Line>>) {

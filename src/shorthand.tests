@@ -5,9 +5,14 @@ const pose_text = """
   DD  | Dog      | between
   """
 
+const hour = 3600
+
 // Describes each cue in a few words, or else the mistake.
 fn expanded(text: Str, max_cues: Size = Size.largest()) -> Text {
-  class = expand(text, poses.parse(pose_text), max_cues) catch e { return "{e.line}: {e.message}" }
+  class = expand(text, poses.parse(pose_text), hour, max_cues) catch e {
+    return "{e.line}: {e.message}"
+  }
+
   class.cues
     .map(cue => {
       step = class.steps[cue.step]
@@ -83,6 +88,30 @@ test "a pose that's written out is refused only if it's one too many" {
 
 expect expanded("(".repeat(50_000) + "TAD" + ")".repeat(50_000)) == "Mountain 2"
 
+test "a heading begins a section at the next pose" {
+  text = "TAD x2\n  = Flow (x2) ~ # @ 9:00\n\nTRI R ~\n= Rest @ -8:00\n(\nTAD)\n=Rest\nTAD"
+  sections = expand(text, poses.parse(pose_text), hour).sections
+  expect sections.map(section => copy section.heading.name) == ["Flow (x2) ~", "Rest", "Rest"]
+  expect sections.map(section => section.heading.wanted) == [none, 3120, none]
+  expect sections.map(section => section.start.cues) == [2, 4, 5]
+}
+
+test "a heading that's out of place gives its line and what's wrong" {
+  expect expanded("TAD\n= A\n{each("", "# TAD", ",", "= B\nTAD", "=")}")
+    == "2: this section has no poses"
+  expect expanded("(TAD\n= A\nTAD{each(")", "")}")
+    == "2: a heading can't be inside brackets: close the ( on line 1 first"
+  expect expanded("TAD = A") == `1: "=" isn't in the pose list`
+  expect expanded("TAD\n= A\nx2") == `3: "x2" has to follow a pose or a ) on the same line`
+}
+
+test "a time has to be later than the ones before it, however they're written" {
+  earlier = "= A @ 0:00\nTAD\n= B @ 30:00\nTAD\n= C\nTAD"
+  expect expanded("{earlier}\n= D @ {each("30:00", "-30:00", "29:59", "-59:00")}\nTAD")
+    == "7: this time has to be later than the one on line 3"
+  expect expanded("{earlier}\n= D @ {each("30:01", "-29:59")}\nTAD") == expanded("TAD x4")
+}
+
 type Passage =
   | mountain
   | triangle(Side)
@@ -144,17 +173,19 @@ test "a mirrored name is true of the other side, or else the ~ is refused" (
 
   for class in ["({pose} TRI R) ~", "(TRI R ({pose} TAD) x2) ~"] {
     if name == other_name {
-      expect expand(class, list).steps.any(step => step.pose.name == name)
+      expect expand(class, list, hour).steps.any(step => step.pose.name == name)
     } else {
-      expect expand(class, list) fails Mistake { line: 1, .. }
+      expect expand(class, list, hour) fails Mistake { line: 1, .. }
     }
   }
 
   // Outside the mirrored passage, any name will do.
-  expect expand("{pose} TRI R ~ {pose} x2", list).cues.size == 5
+  expect expand("{pose} TRI R ~ {pose} x2", list, hour).cues.size == 5
 }
 
 test "no jumble of words crashes the reader" (picks: [u8; 12]) {
-  vocabulary = ["TAD", "TRI", "TRI R", "L", "3", "2-4", "(", ")", "~", "x2", "\n", "#", "é"]
+  vocabulary = [
+    "TAD", "TRI", "TRI R", "L", "3", "2-4", "(", ")", "~", "x2", "\n", "#", "é", "\n=", "@ 1:00",
+  ]
   _ = expanded(picks.map(pick => vocabulary[pick % vocabulary.size]).join(" "))
 }
