@@ -283,6 +283,53 @@ test "an uneven pose's name and numbers are written as they are in the table" wi
   })
 }
 
+const section_pose_text = """
+  W2    | Warrior II   | standing | sided | 3-8
+  DD    | Downward Dog | between  |       | 3-6
+  CAT   | Cat          | floor    |       | 1
+  COW   | Cow          | floor    |       | 1
+  CHILD | Child's Pose | floor    |       | 4-12
+  SAV   | Savasana     | floor    |       | 6-30
+  """
+
+test "each heading is above its first pose, with how long its section lasts" with scenarios {
+  with_poses(section_pose_text, () => {
+    class = "CHILD 4\n= Standing, both sides (slowly)  # no time\nW2 R 2-6 ~\n= Rest\nSAV 8-16\n"
+    expect run_command("poses - -m 2", input: class) == CommandResult {
+      stdout: """
+        Start  Pose          Side   Breaths  Limits
+         0:00  Child's Pose               4
+
+        == Standing, both sides (slowly) (lasts 0:40)
+         0:20  Warrior II    right        4  2-6     ! abrupt: floor to standing
+         0:40  Warrior II    left         4  2-6
+
+        == Rest (lasts 1:00)
+         1:00  Savasana                  12  8-16    ! abrupt: standing to floor
+         2:00  End
+
+        Fills the 2:00 class exactly.
+
+        """,
+    }
+  })
+}
+
+test "a section's name is shown as a pose's would be" with scenarios {
+  with_poses(section_pose_text, () => {
+    expect run_command("poses - -m 1", input: "= Lie\tdown\u{1b}\u{202e} \u{200f}\nSAV").stdout
+      .contains("Limits\n== Lie\u{fffd}down\u{fffd}\u{fffd} (lasts 1:00)\n 0:00  Savasana")
+  })
+}
+
+test "a heading inside brackets is a mistake" with scenarios {
+  with_poses(section_pose_text, () => {
+    expect run_command("poses - -m 3", input: "(W2 R\n= Rest\nSAV) ~\n") == refusal(
+      "standard input: line 2: a heading can't be inside brackets: close the ( on line 1 first"
+    )
+  })
+}
+
 fn refusal(message: Str) -> CommandResult {
   CommandResult { exit_code: 2, stderr: "cues: {message}\n" }
 }

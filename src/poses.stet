@@ -10,9 +10,11 @@ pub type Level = standing | between | floor
 
 pub data Pose { name: Text, level: Level, has_sides: Bool = false, usual_hold: Limits? = none }
 
-// The name as it's seen in a table, which replaces control characters and drops direction marks. A
+// A name as it's seen in a table, which replaces control characters and drops direction marks. A
 // space that's left at the end can't be told from the column's padding.
-pub fn Pose.printed_name(self) -> Text { unicode.format_table([[@name]], []).trim_end() }
+pub fn as_printed(name: Str) -> Text { unicode.format_table([[name]], []).trim_end() }
+
+pub fn Pose.printed_name(self) -> Text { as_printed(@name) }
 
 // Whether the name has the word left or right, other than in a right angle.
 pub fn Pose.has_side_in_name(self) -> Bool {

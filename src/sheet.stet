@@ -1,5 +1,6 @@
 // Writes a timetable out for the teacher to read.
 import unicode
+import ./poses
 import ./sequence { Sequence, Step }
 import ./sides { Totals }
 import ./timetable { Entry, Timetable }
@@ -12,18 +13,45 @@ pub fn render(class: Sequence, timed: Timetable) -> Text {
   // All the rows are printed, then any uneven poses, then the summary as the last line, and nothing
   // else.
   claim result.bytes
-    == unicode.format_table(rows_of(class, timed), alignments)
+    == table_of(class, timed)
       + "\n"
       + uneven_lines(class, timed.entries)
       + summary(class, timed)
       + "\n"
 
+  "{table_of(class, timed)}\n{uneven_lines(class, timed.entries)}{summary(class, timed)}\n"
+}
+
+// The headings go in once the rows are lined up, so that they can't affect the columns.
+fn table_of(class: Sequence, timed: Timetable) -> Text {
   rows = unicode.format_table(rows_of(class, timed), alignments)
-  "{rows}\n{uneven_lines(class, timed.entries)}{summary(class, timed)}\n"
+  if class.sections.is_empty() { return rows }
+
+  var text = "", next = 0
+  for at, line in rows.lines() {
+    // The first line has the columns' titles.
+    if class.sections.get(next) is some(section) and section.start.cues == at - 1 {
+      text.add(heading_lines(class, timed, next))
+      next += 1
+    }
+
+    text.add(line)
+    text.add("\n")
+  }
+
+  text
+}
+
+fn heading_lines(class: Sequence, timed: Timetable, at: Size) -> Text {
+  section = class.sections[at]
+  end = class.sections.get(at + 1)?.start else class.end()
+  lasts = timed.time_after(end.cues) - timed.time_after(section.start.cues)
+  gap = if section.start.cues == 0 { "" } else { "\n" }
+  "{gap}== {poses.as_printed(section.heading.name)} (lasts {clock(lasts)})\n"
 }
 
 fn rows_of(class: Sequence, timed: Timetable) -> List<List<Text>> {
-  // Between the headings and the end, there's a row for each entry, and nothing else.
+  // Between the titles and the end, there's a row for each entry, and nothing else.
   claim result.size == timed.entries.size + 2
   claim every at, entry in timed.entries {
     class.steps.get(entry.cue.step) is some(step) and shows(result[at + 1], entry, step)

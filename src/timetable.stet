@@ -104,6 +104,11 @@ fn holds_of(class: Sequence) -> List<Hold> {
   List.filled_by(uses.size, at => Hold { limits: class.steps[at].limits, uses: Uses(uses[at]) })
 }
 
+// When the first `cues` cues have been done.
+pub fn Timetable.time_after(self, cues: Size) -> Int {
+  if cues == @entries.size { @end } else { @entries[cues].start }
+}
+
 pub fn Timetable.outcome(self) -> Outcome {
   claim match result {
     :exact => @end == @length
