@@ -5,8 +5,8 @@ import ./poses { Level, Pose }
 import ./source { Side }
 
 // A pose with its limits. Breaths are chosen for a step and not for a cue, so all the cues of one
-// step are held equally long.
-pub data Step { pose: Pose, limits: Limits }
+// step are held equally long. `part` is how many headings with a time come before it.
+pub data Step { pose: Pose, limits: Limits, part: Int }
 
 // One time that a step is done. `step` is a position in the sequence's steps.
 pub data Cue { step: Size, side: Side? }
@@ -25,7 +25,7 @@ pub type Sequence {
   claim every cue in @cues { cue.step < @steps.size }
   // A cue has a side just when its pose has sides.
   claim every cue in @cues { (cue.side is not none) == @steps[cue.step].pose.has_sides }
-  // A pose with sides has only one step for any one pair of limits.
+  // A pose with sides has only one step in a part for any one pair of limits.
   claim every a in 0..@steps.size {
     every b in 0..a { not (@steps[a].pose.has_sides and @steps[a] == @steps[b]) }
   }
@@ -50,8 +50,8 @@ pub fn Sequence.begin_section(edit self, take heading: Heading) {
   @sections.push(Section { heading, start: @end() })
 }
 
-// A pose with sides joins an earlier step that has the same limits, so that its sides stay even
-// when the teacher writes them both out.
+// A pose with sides joins an earlier step of its part that has the same limits, so that its sides
+// stay even when the teacher writes them both out.
 pub fn Sequence.add(edit self, take step: Step, side: Side?) {
   require (side is not none) == step.pose.has_sides
 

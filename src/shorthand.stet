@@ -46,6 +46,7 @@ type Bracket { line: Int, first_cue: Size }
 type Expander {
   sequence: Sequence = Sequence.new(),
   open_brackets: List<Bracket> = [],
+  part: Int = 0,
   max_cues: Size,
 }
 
@@ -66,6 +67,7 @@ fn Expander.add_heading(edit self, line: Line, length: Size) {
     fail line.mistake("this time has to be later than the one on line {earlier.heading.line}")
   }
 
+  if heading.wanted is not none { @part += 1 }
   @sequence.begin_section(heading)
 }
 
@@ -245,5 +247,5 @@ fn Expander.add_pose(
     else pose.usual_hold
     else fail line.mistake("{abbreviation} needs a breath count, here or in the pose list")
   if @sequence.cues.size >= @max_cues { fail too_many_poses(abbreviation, line) }
-  @sequence.add(Step { pose, limits }, side)
+  @sequence.add(Step { pose, limits, part: @part }, side)
 }

@@ -42,6 +42,12 @@ test "a pose with sides keeps one count wherever it has the same limits" {
   expect planned("W2 R 1-9 ~, DD 1, W2 R 1-9", 60).breaths() == [3, 3, 1, 3]
 }
 
+test "a pose with sides shares its count across a heading, unless that has a time" {
+  expect planned("W2 R 3-8\n= Left\nW2 L 3-8", 75).breaths() == [7, 7]
+  expect planned("W2 R 3-8\n= Left @ 0:35\nW2 L 3-8", 75).breaths() == [7, 8]
+  expect planned("= Right @ 0:00\nW2 R 3-8\n= Left\nW2 L 3-8", 75).breaths() == [7, 7]
+}
+
 test "part of a breath is never used" {
   expect planned("SAV 1-99", 60, breath: 7).outcome() == :early(4)
   expect planned("SAV 9-99", 60, breath: 7).outcome() == :over(3)

@@ -21,8 +21,8 @@ spec fn has_even_counts(entries: [Entry]) -> Bool {
   }
 }
 
-// A pose with sides is held equally long wherever it has the same limits, even if the teacher wrote
-// each side out by hand.
+// A pose with sides is held equally long wherever it has the same limits in one part, even if the
+// teacher wrote each side out by hand.
 pub spec fn has_even_sides(class: Sequence, entries: [Entry]) -> Bool {
   every a in entries {
     every b in entries {
