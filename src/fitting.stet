@@ -4,7 +4,7 @@
 // just sharing out the spare breaths could miss an exact fit. Instead this works out which totals
 // the holds can make, and then shares out the best of them. If that leaves a hold far from its
 // share, it does the same again with narrower limits.
-part fitting_proofs
+part fitting_parts, fitting_proofs
 
 import ./holds { Breaths, Limits }
 

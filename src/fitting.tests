@@ -129,3 +129,62 @@ test "holds that are done once are each less than a breath from their share" (si
     expect furthest_from_share(holds, fit(holds, budget).map(breaths => Int(breaths))) == 0
   }
 }
+
+fn goal(first_hold: Size, seconds: Size) -> Goal { Goal { first_hold, seconds } }
+
+test "each part's holds stretch in proportion to make up its own total" {
+  holds = [hold(2, 6), hold(2, 10), hold(2, 6), hold(2, 10)]
+  expect fit_parts(holds, 20, [goal(2, 35)], 5) == [3, 4, 5, 8]
+}
+
+test "of two starts that are equally near, the earlier is taken" {
+  holds = [hold(1, 9, uses: 2), hold(1, 99)]
+  expect fit_parts(holds, 20, [goal(1, 35)], 5) == [3, 14]
+  expect fit_parts(holds, 20, [goal(1, 36)], 5) == [4, 12]
+}
+
+test "a full class comes before a start, and an earlier start before a later one" {
+  expect fit_parts([hold(1, 20), hold(1, 2, uses: 10)], 25, [goal(1, 55)], 5) == [15, 1]
+  expect fit_parts([hold(1, 9), hold(1, 2), hold(1, 99)], 20, [goal(1, 10), goal(2, 50)], 5)
+    == [2, 2, 16]
+}
+
+test "the largest limits and times don't overflow in parts" {
+  most = Int.max_value()
+  expect fit_parts([hold(1, most, uses: 3), hold(1, most, uses: 3)], 60, [goal(1, 30)], 5)
+    == [2, 18]
+  expect fit_parts([hold(most, most, uses: 3), hold(1, 2)], 60, [goal(1, 30)], 5) == [most, 1]
+  expect fit_parts([hold(1, most), hold(1, most)], 32, [goal(1, 1 << 53)], 1 << 50) == [8, 24]
+}
+
+// What a choice is judged by, in order. Less is better.
+fn rank(holds: [Hold], choice: [Int], goals: [Goal], breath: Int) -> List<Int> {
+  var scores: List<Int> = [-breaths_taken(holds, choice)]
+  for wanted in goals {
+    start = breaths_taken(holds, choice[..wanted.first_hold]) * breath
+    scores.extend([(start - wanted.seconds).abs(), start])
+  }
+
+  scores
+}
+
+test "no choice is fuller, or as full with nearer starts" (
+  drawn: [(Small, Small, Small, u8?); 4],
+  breath: Small,
+) {
+  var holds = List<Hold>(), goals = List<Goal>(), seconds = 0
+  for at, (a, b, uses, gap) in drawn {
+    holds.push(hold(min(a, b), max(a, b), uses))
+    seconds += gap else continue
+    goals.push(goal(at, seconds))
+  }
+
+  choices = every_choice(holds).sorted_by(choice => rank(holds, choice, goals, breath))
+  for budget in shortest_total(holds)..=breaths_taken(holds, choices[0]) + 1 {
+    best = choices.first_where(choice => breaths_taken(holds, choice) <= budget)
+      else panic("the shortest fits")
+    fitted = fit_parts(holds, budget, goals, breath).map(breaths => Int(breaths))
+    expect choices.has(fitted)
+    expect rank(holds, fitted, goals, breath) == rank(holds, best, goals, breath)
+  }
+}

@@ -330,6 +330,58 @@ test "a heading inside brackets is a mistake" with scenarios {
   })
 }
 
+test "sections start at their times, counted from either end of the class" with scenarios {
+  with_poses(section_pose_text, () => {
+    class = "= Warm-up @ 0:00\nCHILD, (CAT COW) x2, DD 2-6\n= Standing @ 1:20\nW2 R ~\n= Down\nDD 4\n= Rest @ -1:00\nSAV\n"
+    expect run_command("poses - -m 4", input: class) == CommandResult {
+      stdout: """
+        Start  Pose          Side   Breaths  Limits
+        == Warm-up (lasts 1:20)
+         0:00  Child's Pose               8  4-12
+         0:40  Cat                        1
+         0:45  Cow                        1
+         0:50  Cat                        1
+         0:55  Cow                        1
+         1:00  Downward Dog               4  2-6
+
+        == Standing (lasts 1:20)
+         1:20  Warrior II    right        8  3-8
+         2:00  Warrior II    left         8  3-8
+
+        == Down (lasts 0:20)
+         2:40  Downward Dog               4
+
+        == Rest (lasts 1:00)
+         3:00  Savasana                  12  6-30
+         4:00  End
+
+        Fills the 4:00 class exactly.
+
+        """,
+    }
+  })
+}
+
+test "sides in different parts are fitted separately, and still added up together" with scenarios {
+  with_poses(section_pose_text, () => {
+    class = "W2 R\n= Second side @ 0:20\nW2 L\n"
+    expect run_command("poses - -m 1", input: class) == CommandResult {
+      stdout: """
+        Start  Pose        Side   Breaths  Limits
+         0:00  Warrior II  right        4  3-8
+
+        == Second side (lasts 0:40)
+         0:20  Warrior II  left         8  3-8
+         1:00  End
+
+        Uneven sides: Warrior II has 4 breaths on the right and 8 on the left.
+        Fills the 1:00 class exactly.
+
+        """,
+    }
+  })
+}
+
 fn refusal(message: Str) -> CommandResult {
   CommandResult { exit_code: 2, stderr: "cues: {message}\n" }
 }

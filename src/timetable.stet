@@ -1,7 +1,7 @@
 // Gives each cue its breaths and its start. Times are in seconds from the start of the class.
 part timetable_proofs
 
-import ./fitting { Hold, Uses }
+import ./fitting { Goal, Hold, Uses }
 import ./holds { Breaths }
 import ./poses { Level }
 import ./sequence { Cue, Sequence }
@@ -65,7 +65,7 @@ pub fn plan(class: Sequence, length: Size, breath: BreathSeconds) -> Timetable {
   claim fails == (breaths_in(class.cues, shortest) * breath > Int.max_value())
 
   holds = holds_of(class)
-  chosen = fitting.fit(holds, length / breath)
+  chosen = fitting.fit_parts(holds, length / breath, goals_of(class), breath)
   proof fitted_to_class(class, holds, chosen, length, breath)
   proof in_proportion_to_class(class, holds, chosen)
   var entries = List<Entry>(), clock = 0
@@ -102,6 +102,12 @@ fn holds_of(class: Sequence) -> List<Hold> {
   }
 
   List.filled_by(uses.size, at => Hold { limits: class.steps[at].limits, uses: Uses(uses[at]) })
+}
+
+fn goals_of(class: Sequence) -> List<Goal> {
+  class.sections.filter_map(section => {
+    Goal { first_hold: section.start.steps, seconds: try section.heading.wanted }
+  })
 }
 
 // When the first `cues` cues have been done.
