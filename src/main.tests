@@ -382,6 +382,111 @@ test "sides in different parts are fitted separately, and still added up togethe
   })
 }
 
+test "each section that misses its time is reported, in order" with scenarios {
+  with_poses(section_pose_text, () => {
+    class = "CHILD\n= Standing @ 1:30\nDD 2, W2 R 3-10 ~\n= Rest @ 2:35\nSAV\n"
+    expect run_command("poses - -m 4", input: class) == CommandResult {
+      stdout: """
+        Start  Pose          Side   Breaths  Limits
+         0:00  Child's Pose              12  4-12
+
+        == Standing (lasts 1:30)
+         1:00  Downward Dog               2
+         1:10  Warrior II    right        8  3-10
+         1:50  Warrior II    left         8  3-10
+
+        == Rest (lasts 1:30)
+         2:30  Savasana                  18  6-30    ! abrupt: standing to floor
+         4:00  End
+
+        Off time: Standing starts at 1:00, 0:30 before the 1:30 you asked for.
+        Off time: Rest starts at 2:30, 0:05 before the 2:35 you asked for.
+        Fills the 4:00 class exactly.
+
+        """,
+    }
+  })
+}
+
+test "a section starts early, sooner than run the class over" with scenarios {
+  with_poses(section_pose_text, () => {
+    class = "CHILD 4-20\n= Rest @ 1:30\nSAV 10-30\n"
+    expect run_command("poses - -m 2", input: class) == CommandResult {
+      stdout: """
+        Start  Pose          Side  Breaths  Limits
+         0:00  Child's Pose             14  4-20
+
+        == Rest (lasts 0:50)
+         1:10  Savasana                 10  10-30
+         2:00  End
+
+        Off time: Rest starts at 1:10, 0:20 before the 1:30 you asked for.
+        Fills the 2:00 class exactly.
+
+        """,
+    }
+  })
+}
+
+test "a miss is reported in an overrun, but not on standard error" with scenarios {
+  with_poses(section_pose_text, () => {
+    class = "CHILD 8-12\n= Rest @ 0:30\nSAV\n"
+    expect run_command("poses - -m 1", input: class) == CommandResult {
+      exit_code: 1,
+      stderr: "cues: OVERRUN: 0:10 longer than the 1:00 class, with every hold at its shortest.\n",
+      stdout: """
+        Start  Pose          Side  Breaths  Limits
+         0:00  Child's Pose              8  8-12
+
+        == Rest (lasts 0:30)
+         0:40  Savasana                  6  6-30
+         1:10  End
+
+        Off time: Rest starts at 0:40, 0:10 after the 0:30 you asked for.
+        OVERRUN: 0:10 longer than the 1:00 class, with every hold at its shortest.
+
+        """,
+    }
+  })
+}
+
+test "a miss of less than a breath isn't reported" with scenarios {
+  with_poses(section_pose_text, () => {
+    class = "CHILD 2-20\n= Dog @ 0:40\nDD 1-20\n= Rest @ 1:00\nSAV 2-4\n"
+    expect run_command("poses - -m 2 -b 7", input: class) == CommandResult {
+      stdout: """
+        Start  Pose          Side  Breaths  Limits
+         0:00  Child's Pose              6  2-20
+
+        == Dog (lasts 0:49)
+         0:42  Downward Dog              7  1-20
+
+        == Rest (lasts 0:28)
+         1:31  Savasana                  4  2-4
+         1:59  End
+
+        Off time: Rest starts at 1:31, 0:31 after the 1:00 you asked for.
+        Leaves 0:01 of the 2:00 class spare. No holds within your limits come closer.
+
+        """,
+    }
+  })
+}
+
+test "a miss comes before uneven sides, with its name as printed and its time from the start"
+    with scenarios {
+  with_poses(section_pose_text, () => {
+    expect run_command("poses - -m 1", input: "= A\tB @ -0:10\nW2 R 12").stdout.ends_with("""
+      End
+
+      Off time: A\u{fffd}B starts at 0:00, 0:50 before the 0:50 you asked for.
+      Uneven sides: Warrior II has 12 breaths on the right and 0 on the left.
+      Fills the 1:00 class exactly.
+
+      """)
+  })
+}
+
 fn refusal(message: Str) -> CommandResult {
   CommandResult { exit_code: 2, stderr: "cues: {message}\n" }
 }

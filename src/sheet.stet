@@ -1,7 +1,7 @@
 // Writes a timetable out for the teacher to read.
 import unicode
 import ./poses
-import ./sequence { Sequence, Step }
+import ./sequence { Section, Sequence, Step }
 import ./sides { Totals }
 import ./timetable { Entry, Timetable }
 
@@ -10,16 +10,18 @@ const alignments: List<unicode.Align> = [:right, :left, :left, :right]
 pub fn render(class: Sequence, timed: Timetable) -> Text {
   proved require timetable.has_every_cue(class, timed.entries)
 
-  // All the rows are printed, then any uneven poses, then the summary as the last line, and nothing
-  // else.
+  // The table is printed, then any sections that are off time, then any uneven poses, then the
+  // summary as the last line, and nothing else.
   claim result.bytes
     == table_of(class, timed)
       + "\n"
+      + off_time_lines(class, timed)
       + uneven_lines(class, timed.entries)
       + summary(class, timed)
       + "\n"
 
-  "{table_of(class, timed)}\n{uneven_lines(class, timed.entries)}{summary(class, timed)}\n"
+  warnings = off_time_lines(class, timed) + uneven_lines(class, timed.entries)
+  "{table_of(class, timed)}\n{warnings}{summary(class, timed)}\n"
 }
 
 // The headings go in once the rows are lined up, so that they can't affect the columns.
@@ -100,6 +102,23 @@ fn row(entry: Entry, step: Step) -> List<Text> {
   range = if limits.is_adjustable() { "{limits.shortest}-{limits.longest}" } else { "" }
   mark = if entry.abrupt is some(move) { "! abrupt: {move.text}" } else { "" }
   [clock(entry.start), step.pose.name, side, "{entry.breaths}", range, mark]
+}
+
+fn off_time_lines(class: Sequence, timed: Timetable) -> Text {
+  var lines = ""
+  for section in class.sections { lines.add(off_time_line(section, timed)) }
+  lines
+}
+
+// This is empty unless the section misses a time by a breath or more.
+fn off_time_line(section: Section, timed: Timetable) -> Text {
+  wanted = section.heading.wanted else return ""
+  start = timed.time_after(section.start.cues)
+  miss = (start - wanted).abs()
+  if miss < timed.breath { return "" }
+  name = poses.as_printed(section.heading.name)
+  way = if start < wanted { "before" } else { "after" }
+  "Off time: {name} starts at {clock(start)}, {clock(miss)} {way} the {clock(wanted)} you asked for.\n"
 }
 
 fn uneven_lines(class: Sequence, entries: [Entry]) -> Text {
