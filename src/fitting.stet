@@ -4,7 +4,7 @@
 // just sharing out the spare breaths could miss an exact fit. Instead this works out which totals
 // the holds can make, and then shares out the best of them. If that leaves a hold far from its
 // share, it does the same again with narrower limits.
-part fitting_parts, fitting_proofs
+part fitting_parts, fitting_parts_proofs, fitting_proofs
 
 import ./holds { Breaths, Limits }
 
@@ -98,6 +98,9 @@ pub fn fit(holds: [Hold], budget: Size) -> List<Breaths> {
   }
 
   claim is_in_proportion(holds, result)
+  claim if breaths_to_share(holds, budget) == 0 {
+    is_shortest(holds, result) or is_longest(holds, result)
+  }
 
   breaths = fill(holds, budget)
   if breaths_to_share(holds, budget) > 0 { return even_out(holds, breaths) }
@@ -283,11 +286,15 @@ fn holds_needed(holds: [Hold], spare: Size) -> List<Int?> {
     }
   }
 
+  claim every count in 0..holds.size + 1 { has_counts_up_to(holds, count, result) }
+
   var needed: List<Int?> = List.filled(spare + 1, none)
   needed[0] = 0
   for at, hold in holds {
     // Every total that the holds so far can gain has been found.
     invariant has_all_totals(holds, at, needed)
+    invariant every entry in needed { (entry else 0) <= at }
+    invariant every count in 0..at { has_counts_up_to(holds, count, needed) }
 
     spec before = needed
     if hold.room() > 0 { add_totals(edit needed, hold, at + 1) }
@@ -300,7 +307,10 @@ fn holds_needed(holds: [Hold], spare: Size) -> List<Int?> {
 // Marks with `count` each new total that stretching this hold can make.
 fn add_totals(edit needed: List<Int?>, hold: Hold, count: Int) {
   claim needed.size == old needed.size
-  claim every total, now in needed { now == (old needed)[total] or now == count }
+  claim every total, now in needed {
+    now == (old needed)[total] or ((old needed)[total] is none and now == count)
+  }
+
   claim every total in 0..needed.size {
     if reaches(old needed, hold.uses, hold.room(), total) { has_total(needed, total) }
   }

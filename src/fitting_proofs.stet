@@ -18,7 +18,7 @@ spec fn counts_are_sound(holds: [Hold], needed: [Int?]) -> Bool {
   }
 }
 
-spec fn taken_by_first(holds: [Hold], extras: [Int], count: Int) -> Int {
+pub spec fn taken_by_first(holds: [Hold], extras: [Int], count: Int) -> Int {
   range_list(0, count).sum(at => taken_by(holds, extras, at))
 }
 

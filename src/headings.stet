@@ -11,6 +11,9 @@ pub fn is_heading(text: Str) -> Bool { text.starts_with("=") }
 
 // `length` is the class's, in seconds.
 pub fn parse(line: Line, length: Size) -> Heading {
+  claim if succeeds { (result.wanted is not none) == line.text.has('@') }
+  claim if succeeds and result.wanted is some(start) { start < length }
+
   (before, after) = line.text.trim_prefix("=").cut('@')
   name = unicode.trim(before)
   if name.is_empty() { fail line.mistake("this heading needs a name") }

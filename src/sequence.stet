@@ -21,6 +21,7 @@ pub type Sequence {
   pub readonly steps: List<Step> = [],
   pub readonly cues: List<Cue> = [],
   pub readonly sections: List<Section> = [],
+  pub readonly part: Int = 0,  // the one that poses are being added to
 }
   claim every cue in @cues { cue.step < @steps.size }
   // A cue has a side just when its pose has sides.
@@ -28,6 +29,26 @@ pub type Sequence {
   // A pose with sides has only one step in a part for any one pair of limits.
   claim every a in 0..@steps.size {
     every b in 0..a { not (@steps[a].pose.has_sides and @steps[a] == @steps[b]) }
+  }
+  // Sections are in order, and only the last can be empty.
+  claim every at, section in @sections {
+    section.start.cues <= @cues.size
+      and section.start.steps <= @steps.size
+      and every before in 0..at {
+        @sections[before].start.cues < section.start.cues
+          and @sections[before].start.steps <= section.start.steps
+      }
+  }
+  // No step is done on both sides of a heading with a time, and none from before it can be joined.
+  claim every section in @sections {
+    section.heading.wanted is none or every at, cue in @cues {
+      (at < section.start.cues) == (cue.step < section.start.steps)
+    }
+  }
+  claim every step in @steps { step.part <= @part }
+  claim every section in @sections {
+    section.heading.wanted is none
+      or every at, step in @steps { at >= section.start.steps or step.part < @part }
   }
 
 pub fn Sequence.new() -> Sequence { Sequence {} }
@@ -47,13 +68,14 @@ pub fn Sequence.bare_heading(self) -> read Heading? {
 pub fn Sequence.begin_section(edit self, take heading: Heading) {
   require @bare_heading() is none
 
+  if heading.wanted is not none { @part += 1 }
   @sections.push(Section { heading, start: @end() })
 }
 
 // A pose with sides joins an earlier step of its part that has the same limits, so that its sides
 // stay even when the teacher writes them both out.
 pub fn Sequence.add(edit self, take step: Step, side: Side?) {
-  require (side is not none) == step.pose.has_sides
+  require (side is not none) == step.pose.has_sides, step.part == @part
 
   // The pose goes at the end, and nothing before it changes.
   claim @cues.size == old @cues.size + 1 and @cues.starts_with(old @cues)
@@ -72,11 +94,14 @@ pub fn Sequence.add(edit self, take step: Step, side: Side?) {
   if earlier is none { @steps.push(step) }
 }
 
+// No mark reaches back past a heading.
+pub fn Sequence.section_start(self) -> Size { @sections.last()?.start.cues else 0 }
+
 pub type Rounds = Int where it >= 1
 
 // Does the cues from `first` on again, until they've been done `rounds` times in all.
 pub fn Sequence.repeat(edit self, first: Size, rounds: Rounds) {
-  require first <= @cues.size
+  require @section_start() <= first <= @cues.size
 
   // Each new cue is the same as the one a round before it.
   spec round_size = (old @cues).size - first
@@ -95,7 +120,7 @@ pub fn Sequence.repeat(edit self, first: Size, rounds: Rounds) {
 
 // Does the cues from `first` on again, on the other side.
 pub fn Sequence.mirror(edit self, first: Size) {
-  require first <= @cues.size
+  require @section_start() <= first <= @cues.size
 
   spec side_size = (old @cues).size - first
   claim @steps == old @steps and @cues.starts_with(old @cues)

@@ -20,11 +20,17 @@ pub fn expand(
   claim if succeeds { longhand(result) == meaning(source.lines(text), pose_list) }
   claim if succeeds { result.cues.size <= max_cues }
 
+  // Each heading begins a section at the next pose, and nothing else does.
+  claim if succeeds {
+    outline_of(result) == outline(source.lines(text), pose_list, length)
+  }
+
   lines = source.lines(text)
   var expander = Expander { max_cues }
   for at, line in lines {
     // The cues and the open brackets are what the lines so far mean.
     invariant expander.agrees_with(after_lines(lines[..at], pose_list))
+    invariant outline_of(expander.sequence) == outline(lines[..at], pose_list, length)
 
     if headings.is_heading(line.text) {
       expander.add_heading(line, length)
@@ -46,7 +52,6 @@ type Bracket { line: Int, first_cue: Size }
 type Expander {
   sequence: Sequence = Sequence.new(),
   open_brackets: List<Bracket> = [],
-  part: Int = 0,
   max_cues: Size,
 }
 
@@ -67,7 +72,6 @@ fn Expander.add_heading(edit self, line: Line, length: Size) {
     fail line.mistake("this time has to be later than the one on line {earlier.heading.line}")
   }
 
-  if heading.wanted is not none { @part += 1 }
   @sequence.begin_section(heading)
 }
 
@@ -217,14 +221,15 @@ fn Expander.add_pose(
     pose_list.find(abbreviation) is some(pose)
       and count_without_sides(@sequence.steps) == earlier + if pose.has_sides { 0 } else { 1 }
       and longhand(@sequence)
-        == longhand(old @sequence) + [with_details(as_listed(pose, earlier + 1), details)]
+        == longhand(old @sequence)
+          + [with_details(as_listed(pose, earlier + 1, @sequence.part), details)]
   }
 
   pose =
     pose_list.find(abbreviation) else fail line.mistake("\"{abbreviation}\" isn't in the pose list")
 
   var side: Side? = none, hold: Limits? = none
-  spec listed = as_listed(pose, earlier + 1)
+  spec listed = as_listed(pose, earlier + 1, @sequence.part)
   for at, word in details {
     invariant with_details(listed, details[..at])
       == Planned { ..listed, side, limits: hold else pose.usual_hold }
@@ -247,5 +252,5 @@ fn Expander.add_pose(
     else pose.usual_hold
     else fail line.mistake("{abbreviation} needs a breath count, here or in the pose list")
   if @sequence.cues.size >= @max_cues { fail too_many_poses(abbreviation, line) }
-  @sequence.add(Step { pose, limits, part: @part }, side)
+  @sequence.add(Step { pose, limits, part: @sequence.part }, side)
 }

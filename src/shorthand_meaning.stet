@@ -4,7 +4,8 @@ part of shorthand
 
 // One row of the class in longhand. A pose without sides is fitted afresh each time that it's
 // written, so `number` says which of those it is, counting from 1. It's 0 for a pose with sides.
-pub spec data Planned { pose: Pose, side: Side?, limits: Limits?, number: Int }
+// `part` is how many headings with a time come before it.
+pub spec data Planned { pose: Pose, side: Side?, limits: Limits?, number: Int, part: Int }
 
 // The class so far. `passage` is what a mark would apply to, and `before` is the rest since the
 // last ( that's still open. `outside` has what came before each of those.
@@ -13,6 +14,7 @@ spec data Draft {
   before: List<Planned>,
   passage: List<Planned>,
   without_sides: Int,
+  part: Int,
 }
 
 spec fn Draft.rows(self) -> [Planned] { joined(@outside) + @before + @passage }
@@ -23,8 +25,30 @@ pub spec fn meaning(lines: [Line], pose_list: PoseList) -> [Planned] {
 }
 
 spec fn after_lines(lines: [Line], pose_list: PoseList) -> Draft {
-  last = lines.last() else return Draft { outside: [], before: [], passage: [], without_sides: 0 }
-  after_words(after_lines(lines[..lines.size - 1], pose_list), source.words(last.text), pose_list)
+  last = lines.last()
+    else return Draft { outside: [], before: [], passage: [], without_sides: 0, part: 0 }
+  draft = after_lines(lines[..lines.size - 1], pose_list)
+  if not headings.is_heading(last.text) {
+    return after_words(draft, source.words(last.text), pose_list)
+  }
+
+  if last.text.has('@') { Draft { ..draft, part: draft.part + 1 } } else { draft }
+}
+
+// A heading, and how many rows are above it.
+pub spec data Placed { heading: Heading, rows_above: Int }
+
+pub spec fn outline(lines: [Line], pose_list: PoseList, length: Size) -> [Placed] {
+  last = lines.last() else return []
+  above = lines[..lines.size - 1]
+  earlier = outline(above, pose_list, length)
+  if not headings.is_heading(last.text) { return earlier }
+  heading = headings.parse(last, length) catch _ { return earlier }
+  earlier + [Placed { heading, rows_above: meaning(above, pose_list).size }]
+}
+
+pub spec fn outline_of(class: Sequence) -> [Placed] {
+  class.sections.map(section => Placed { heading: section.heading, rows_above: section.start.cues })
 }
 
 spec fn after_words(draft: Draft, words: [Text], pose_list: PoseList) -> Draft {
@@ -39,7 +63,12 @@ spec fn after_word(draft: Draft, word: Text, pose_list: PoseList) -> Draft {
     :abbreviation => {
       pose = pose_list.find(word) else return draft
       without_sides = draft.without_sides + if pose.has_sides { 0 } else { 1 }
-      Draft { ..draft, before: so_far, passage: [as_listed(pose, without_sides)], without_sides }
+      Draft {
+        ..draft,
+        before: so_far,
+        passage: [as_listed(pose, without_sides, draft.part)],
+        without_sides,
+      }
     }
     :side(side) => Draft { ..draft, passage: draft.passage.map(row => Planned { ..row, side }) }
     :hold => {
@@ -59,12 +88,13 @@ spec fn after_word(draft: Draft, word: Text, pose_list: PoseList) -> Draft {
   }
 }
 
-spec fn as_listed(pose: Pose, number: Int) -> Planned {
+spec fn as_listed(pose: Pose, number: Int, in_part: Int) -> Planned {
   Planned {
     pose,
     side: none,
     limits: pose.usual_hold,
     number: if pose.has_sides { 0 } else { number },
+    part: in_part,
   }
 }
 
@@ -93,13 +123,13 @@ spec fn row_of(steps: [Step], cue: Cue) -> Planned {
 
   step = steps[cue.step]
   number = if step.pose.has_sides { 0 } else { count_without_sides(steps[..cue.step]) + 1 }
-  Planned { pose: step.pose, side: cue.side, limits: step.limits, number }
+  Planned { pose: step.pose, side: cue.side, limits: step.limits, number, part: step.part }
 }
 
 spec fn count_without_sides(steps: [Step]) -> Int { steps.count(step => not step.pose.has_sides) }
 
 // Two cues are given one count just when they come from one pose that was written without sides, or
-// are the same pose with sides and the same limits.
+// are the same pose with sides and the same limits in the same part.
 pub proof fn which_cues_share_a_count(class: Sequence, a: Int, b: Int) {
   require 0 <= a < class.cues.size, 0 <= b < class.cues.size
 
@@ -108,7 +138,8 @@ pub proof fn which_cues_share_a_count(class: Sequence, a: Int, b: Int) {
   claim (class.cues[a].step == class.cues[b].step)
     == (first.pose == second.pose
       and first.limits == second.limits
-      and first.number == second.number)
+      and first.number == second.number
+      and first.part == second.part)
 }
 
 spec fn poses_in(rows: [Planned]) -> [Pose] { rows.map(row => row.pose) }
@@ -116,7 +147,7 @@ spec fn poses_in(rows: [Planned]) -> [Pose] { rows.map(row => row.pose) }
 // The harm that must never happen: whatever follows a pose that I wrote, it's still in the class,
 // after everything that I wrote before it.
 pub proof fn no_pose_is_lost(lines: [Line], line: Int, at: Int, pose: Pose, pose_list: PoseList) {
-  require 0 <= line < lines.size
+  require 0 <= line < lines.size, not headings.is_heading(lines[line].text)
 
   spec words = source.words(lines[line].text)
 

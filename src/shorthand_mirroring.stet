@@ -14,6 +14,7 @@ spec fn unmirrored_in_lines(lines: [Line], pose_list: PoseList) -> Unmirrored {
   last = lines.last() else return Unmirrored { outside: [], before: false, passage: false }
   earlier = lines[..lines.size - 1]
   start = unmirrored_in_lines(earlier, pose_list)
+  if headings.is_heading(last.text) { return start }
   start.after_words(after_lines(earlier, pose_list), source.words(last.text), pose_list)
 }
 
@@ -49,10 +50,10 @@ spec fn has_side(rows: [Planned]) -> Bool {
 }
 
 // How much more the right gets than the left, if what a row weighs doesn't depend on its side.
-pub spec fn lean(rows: [Planned], weight: fn(Pose, Limits?) -> Int) -> Int {
+pub spec fn lean(rows: [Planned], weight: fn(Pose, Limits?, Int) -> Int) -> Int {
   rows.sum(row => match row.side {
-    some(:right) => weight(row.pose, row.limits)
-    some(:left) => -weight(row.pose, row.limits)
+    some(:right) => weight(row.pose, row.limits, row.part)
+    some(:left) => -weight(row.pose, row.limits, row.part)
     none => 0
   })
 }
@@ -60,7 +61,7 @@ pub spec fn lean(rows: [Planned], weight: fn(Pose, Limits?) -> Int) -> Int {
 pub proof fn mirrored_class_is_level(
   lines: [Line],
   pose_list: PoseList,
-  weight: fn(Pose, Limits?) -> Int,
+  weight: fn(Pose, Limits?, Int) -> Int,
 ) {
   require is_all_mirrored(lines, pose_list)
   claim lean(meaning(lines, pose_list), weight) == 0
@@ -68,14 +69,18 @@ pub proof fn mirrored_class_is_level(
   lines_keep_level(lines, pose_list, weight)
 }
 
-spec fn Unmirrored.is_rest_level(self, draft: Draft, weight: fn(Pose, Limits?) -> Int) -> Bool {
+spec fn Unmirrored.is_rest_level(
+  self,
+  draft: Draft,
+  weight: fn(Pose, Limits?, Int) -> Int,
+) -> Bool {
   (@before or lean(draft.before, weight) == 0)
     and (@passage or lean(draft.passage, weight) == 0)
     and @outside.size == draft.outside.size
     and every at, rows in draft.outside { @outside[at] or lean(rows, weight) == 0 }
 }
 
-proof fn rounds_keep_level(passage: [Planned], rounds: Int, weight: fn(Pose, Limits?) -> Int) {
+proof fn rounds_keep_level(passage: [Planned], rounds: Int, weight: fn(Pose, Limits?, Int) -> Int) {
   claim if lean(passage, weight) == 0 { lean(in_rounds(passage, rounds), weight) == 0 }
   decreases rounds
 
@@ -87,7 +92,7 @@ proof fn word_keeps_level(
   draft: Draft,
   word: Text,
   pose_list: PoseList,
-  weight: fn(Pose, Limits?) -> Int,
+  weight: fn(Pose, Limits?, Int) -> Int,
 ) {
   require found.is_rest_level(draft, weight)
 
@@ -106,7 +111,7 @@ proof fn words_keep_level(
   start: Draft,
   words: [Text],
   pose_list: PoseList,
-  weight: fn(Pose, Limits?) -> Int,
+  weight: fn(Pose, Limits?, Int) -> Int,
 ) {
   require found.is_rest_level(start, weight)
   claim found.after_words(start, words, pose_list)
@@ -120,7 +125,11 @@ proof fn words_keep_level(
   }
 }
 
-proof fn lines_keep_level(lines: [Line], pose_list: PoseList, weight: fn(Pose, Limits?) -> Int) {
+proof fn lines_keep_level(
+  lines: [Line],
+  pose_list: PoseList,
+  weight: fn(Pose, Limits?, Int) -> Int,
+) {
   claim unmirrored_in_lines(lines, pose_list).is_rest_level(after_lines(lines, pose_list), weight)
 
   if lines.last() is some(last) {

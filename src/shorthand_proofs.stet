@@ -4,6 +4,7 @@ part of shorthand
 spec fn Expander.agrees_with(self, draft: Draft) -> Bool {
   longhand(@sequence) == draft.rows()
     and count_without_sides(@sequence.steps) == draft.without_sides
+    and @sequence.part == draft.part
     and are_brackets_of(draft.outside, @open_brackets)
 }
 

@@ -25,7 +25,7 @@ pub proof fn mirrored_class_is_even(
   shorthand.mirrored_class_is_level(
     lines,
     pose_list,
-    (pose, limits) => breaths_toward(name, pose, limits, class, entries),
+    (pose, limits, in_part) => breaths_toward(name, pose, limits, in_part, class, entries),
   )
 
   lean_is_difference(
@@ -33,20 +33,24 @@ pub proof fn mirrored_class_is_even(
     name,
     class,
     entries,
-    (pose, limits) => breaths_toward(name, pose, limits, class, entries),
+    (pose, limits, in_part) => breaths_toward(name, pose, limits, in_part, class, entries),
   )
 }
 
-// What one row with this pose and these limits adds to a total for `name`.
+// What one row with this pose and these limits, in this part, adds to a total for `name`.
 spec fn breaths_toward(
   name: Text,
   pose: Pose,
   limits: Limits?,
+  in_part: Int,
   class: Sequence,
   entries: [Entry],
 ) -> Int {
   at = entries.find_where(entry => {
-    class.steps.get(entry.cue.step) is some(step) and step.pose == pose and step.limits == limits
+    class.steps.get(entry.cue.step) is some(step)
+      and step.pose == pose
+      and step.limits == limits
+      and step.part == in_part
   }) else return 0
 
   if name_of(class, entries[at].cue) == name { entries[at].breaths } else { 0 }
@@ -57,12 +61,12 @@ proof fn lean_is_difference(
   name: Text,
   class: Sequence,
   entries: [Entry],
-  weight: fn(Pose, Limits?) -> Int,
+  weight: fn(Pose, Limits?, Int) -> Int,
 ) {
   require rows.size == entries.size, every at, entry in entries { rows[at].side == entry.cue.side }
   require every at, entry in entries {
     entry.cue.side is none
-      or weight(rows[at].pose, rows[at].limits)
+      or weight(rows[at].pose, rows[at].limits, rows[at].part)
         == if name_of(class, entry.cue) == name { entry.breaths } else { 0 }
   }
 

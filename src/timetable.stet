@@ -1,10 +1,10 @@
 // Gives each cue its breaths and its start. Times are in seconds from the start of the class.
-part timetable_proofs
+part timetable_parts_proofs, timetable_proofs
 
 import ./fitting { Goal, Hold, Uses }
 import ./holds { Breaths }
 import ./poses { Level }
-import ./sequence { Cue, Sequence }
+import ./sequence { Cue, Place, Section, Sequence }
 
 pub type BreathSeconds = Int where it >= 1, "has to be at least 1"
 
@@ -49,10 +49,13 @@ pub fn plan(class: Sequence, length: Size, breath: BreathSeconds) -> Timetable {
     }
   }
 
-  // No choice that's as full keeps the holds nearer to their shares.
+  // No choice that's as full starts the timed sections nearer to their times, taking them in order.
+  // None that gives a part the same total keeps its holds nearer to their shares.
   claim if succeeds {
     any chosen: [Int] {
-      follows(result.entries, chosen) and is_in_proportion(class, chosen)
+      follows(result.entries, chosen)
+        and has_nearest_starts(class, chosen, breath)
+        and is_in_proportion(class, chosen)
     }
   }
 
@@ -65,9 +68,12 @@ pub fn plan(class: Sequence, length: Size, breath: BreathSeconds) -> Timetable {
   claim fails == (breaths_in(class.cues, shortest) * breath > Int.max_value())
 
   holds = holds_of(class)
-  chosen = fitting.fit_parts(holds, length / breath, goals_of(class), breath)
+  goals = goals_of(class)
+  proof goals_are_in_order(class, holds, goals)
+  chosen = fitting.fit_parts(holds, length / breath, goals, breath)
   proof fitted_to_class(class, holds, chosen, length, breath)
-  proof in_proportion_to_class(class, holds, chosen)
+  proof on_time_in_class(class, holds, goals, chosen, breath)
+  proof in_proportion_to_class(class, holds, goals, chosen)
   var entries = List<Entry>(), clock = 0
   for at, cue in class.cues {
     invariant entries.size == at and clock == breaths_in(class.cues[..at], chosen) * breath
@@ -105,9 +111,17 @@ fn holds_of(class: Sequence) -> List<Hold> {
 }
 
 fn goals_of(class: Sequence) -> List<Goal> {
-  class.sections.filter_map(section => {
-    Goal { first_hold: section.start.steps, seconds: try section.heading.wanted }
-  })
+  claim are_goals_of(with_times(class.sections), result)
+
+  var goals = List<Goal>()
+  for at, section in class.sections {
+    invariant are_goals_of(with_times(class.sections[..at]), goals)
+
+    seconds = section.heading.wanted else continue
+    goals.push(Goal { first_hold: section.start.steps, seconds })
+  }
+
+  goals
 }
 
 // When the first `cues` cues have been done.

@@ -71,24 +71,84 @@ spec fn follows(entries: [Entry], choice: [Int]) -> Bool {
   every entry in entries { choice.get(entry.cue.step) == entry.breaths }
 }
 
-spec fn are_near_shares(class: Sequence, choice: [Int], distance: Int) -> Bool {
-  spec least = breaths_in(class.cues, class.steps.map(step => step.limits.shortest))
-  spec most = breaths_in(class.cues, class.steps.map(step => step.limits.longest))
-  spec gained = breaths_in(class.cues, choice) - least
+spec fn breaths_before(class: Sequence, choice: [Int], place: Place) -> Int {
+  breaths_in(class.cues[..min(place.cues, class.cues.size)], choice)
+}
+
+spec fn with_times(sections: [Section]) -> [Section] {
+  sections.filter(section => section.heading.wanted is not none)
+}
+
+// Wherever `other` starts all the earlier timed sections as `chosen` does, it starts the next no
+// nearer to its time.
+spec fn starts_as_near(class: Sequence, chosen: [Int], other: [Int], breath: Int) -> Bool {
+  timed = with_times(class.sections)
+  every at, section in timed {
+    if section.heading.wanted is some(wanted) and every before in 0..at {
+      breaths_before(class, other, timed[before].start)
+        == breaths_before(class, chosen, timed[before].start)
+    } {
+      fitting.is_as_near(
+        breaths_before(class, chosen, section.start) * breath,
+        breaths_before(class, other, section.start) * breath,
+        wanted,
+      )
+    }
+  }
+}
+
+spec fn has_nearest_starts(class: Sequence, chosen: [Int], breath: Int) -> Bool {
+  every other: [Int] {
+    if is_allowed(class, other)
+        and breaths_in(class.cues, other) == breaths_in(class.cues, chosen) {
+      starts_as_near(class, chosen, other, breath)
+    }
+  }
+}
+
+// Where a part begins. Part 0 is the one before any timed section, so with none it's the whole
+// class.
+spec fn border(class: Sequence, at: Int) -> Place {
+  if at <= 0 { return Place { cues: 0, steps: 0 } }
+  with_times(class.sections).get(at - 1)?.start else class.end()
+}
+
+spec fn breaths_between(class: Sequence, choice: [Int], from: Place, to: Place) -> Int {
+  breaths_before(class, choice, to) - breaths_before(class, choice, from)
+}
+
+spec fn are_near_shares(
+  class: Sequence,
+  choice: [Int],
+  from: Place,
+  to: Place,
+  distance: Int,
+) -> Bool {
+  spec least = breaths_between(class, class.steps.map(step => step.limits.shortest), from, to)
+  spec most = breaths_between(class, class.steps.map(step => step.limits.longest), from, to)
+  spec gained = breaths_between(class, choice, from, to) - least
   choice.size == class.steps.size and every at, step in class.steps {
-    fitting.is_near_share(step.limits, choice[at], gained, most - least, distance)
+    if from.steps <= at < to.steps {
+      fitting.is_near_share(step.limits, choice[at], gained, most - least, distance)
+    }
+  }
+}
+
+spec fn is_part_in_proportion(class: Sequence, chosen: [Int], from: Place, to: Place) -> Bool {
+  every other: [Int] {
+    every distance: Breaths {
+      if is_allowed(class, other)
+          and breaths_between(class, other, from, to) == breaths_between(class, chosen, from, to)
+          and are_near_shares(class, other, from, to, distance) {
+        are_near_shares(class, chosen, from, to, distance)
+      }
+    }
   }
 }
 
 spec fn is_in_proportion(class: Sequence, chosen: [Int]) -> Bool {
-  every other: [Int] {
-    every distance: Breaths {
-      if is_allowed(class, other)
-          and breaths_in(class.cues, other) == breaths_in(class.cues, chosen)
-          and are_near_shares(class, other, distance) {
-        are_near_shares(class, chosen, distance)
-      }
-    }
+  every at in 0..with_times(class.sections).size + 1 {
+    is_part_in_proportion(class, chosen, border(class, at), border(class, at + 1))
   }
 }
 
@@ -167,38 +227,4 @@ proof fn shortest_is_least(class: Sequence, choice: [Int], breath: Int) {
 
   spec shortest = class.steps.map(step => step.limits.shortest)
   claim breaths_in(class.cues, shortest) * breath <= breaths_in(class.cues, choice) * breath
-}
-
-proof fn same_shares(class: Sequence, holds: [Hold], choice: [Int], distance: Int) {
-  require are_holds_of(class, holds), choice.size == holds.size
-  claim are_near_shares(class, choice, distance)
-    == fitting.are_near_shares(holds, choice, fitting.taken(holds, choice), distance)
-
-  spec lows = class.steps.map(step => step.limits.shortest)
-  spec highs = class.steps.map(step => step.limits.longest)
-  same_total(class, holds, choice)
-  fitting.taken_is_sum(holds, lows, hold => hold.uses * hold.limits.shortest)
-  fitting.taken_is_sum(holds, highs, hold => hold.uses * hold.limits.longest)
-}
-
-proof fn in_proportion_to_class(class: Sequence, holds: [Hold], chosen: [Int]) {
-  require are_holds_of(class, holds),
-    chosen.size == holds.size,
-    fitting.is_in_proportion(holds, chosen)
-  claim is_in_proportion(class, chosen)
-
-  same_total(class, holds, chosen)
-  prove every other: [Int] {
-    every distance: Breaths {
-      if is_allowed(class, other)
-          and breaths_in(class.cues, other) == breaths_in(class.cues, chosen)
-          and are_near_shares(class, other, distance) {
-        are_near_shares(class, chosen, distance)
-      }
-    }
-  } by {
-    same_total(class, holds, other)
-    same_shares(class, holds, other, distance)
-    same_shares(class, holds, chosen, distance)
-  }
 }
