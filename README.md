@@ -1,8 +1,8 @@
 # cues
 
 Expands a yoga teacher's pose shorthand into a timed cue sheet. It writes out repeats and second
-sides, stretches the adjustable holds to fill the class, marks abrupt transitions, and points out
-poses whose sides are uneven.
+sides, stretches the adjustable holds to fill the class and start its sections on time, marks abrupt
+transitions, and points out poses whose sides are uneven.
 
 Build it with `stet build`, which writes tmp/main. Give it your pose list, your class and the length:
 
@@ -55,6 +55,7 @@ Names are printed as they are, so `~` refuses to mirror a pose whose name has th
 | `W2 R 5`, `W2 L 5` | a side, which every sided pose needs |
 | `(CAT COW) x3` | three rounds in all |
 | `(W2 R, TRI R) ~` | this, and then again on the other side |
+| `= Floor`, `= Floor @ 30:00` | a section's heading, on a line of its own |
 
 `x3` and `~` apply to the pose or the bracket just before them, on the same line. Brackets can nest
 and span lines. Commas are optional, capitals don't matter, and `#` starts a comment in either file.
@@ -78,6 +79,52 @@ more than half of the computer's memory, the class is refused as a mistake. Shou
 anyway, the exit code is 102, unless the system kills the program first. A code of 101 means a bug in
 this program.
 
+## Sections
+A line that begins with `=` is a heading, and its section runs to the next heading or the end. After
+`@`, you can give the start that you want, in minutes and seconds. With a minus, that counts back from
+`--minutes`.
+
+    $ cat examples/sections.txt
+    = Warm-up
+    CHILD, DD
+    = Standing @ 1:00
+    W2 R ~, FOLD
+    = Savasana @ -2:00
+    SAV
+
+    $ tmp/main examples/poses.txt examples/sections.txt --minutes 5
+    Start  Pose          Side   Breaths  Limits
+    == Warm-up (lasts 1:00)
+     0:00  Child's Pose               8  5-12
+     0:40  Downward Dog               4  3-6
+
+    == Standing (lasts 1:25)
+     1:00  Warrior II    right        8  3-8
+     1:40  Warrior II    left         8  3-8
+     2:20  Forward Fold               1
+
+    == Savasana (lasts 2:35)
+     2:25  Savasana                  31  24-60
+     5:00  End
+
+    Off time: Savasana starts at 2:25, 0:35 before the 3:00 you asked for.
+    Fills the 5:00 class exactly.
+
+Poses may come before the first heading. A heading needs a name and at least one pose, and can't be
+inside brackets. A time has to be from 0:00 to before the class's end, and later than those above it.
+
+Headings with a time cut the class into parts, and those without one change no pose's row. A sided pose
+that you write more than once shares a count only within its part, so its sides can come out uneven if
+a time falls between them. Holds stay within their limits, and no pause is added. In this order:
+
+1. The whole class is made as full as it can be without running over.
+2. The first timed section starts as near to its time as that allows, or at the earlier of two starts
+   that are equally near. Then the second does, and so on.
+3. Within each part, the holds stretch in proportion to make up that part's total.
+
+A section that misses its time by a breath or more gets an "Off time" line, in an overrun too. That
+doesn't change the exit code.
+
 ## Uneven sides
 If a pose gets more breaths on one side than on the other, the sheet says so just before its last
 line. `W2 R 6, TRI R 6 ~` has no brackets, so it mirrors only the Triangle, and you're told:
@@ -99,12 +146,16 @@ These are proved, for every class that gets a sheet:
 - Timing drops no pose and changes no order, even in an overrun.
 - Every hold is whole breaths within its limits. A pose that you wrote once has one count, in every
   round and on the side that `~` adds. Two that you wrote separately share a count if they're the same
-  sided pose with the same limits, and otherwise each has its own.
+  sided pose with the same limits in the same part, and otherwise each has its own.
 - If any such counts would fit the class, it doesn't run over, and no others would fill it better.
   Otherwise the overrun is the smallest possible.
-- If any counts that are as full would keep every hold less than 1 breath from its share, these do
-  too. The same goes for 2 breaths, 3 and so on. A hold's share is what it would get if every hold
-  stretched by the same fraction of its range.
+- Each heading begins a section at the next pose, and nothing else does.
+- No counts that are as full, and that start the earlier timed sections at the same times, would start
+  a timed section nearer to its time, or as near and earlier.
+- If any counts that give a part the same total would keep each of its holds less than 1 breath from
+  its share, these do too. The same goes for 2 breaths, 3 and so on. A hold's share is what it would
+  get if every hold in its part stretched by the same fraction of its range. A class without times is
+  one part.
 - Each pose starts when the one before it ends.
 - Every move straight between standing and the floor is marked, and no other is.
 - The sheet has one row for each cue, with its start, name, side, breaths, limits and mark. The last
@@ -121,16 +172,18 @@ The proofs begin at the class's words and the parsed pose list, and end at the c
 the lines below it. src/shorthand_meaning.stet says what they take each word to mean. These are only
 tested:
 - Splitting a file into lines and words, telling a hold or a repeat from an abbreviation, reading the
-  pose list and finding a pose in it.
+  pose list and finding a pose in it, and reading a heading's name and time.
+- The sheet's heading lines and "Off time" lines.
 - That the files which are read are the ones that you named.
 - That a correct class is accepted, that a mistake is refused, and the messages and other exit codes.
   That includes refusing to mirror a name with "left" or "right" in it.
-- Lining the cells up in columns, the headings, and the rest of the last line's wording, such as why
+- Lining the cells up in columns, their titles, and the rest of the last line's wording, such as why
   time is spare. Whole sheets for drawn classes are compared with a plain model, in src/model.tests.
 - That the name by which sides are added up is the one that the table shows.
 - That a class which is too large for memory is refused in time. The sizes behind that are measured.
 
 Freedom from crashes isn't proved: indexes and arithmetic are checked as the program runs, and so is
-each step of the search for a fit. Nor is it proved that a run ends. Fitting takes time in proportion
-to the adjustable holds times the spare breaths. Reading can take time in proportion to the square of
-the poses that are written out, such as 10 seconds for 80,000.
+each step of the search for a fit, including that each part makes up the total that was chosen for it.
+Nor is it proved that a run ends. Fitting takes time in proportion to the adjustable holds times the
+spare breaths. Reading can take time in proportion to the square of the poses that are written out,
+such as 10 seconds for 80,000.
