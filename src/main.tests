@@ -554,18 +554,34 @@ test "a drawn class's whole sheet matches a plain model" (
   fullness: Percent,
 ) with scenarios {
   class = model.written_out(:bracket(first, copy rest.first_items(6), []))
-  rows = class.rows
+  _ = run_against_model(class, [], minutes_for(class.rows, breath, fullness), breath)
+}
 
-  // The length goes from too short for the class to longer than it can stretch.
+// The length goes from too short for the class to longer than it can stretch.
+fn minutes_for(rows: [model.Row], breath: Seconds, fullness: Percent) -> Int {
   shortest = rows.sum(row => row.hold.shortest)
   longest = rows.sum(row => row.hold.longest)
-  minutes = max((shortest + (longest - shortest) * (fullness - 10) / 100) * breath / 60, 1)
+  max((shortest + (longest - shortest) * (fullness - 10) / 100) * breath / 60, 1)
+}
+
+// Returns what the program printed, and when the class ends.
+fn run_against_model(
+  class: model.Class,
+  headings: [model.Heading],
+  minutes: Int,
+  breath: Seconds,
+) -> (CommandResult, Int) {
+  rows = class.rows
 
   // Several choices of breaths can be right, so the timetable's are checked and then used.
   expanded = shorthand.expand(class.shorthand, poses.parse(model.pose_list()), minutes * 60)
   breaths = timetable.plan(expanded, minutes * 60, breath).entries.map(entry => Int(entry.breaths))
   expect breaths.size == rows.size
   expect breaths.sum() == model.best_total(rows, minutes * 60 / breath)
+  for (row, start) in model.best_starts(rows, headings, breaths.sum(), breath) {
+    expect breaths[..row].sum() == start
+  }
+
   var counts = Map<Text, Int>()
   for at, row in rows {
     expect row.hold.shortest <= breaths[at] <= row.hold.longest
@@ -576,7 +592,7 @@ test "a drawn class's whole sheet matches a plain model" (
   is_over = end > minutes * 60
   expected = CommandResult {
     exit_code: if is_over { 1 } else { 0 },
-    stdout: model.sheet(rows, breaths, breath, minutes),
+    stdout: model.sheet(rows, breaths, breath, minutes, headings),
     stderr: if is_over { "cues: {model.last_line(rows, end, breath, minutes)}" } else { "" },
   }
 
@@ -587,9 +603,70 @@ test "a drawn class's whole sheet matches a plain model" (
 
     // By their limits alone, the rows can take any total from the shortest to the longest.
     if run.stdout.contains("No holds within your limits") {
+      longest = rows.sum(row => row.hold.longest)
       expect breaths.sum() == min(longest, minutes * 60 / breath)
     }
   })
+
+  (expected, end)
+}
+
+// A time is some way through what's left of the class after the one before it.
+type Tenths = Int where 0 <= it <= 9
+type Above = nothing | heading | from_start(Tenths) | from_end(Tenths)
+
+fn in_sections(drawn: [(Above, model.Passage)], length: Int) -> (model.Class, List<model.Heading>) {
+  var class = model.Class {}, headings = List<model.Heading>(), earliest = 0
+  for at, (above, passage) in drawn {
+    if above is not :nothing {
+      name = "Section ({at % 3}), with a long name"
+      class.shorthand.add("\n = {name}")
+      var wanted: Int? = none
+      if earliest < length and above is :from_start(tenths) | :from_end(tenths) {
+        start = earliest + (length - earliest) * tenths / 10
+        time = if above is :from_end(_) {
+          "-{model.clock(length - start)}"
+        } else {
+          model.clock(start)
+        }
+
+        class.shorthand.add(" @ {time}")
+        wanted = start
+        earliest = start + 1
+      }
+
+      class.shorthand.add(" # @ 1:00\n")
+      headings.push(model.Heading { row: class.rows.size, name, wanted })
+    }
+
+    written = model.written_out(passage, "{at}")
+    class.shorthand.add(written.shorthand)
+    for row in written.rows {
+      class.rows.push(model.Row { ..row, count_name: "{row.count_name} from {earliest}" })
+    }
+  }
+
+  (class, headings)
+}
+
+test "a drawn class in sections matches the model, and loses nothing by its headings or times" (
+  drawn: [(Above, model.Passage); 4],
+  breath: Seconds,
+  fullness: Percent,
+) with scenarios {
+  (plain, _) = in_sections(drawn.map(((_, passage)) => (Above.nothing, passage)), 0)
+  minutes = minutes_for(plain.rows, breath, fullness)
+  length = minutes * 60
+  (plain_run, plain_end) = run_against_model(plain, [], minutes, breath)
+
+  (timed, timed_headings) = in_sections(drawn, length)
+  (_, end) = run_against_model(timed, timed_headings, minutes, breath)
+  expect plain_end <= end <= max(length, plain_end)
+
+  (named, headings) = in_sections(drawn.map(((_, passage)) => (Above.heading, passage)), length)
+  (run, _) = run_against_model(named, headings, minutes, breath)
+  rest = run.stdout.replace("\n\n==", "\n==").split('\n').filter(line => not line.starts_with("=="))
+  expect CommandResult { ..run, stdout: rest.join("\n") } == plain_run
 }
 
 type ClassMinutes = Int where 1 <= it <= 90

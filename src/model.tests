@@ -119,8 +119,10 @@ table other_side(side: Str) -> Str {
   else    => ""
 }
 
-// Returns the most breaths that fit the budget, or else the fewest that the class can take.
-pub fn best_total(rows: [Row], budget: Int) -> Int {
+// A heading above a row. `wanted` is in seconds from the start.
+pub data Heading { row: Int, name: Text, wanted: Int? }
+
+fn possible_totals(rows: [Row]) -> Set<Int> {
   var totals = Set.of([0])
   for _, alike in rows.group_by(row => copy row.count_name) {
     var next = Set<Int>()
@@ -133,11 +135,33 @@ pub fn best_total(rows: [Row], budget: Int) -> Int {
     totals = next
   }
 
-  possible = totals.keys().sorted()
+  totals
+}
+
+// Returns the most breaths that fit the budget, or else the fewest that the class can take.
+pub fn best_total(rows: [Row], budget: Int) -> Int {
+  possible = possible_totals(rows).keys().sorted()
   possible.last_where(total => total <= budget) else possible[0]
 }
 
-fn clock(seconds: Int) -> Text { "{seconds / 60}:{seconds % 60 / 10}{seconds % 10}" }
+// Returns each timed heading's row, with the breaths that should come before it.
+pub fn best_starts(rows: [Row], headings: [Heading], total: Int, breath: Int) -> List<(Int, Int)> {
+  var starts = List<(Int, Int)>()
+  for heading in headings {
+    wanted = heading.wanted else continue
+    (from, before) = starts.last() else (0, 0)
+    later = possible_totals(rows[heading.row..])
+    nearest = possible_totals(rows[from..heading.row])
+      .map(own => before + own)
+      .filter(start => later.has(total - start))
+      .sorted_by(start => ((start * breath - wanted).abs(), start))
+    starts.push((heading.row, nearest[0]))
+  }
+
+  starts
+}
+
+pub fn clock(seconds: Int) -> Text { "{seconds / 60}:{seconds % 60 / 10}{seconds % 10}" }
 
 pub fn last_line(rows: [Row], end: Int, breath: Int, minutes: Int) -> Text {
   spare = minutes * 60 - end
@@ -153,7 +177,7 @@ pub fn last_line(rows: [Row], end: Int, breath: Int, minutes: Int) -> Text {
   }
 }
 
-pub fn sheet(rows: [Row], breaths: [Int], breath: Int, minutes: Int) -> Text {
+pub fn sheet(rows: [Row], breaths: [Int], breath: Int, minutes: Int, headings: [Heading]) -> Text {
   var cells: List<List<Text>> = [["Start", "Pose", "Side", "Breaths", "Limits", ""]]
   var time = 0, level_before: Str = "between"
   for at, row in rows {
@@ -167,7 +191,30 @@ pub fn sheet(rows: [Row], breaths: [Int], breath: Int, minutes: Int) -> Text {
   }
 
   cells.push([clock(time), "End", "", "", "", ""])
-  "{in_columns(cells)}\n{uneven_lines(rows, breaths)}{last_line(rows, time, breath, minutes)}"
+  var lines = in_columns(cells).lines().map(line => "{line}\n"), end = rows.size
+  for heading in reverse headings {
+    lasts = breaths[heading.row..end].sum() * breath
+    lines.insert(heading.row + 1, "== {heading.name} (lasts {clock(lasts)})\n")
+    if heading.row > 0 { lines.insert(heading.row + 1, "\n") }
+    end = heading.row
+  }
+
+  below = off_time_lines(headings, breaths, breath) + uneven_lines(rows, breaths)
+  "{lines.join("")}\n{below}{last_line(rows, time, breath, minutes)}"
+}
+
+fn off_time_lines(headings: [Heading], breaths: [Int], breath: Int) -> Text {
+  var text = ""
+  for heading in headings {
+    wanted = heading.wanted else continue
+    start = breaths[..heading.row].sum() * breath
+    starts = "Off time: {heading.name} starts at {clock(start)}"
+    asked = "the {clock(wanted)} you asked for.\n"
+    if start + breath <= wanted { text.add("{starts}, {clock(wanted - start)} before {asked}") }
+    if start - breath >= wanted { text.add("{starts}, {clock(start - wanted)} after {asked}") }
+  }
+
+  text
 }
 
 fn uneven_lines(rows: [Row], breaths: [Int]) -> Text {
