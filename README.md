@@ -160,6 +160,9 @@ These are proved, for every class that gets a sheet:
 - Every move straight between standing and the floor is marked, and no other is.
 - The sheet has one row for each cue, with its start, name, side, breaths, limits and mark. The last
   line gives the size of any overrun or spare time.
+- The table's lines are printed unchanged, and all that's put between them is the headings. Each has
+  the wording and the gap that are shown above, and lasts from its first pose's start to the next
+  section's, or to the end.
 - Each pose whose right and left totals differ gets one "Uneven sides" line, with those totals, and no
   other pose does. The lines have the wording, the order and the place that are given above.
 - If every sided pose is inside a passage that `~` mirrors, every pose's two totals are equal.
@@ -173,12 +176,13 @@ the lines below it. src/shorthand_meaning.stet says what they take each word to 
 tested:
 - Splitting a file into lines and words, telling a hold or a repeat from an abbreviation, reading the
   pose list and finding a pose in it, and reading a heading's name and time.
-- The sheet's heading lines and "Off time" lines.
+- The sheet's "Off time" lines.
 - That the files which are read are the ones that you named.
 - That a correct class is accepted, that a mistake is refused, and the messages and other exit codes.
   That includes refusing to mirror a name with "left" or "right" in it.
-- Lining the cells up in columns, their titles, and the rest of the last line's wording, such as why
-  time is spare. Whole sheets for drawn classes are compared with a plain model, in src/model.tests.
+- Lining the cells up in columns with one line for each row, which a heading's place relies on. So are
+  the columns' titles, and the rest of the last line's wording, such as why time is spare. Whole sheets
+  for drawn classes are compared with a plain model, in src/model.tests.
 - That the name by which sides are added up is the one that the table shows.
 - That a class which is too large for memory is refused in time. The sizes behind that are measured.
 

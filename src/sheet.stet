@@ -26,11 +26,32 @@ pub fn render(class: Sequence, timed: Timetable) -> Text {
 
 // The headings go in once the rows are lined up, so that they can't affect the columns.
 fn table_of(class: Sequence, timed: Timetable) -> Text {
+  proved require timed.entries.size == class.cues.size
+
+  // Every line of the table is printed as it would be without headings, and nothing is added but
+  // each heading above its first pose.
+  claim if class.sections.is_empty() {
+    result == unicode.format_table(rows_of(class, timed), alignments)
+  } else {
+    result.bytes == with_headings(
+      unicode.format_table(rows_of(class, timed), alignments).lines(),
+      class,
+      timed,
+    )
+  }
+
   rows = unicode.format_table(rows_of(class, timed), alignments)
   if class.sections.is_empty() { return rows }
 
+  lines = rows.lines()
   var text = "", next = 0
-  for at, line in rows.lines() {
+  for at, line in lines {
+    invariant text.bytes == with_headings(lines[..at], class, timed)
+    invariant 0 <= next <= class.sections.size
+    invariant every index, section in class.sections {
+      (index < next) == (section.start.cues < at - 1)
+    }
+
     // The first line has the columns' titles.
     if class.sections.get(next) is some(section) and section.start.cues == at - 1 {
       text.add(heading_lines(class, timed, next))
@@ -44,7 +65,38 @@ fn table_of(class: Sequence, timed: Timetable) -> Text {
   text
 }
 
+spec fn with_headings(lines: [Str], class: Sequence, timed: Timetable) -> [u8] {
+  last = lines.last() else return []
+  above = lines[..lines.size - 1]
+  heading = if class.sections.find_where(section => section.start.cues == above.size - 1)
+      is some(at) {
+    said_above(class, timed, at)
+  } else {
+    []
+  }
+
+  with_headings(above, class, timed) + heading + last.bytes + "\n"
+}
+
+spec fn said_above(class: Sequence, timed: Timetable, at: Int) -> [u8] {
+  section = class.sections.get(at) else return []
+  end = if class.sections.get(at + 1) is some(next) { start_of(next, timed) } else { timed.end }
+  (if section.start.cues == 0 { "== " } else { "\n== " })
+    + poses.as_printed(section.heading.name).bytes
+    + " (lasts "
+    + as_clock(end - start_of(section, timed))
+    + ")\n"
+}
+
+// The time in the row of a section's first pose.
+spec fn start_of(section: Section, timed: Timetable) -> Int {
+  timed.entries.get(section.start.cues)?.start else timed.end
+}
+
 fn heading_lines(class: Sequence, timed: Timetable, at: Size) -> Text {
+  proved require timed.entries.size == class.cues.size
+  claim result.bytes == said_above(class, timed, at)
+
   section = class.sections[at]
   end = class.sections.get(at + 1)?.start else class.end()
   lasts = timed.time_after(end.cues) - timed.time_after(section.start.cues)
