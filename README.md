@@ -163,6 +163,8 @@ These are proved, for every class that gets a sheet:
 - The table's lines are printed unchanged, and all that's put between them is the headings. Each has
   the wording and the gap that are shown above, and lasts from its first pose's start to the next
   section's, or to the end.
+- Each section that misses its time by a breath or more gets one "Off time" line, with the start that's
+  in its first pose's row, and no other section does. They're in class order, above any uneven sides.
 - Each pose whose right and left totals differ gets one "Uneven sides" line, with those totals, and no
   other pose does. The lines have the wording, the order and the place that are given above.
 - If every sided pose is inside a passage that `~` mirrors, every pose's two totals are equal.
@@ -176,7 +178,6 @@ the lines below it. src/shorthand_meaning.stet says what they take each word to 
 tested:
 - Splitting a file into lines and words, telling a hold or a repeat from an abbreviation, reading the
   pose list and finding a pose in it, and reading a heading's name and time.
-- The sheet's "Off time" lines.
 - That the files which are read are the ones that you named.
 - That a correct class is accepted, that a mistake is refused, and the messages and other exit codes.
   That includes refusing to mirror a name with "left" or "right" in it.

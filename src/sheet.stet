@@ -157,13 +157,43 @@ fn row(entry: Entry, step: Step) -> List<Text> {
 }
 
 fn off_time_lines(class: Sequence, timed: Timetable) -> Text {
+  // Each section that misses its time by a breath or more has one line, in order and with its true
+  // start, and no other section has any.
+  claim result.bytes == class.sections.flat_map(section => said_of_miss(section, timed))
+
   var lines = ""
-  for section in class.sections { lines.add(off_time_line(section, timed)) }
+  for at, section in class.sections {
+    invariant lines.bytes == class.sections[..at].flat_map(done => said_of_miss(done, timed))
+
+    lines.add(off_time_line(section, timed))
+  }
+
   lines
+}
+
+spec fn said_of_miss(section: Section, timed: Timetable) -> [u8] {
+  wanted = section.heading.wanted else return []
+  start = start_of(section, timed)
+  if wanted - timed.breath < start < wanted + timed.breath { return [] }
+  "Off time: "
+    + poses.as_printed(section.heading.name).bytes
+    + " starts at "
+    + as_clock(start)
+    + ", "
+    + (if start > wanted {
+      as_clock(start - wanted) + " after"
+    } else {
+      as_clock(wanted - start) + " before"
+    })
+    + " the "
+    + as_clock(wanted)
+    + " you asked for.\n"
 }
 
 // This is empty unless the section misses a time by a breath or more.
 fn off_time_line(section: Section, timed: Timetable) -> Text {
+  claim result.bytes == said_of_miss(section, timed)
+
   wanted = section.heading.wanted else return ""
   start = timed.time_after(section.start.cues)
   miss = (start - wanted).abs()
