@@ -42,6 +42,23 @@ awk 'BEGIN {
 "$PROGRAM" many_poses class --minutes 10000 --breath 3 > sheet
 sed '1,/^$/d' sheet | diff below_table -
 
+# 5,000 sections start on time among 100,000 rows, however far their holds could stretch.
+awk 'BEGIN { for (n = 0; n < 5000; n++) print "= S" n " @ " 2 * n ":00\nTAD 1-" 2 + n, "x20" }' > class
+awk 'BEGIN { for (n = 0; n < 5000; n++) print "== S" n " (lasts 2:00)" }' > headings
+"$PROGRAM" poses class --minutes 10000 --breath 3 > sheet
+grep '^==' sheet | diff headings -
+[ "$(tail -n 2 sheet)" = "$(printf '\nFills the 10000:00 class exactly.')" ]
+
+# In an overrun, each of them but the first is late.
+awk 'BEGIN {
+  for (n = 1; n < 5000; n++)
+    print "Off time: S" n " starts at " 3 * n ":00, " n ":00 after the " 2 * n ":00 you asked for."
+}' > misses
+code=0
+"$PROGRAM" poses class --minutes 10000 --breath 9 > sheet 2> errors || code=$?
+[ "$code" = 1 ]
+grep '^Off time' sheet | diff misses -
+
 # Usage: expect_refusal MESSAGE OPTION...
 expect_refusal() {
   expected="exit 2, 0 bytes, cues: class: $1"
@@ -75,6 +92,15 @@ expect_sheet 0 1 \
   echo 'TAD 1-100000000000' > class
   expect_sheet 0 1 'Fills the 200000:00 class exactly.' --minutes 200000
   expect_refusal "$too_many_breaths" --minutes 250000
+
+  # A class in parts has the same limits, and fits in the same memory.
+  printf 'TAD 1-100000000000\n= Rest @ -1:00\nSAV 1-100000000000\n' > class
+  "$PROGRAM" poses class --minutes 200000 > sheet
+  grep -qx '== Rest (lasts 1:00)' sheet
+  expect_refusal "$too_many_breaths" --minutes 250000
+  printf '= All\nTAD 1 x240000\n' > class
+  "$PROGRAM" poses class --minutes 20000 > sheet
+  grep -qx '== All (lasts 20000:00)' sheet
 
   # Poses that are written out count too, and so does the text itself.
   awk 'BEGIN { print "TAD 1 x200000"; for (n = 0; n < 120000; n++) printf "SAV 1 " }' > class
