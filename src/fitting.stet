@@ -294,7 +294,6 @@ fn holds_needed(holds: [Hold], spare: Size) -> List<Int?> {
     // Every total that the holds so far can gain has been found.
     invariant has_all_totals(holds, at, needed)
     invariant every entry in needed { (entry else 0) <= at }
-    invariant every count in 0..at { has_counts_up_to(holds, count, needed) }
 
     spec before = needed
     if hold.room() > 0 { add_totals(edit needed, hold, at + 1) }

@@ -144,6 +144,7 @@ fn fit_to_ends(holds: [Hold], goals: [Goal], ends: [Int]) -> List<Breaths> {
 
   var breaths = List<Breaths>(), start = 0
   for at, end in ends {
+    // Each part so far ends where it was meant to, and is in proportion.
     invariant breaths.size == border(holds, goals, at) and start == (ends.get(at - 1) else 0)
     invariant is_within_limits(holds[..breaths.size], breaths)
       and has_ends(holds, breaths, goals, ends[..at])

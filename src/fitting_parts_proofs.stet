@@ -169,7 +169,6 @@ proof fn later_gain_is_marked(holds: [Hold], breaths: [Int], from: Int, needed: 
   taken_by_part(holds, breaths, from, holds.size)
   taken_by_part(holds, extras, from, holds.size)
   gained_by_extras(holds[from..], breaths[from..])
-  prove extras[from..] == extras_of(holds[from..], breaths[from..])
   taken_backward(holds, extras, holds.size - from)
   prove is_within_room(holds.reversed(), extras.reversed())
 }
@@ -231,14 +230,9 @@ proof fn nearest_gain_is_nearest_end(
       is_as_near((earliest + gain) * breath, taken_by_first(holds, other, to) * breath, seconds)
     }
   } by {
-    prove taken_by_first(holds, other, from) == (ends.last() else 0)
     taken_by_part(holds, other, from, to)
     later_gain_is_marked(holds, other, to, needed)
-    prove is_within_limits(holds[from..to], other[from..to])
-    spec gained = taken(holds[from..to], other[from..to]) - least_taken(holds[from..to])
     between_extremes(holds[from..to], other[from..to])
-    prove taken_by_first(holds, other, to) == earliest + gained
-    prove is_as_near(gain * breath, gained * breath, seconds - earliest * breath)
   }
 }
 
@@ -308,16 +302,10 @@ proof fn one_more_part(
   claim has_ends(holds, after, goals, ends[..at + 1])
   claim every done in 0..at + 1 {
     is_part_in_proportion(holds, after, border(holds, goals, done), border(holds, goals, done + 1))
-  } by {
-    spec from = border(holds, goals, done)
-    spec to = border(holds, goals, done + 1)
-    prove after[from..to] == if done == at { fitted } else { breaths[from..to] }
   }
 
   prove every count in 0..breaths.size + 1 {
     taken_by_first(holds, after, count) == taken_by_first(holds, breaths, count)
-  } by {
-    shifted(holds, after, holds, breaths, 0, count)
   }
 
   taken_by_part(holds, after, breaths.size, after.size)

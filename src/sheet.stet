@@ -47,7 +47,6 @@ fn table_of(class: Sequence, timed: Timetable) -> Text {
   var text = "", next = 0
   for at, line in lines {
     invariant text.bytes == with_headings(lines[..at], class, timed)
-    invariant 0 <= next <= class.sections.size
     invariant every index, section in class.sections {
       (index < next) == (section.start.cues < at - 1)
     }
@@ -162,12 +161,7 @@ fn off_time_lines(class: Sequence, timed: Timetable) -> Text {
   claim result.bytes == class.sections.flat_map(section => said_of_miss(section, timed))
 
   var lines = ""
-  for at, section in class.sections {
-    invariant lines.bytes == class.sections[..at].flat_map(done => said_of_miss(done, timed))
-
-    lines.add(off_time_line(section, timed))
-  }
-
+  for section in class.sections { lines.add(off_time_line(section, timed)) }
   lines
 }
 

@@ -14,24 +14,9 @@ spec fn is_clean_cut(class: Sequence, place: Place) -> Bool {
     and every at, cue in class.cues { (at < place.cues) == (cue.step < place.steps) }
 }
 
-spec fn are_rising(sections: [Section]) -> Bool {
-  every at, section in sections {
-    every before in 0..at { sections[before].start.steps <= section.start.steps }
-  }
-}
-
-proof fn timed_are_rising(sections: [Section]) {
-  require are_rising(sections)
-  claim are_rising(with_times(sections))
-
-  if sections.size > 0 { timed_are_rising(sections[..sections.size - 1]) }
-}
-
 proof fn goals_are_in_order(class: Sequence, holds: [Hold], goals: [Goal]) {
   require holds.size == class.steps.size, are_goals_of(with_times(class.sections), goals)
   claim fitting.are_in_order(holds, goals)
-
-  timed_are_rising(class.sections)
 }
 
 proof fn same_start(class: Sequence, holds: [Hold], choice: [Int], place: Place) {
@@ -44,9 +29,6 @@ proof fn same_start(class: Sequence, holds: [Hold], choice: [Int], place: Place)
   prove breaths_in(cues, first) == breaths_in(cues, choice)
   prove every step in 0..place.steps {
     breaths_of_step(cues, first, step) == fitting.taken_by(holds, choice, step)
-  } by {
-    prove uses_of(class.cues[place.cues..], step) == 0
-    prove uses_of(class.cues, step) == uses_of(cues, step)
   }
 }
 
@@ -101,6 +83,7 @@ proof fn same_part_total(class: Sequence, holds: [Hold], choice: [Int], from: Pl
   claim breaths_between(class, choice, from, to)
     == fitting.taken(holds[from.steps..to.steps], choice[from.steps..to.steps])
 
+  // A part's total is the difference between its two ends.
   same_start(class, holds, choice, from)
   same_start(class, holds, choice, to)
   fitting.taken_by_part(holds, choice, from.steps, to.steps)
@@ -124,13 +107,8 @@ proof fn same_shares(
   spec lows = class.steps.map(step => step.limits.shortest)
   spec highs = class.steps.map(step => step.limits.longest)
   same_part_total(class, holds, choice, from, to)
-  same_part_total(class, holds, lows, from, to)
-  same_part_total(class, holds, highs, from, to)
   fitting.taken_is_sum(own, lows[from.steps..to.steps], hold => hold.uses * hold.limits.shortest)
   fitting.taken_is_sum(own, highs[from.steps..to.steps], hold => hold.uses * hold.limits.longest)
-  prove every at in from.steps..to.steps {
-    own[at - from.steps].limits == class.steps[at].limits and breaths[at - from.steps] == choice[at]
-  }
 }
 
 proof fn in_proportion_to_part(
@@ -144,7 +122,6 @@ proof fn in_proportion_to_part(
   require fitting.is_part_in_proportion(holds, chosen, from.steps, to.steps)
   claim is_part_in_proportion(class, chosen, from, to)
 
-  same_part_total(class, holds, chosen, from, to)
   prove every other: [Int] {
     every distance: Breaths {
       if is_allowed(class, other)
@@ -170,7 +147,6 @@ proof fn in_proportion_to_class(class: Sequence, holds: [Hold], goals: [Goal], c
     is_part_in_proportion(class, chosen, border(class, at), border(class, at + 1))
   } by {
     prove border(class, at).steps == fitting.border(holds, goals, at)
-    prove border(class, at + 1).steps == fitting.border(holds, goals, at + 1)
     in_proportion_to_part(class, holds, chosen, border(class, at), border(class, at + 1))
   }
 }
