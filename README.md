@@ -181,9 +181,11 @@ tested:
 - That the files which are read are the ones that you named.
 - That a correct class is accepted, that a mistake is refused, and the messages and other exit codes.
   That includes refusing to mirror a name with "left" or "right" in it.
-- Lining the cells up in columns with one line for each row, which a heading's place relies on. So are
-  the columns' titles, and the rest of the last line's wording, such as why time is spare. Whole sheets
-  for drawn classes are compared with a plain model, in src/model.tests.
+- Lining the cells up in columns, their titles, and that each row takes one line, which a heading's
+  place relies on. The same goes for the rest of the last line's wording, such as why time is spare.
+  Whole sheets for drawn classes are compared with a plain model, in src/model.tests.
+- How a class compares with the same one without its headings: that times never make it run over or
+  leave it less full, and that headings without times change nothing else on the sheet.
 - That the name by which sides are added up is the one that the table shows.
 - That a class which is too large for memory is refused in time. The sizes behind that are measured.
 
