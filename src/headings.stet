@@ -2,6 +2,7 @@
 //
 //     = Savasana @ -8:00
 import unicode
+import ./clock
 import ./source { Line }
 
 // `wanted` is in seconds from the start of the class, however it was written.
@@ -30,21 +31,15 @@ table Problem | message: Str {
 
 fn parse_time(time: Str, length: Size) -> Size {
   counts_back = time.starts_with("-")
-  (minute_digits, some(second_digits)) = time.trim_prefix("-").cut(':') else fail Problem.malformed
-  if not is_digits(minute_digits) or not is_digits(second_digits) { fail Problem.malformed }
-  seconds = second_digits.to_int() else fail Problem.malformed
-  if second_digits.size != 2 or seconds > 59 { fail Problem.malformed }
+  written = clock.parse(time.trim_prefix("-")) catch e {
+    if e is :malformed { fail Problem.malformed }
 
-  // Minutes that can't be counted are more than any class has.
-  minutes = minute_digits.to_int()
-    else fail if counts_back { Problem.too_early } else { Problem.too_late }
-  written = i128(minutes) * 60 + seconds
+    // A time that can't be counted is longer than any class.
+    fail if counts_back { Problem.too_early } else { Problem.too_late }
+  }
+
   start = if counts_back { length - written } else { written }
   if start < 0 { fail Problem.too_early }
   if start >= length { fail Problem.too_late }
   Size(start)
-}
-
-fn is_digits(text: Str) -> Bool {
-  not text.is_empty() and text.bytes.all(byte => byte.is_digit())
 }

@@ -46,7 +46,7 @@ test "a time in any other form is refused" {
 }
 
 test "a time outside the class is refused, however far" {
-  time = each("60:01", "9223372036854775807:59", "99999999999999999999:00")
+  time = each("60:01", "9223372036854775807:59", "99999999999999999999:00", "{"9".repeat(40)}:00")
   expect described("= Floor @ -{time}") == "7: \"-{time}\": that's before the class starts"
   for late in [time, "60:00", "-0:00"] {
     expect described("= Floor @ {late}") == "7: \"{late}\": that's at or after the end of the class"
