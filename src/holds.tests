@@ -12,3 +12,29 @@ test "a hold that isn't whole breaths in order is refused" {
 test "any limits can be written" (limits: Limits) {
   expect parse("{limits.shortest}-{limits.longest}") == limits
 }
+
+fn fixed(breaths: Breaths) -> Limits { Limits { shortest: breaths, longest: breaths } }
+
+test "a range of times keeps just the counts that last within it" {
+  expect from_times(60, 120, 5) == Limits { shortest: 12, longest: 24 }
+  expect from_times(60, 120, 7) == Limits { shortest: 9, longest: 17 }
+  expect from_times(1, 14, 5) == Limits { shortest: 1, longest: 2 }
+  expect from_times(31, 39, 5) == fixed(7)
+}
+
+test "a time between two counts takes the nearer, or the shorter in a tie, but never 0" {
+  expect from_times(60, 60, 7) == fixed(9)
+  expect from_times(30, 30, 7) == fixed(4)
+  expect from_times(30, 30, 4) == fixed(7)
+  expect from_times(31, each(33, 34), 5) == fixed(6)
+  expect from_times(32, 34, 5) == fixed(7)
+  expect from_times(1, each(1, 2), each(5, Int.max_value())) == fixed(1)
+}
+
+test "times are refused only if their breaths can't be counted" {
+  most = i128(Int.max_value()) * 5
+  expect from_times(5, most + 4, 5) == Limits { shortest: 1, longest: Int.max_value() }
+  expect from_times(5, most + 5, 5) fails :too_large
+  expect from_times(most + 2, most + 2, 5) == fixed(Int.max_value())
+  expect from_times(most + 3, most + 3, 5) fails :too_large
+}

@@ -3,11 +3,12 @@ import cli
 import io
 import system
 import ./capacity
+import ./holds { BreathSeconds }
 import ./poses
 import ./sheet
 import ./shorthand
 import ./source { Mistake }
-import ./timetable { BreathSeconds }
+import ./timetable
 
 // Expands a yoga class's shorthand into a timed cue sheet.
 data Options {

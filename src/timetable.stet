@@ -2,11 +2,9 @@
 part timetable_parts_proofs, timetable_proofs
 
 import ./fitting { Goal, Hold, Uses }
-import ./holds { Breaths }
+import ./holds { BreathSeconds, Breaths }
 import ./poses { Level }
 import ./sequence { Cue, Place, Section, Sequence }
-
-pub type BreathSeconds = Int where it >= 1, "has to be at least 1"
 
 pub table Abrupt | text: Str {
   down           | "standing to floor"
