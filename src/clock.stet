@@ -13,6 +13,6 @@ pub fn parse(time: Str) -> Seconds {
   minutes.checked_mul(60)?.checked_add(seconds) else fail Problem.too_large
 }
 
-fn is_digits(text: Str) -> Bool {
+pub fn is_digits(text: Str) -> Bool {
   not text.is_empty() and text.bytes.all(byte => byte.is_digit())
 }

@@ -12,6 +12,10 @@ pub table Problem | message: Str {
   backward        | "a range needs the smaller number first"
   too_large       | "that's too many breaths to count"
   malformed       | "expected whole breaths, such as 5 or 4-8"
+  zero_time       | "a hold has to be longer than 0:00"
+  backward_times  | "a range needs the shorter time first"
+  mixed           | "a range needs times at both ends, or breaths at both"
+  malformed_time  | "expected minutes and seconds, such as 5:00 or 1:00-2:00"
 }
 
 pub fn Limits.is_adjustable(self) -> Bool { @shortest < @longest }
@@ -27,12 +31,14 @@ pub spec fn spells(word: [u8], limits: Limits) -> Bool {
     }
 }
 
-// Reads "5" or "4-8". An en dash will do too, since word processors put one in a range.
-pub fn parse(word: Str) -> Limits {
-  claim if succeeds { spells(word, result) }
+// Reads "5", "4-8", "5:00" or "1:00-2:00". An en dash will do too, since word processors put one in
+// a range.
+pub fn parse(word: Str, breath: BreathSeconds) -> Limits {
+  claim if succeeds and not word.has(':') { spells(word, result) }
 
   plain = word.replace("–", "-")
   (first, second) = plain.cut('-')
+  if word.has(':') { return parse_times(first, second else first, breath) }
   shortest = parse_breaths(first)
   longest = parse_breaths(second else first)
   if shortest > longest { fail Problem.backward }
@@ -40,9 +46,25 @@ pub fn parse(word: Str) -> Limits {
 }
 
 fn parse_breaths(digits: Str) -> Breaths {
-  if digits.is_empty() or not digits.bytes.all(byte => byte.is_digit()) { fail Problem.malformed }
+  if not clock.is_digits(digits) { fail Problem.malformed }
   number = digits.to_int() else fail Problem.too_large
   Breaths.of(number) else fail Problem.zero
+}
+
+// The times are compared before they're rounded, so that a slip is refused at every pace.
+fn parse_times(first: Str, second: Str, breath: BreathSeconds) -> Limits {
+  if clock.is_digits(first) or clock.is_digits(second) { fail Problem.mixed }
+  least = parse_time(first)
+  most = parse_time(second)
+  if least == 0 { fail Problem.zero_time }
+  if least > most { fail Problem.backward_times }
+  from_times(least, most, breath)
+}
+
+fn parse_time(time: Str) -> Seconds {
+  clock.parse(time) catch e {
+    fail if e is :too_large { Problem.too_large } else { Problem.malformed_time }
+  }
 }
 
 // Returns the counts that last from `least` to `most`. If there are none, it's the one count that

@@ -1,19 +1,54 @@
-expect parse("5") == Limits { shortest: 5, longest: 5 }
-expect parse("4-8") == Limits { shortest: 4, longest: 8 }
-expect parse("4–8") == Limits { shortest: 4, longest: 8 }
+expect parse("5", 5) == Limits { shortest: 5, longest: 5 }
+expect parse("4-8", 5) == Limits { shortest: 4, longest: 8 }
+expect parse("4–8", 5) == Limits { shortest: 4, longest: 8 }
 
 test "a hold that isn't whole breaths in order is refused" {
-  expect parse(each("", "2.5", "-3", "3-", "+3", "1-2-3", "five")) fails :malformed
-  expect parse(each("0", "0-4")) fails :zero
-  expect parse("8-4") fails :backward
-  expect parse("9223372036854775808") fails :too_large
+  expect parse(each("", "2.5", "-3", "3-", "+3", "1-2-3", "five"), 5) fails :malformed
+  expect parse(each("0", "0-4"), 5) fails :zero
+  expect parse("8-4", 5) fails :backward
+  expect parse("9223372036854775808", 5) fails :too_large
 }
 
-test "any limits can be written" (limits: Limits) {
-  expect parse("{limits.shortest}-{limits.longest}") == limits
+test "any limits can be written, and mean the same at every pace" (
+  limits: Limits,
+  breath: BreathSeconds,
+) {
+  expect parse("{limits.shortest}-{limits.longest}", breath) == limits
 }
 
 fn fixed(breaths: Breaths) -> Limits { Limits { shortest: breaths, longest: breaths } }
+
+test "a time is turned into breaths at the given pace" {
+  expect parse(each("5:00", "005:00", "5:00-5:00"), 5) == fixed(60)
+  expect parse("5:00", 4) == fixed(75)
+  expect parse(each("0:40-1:20", "0:40–01:20"), 4) == Limits { shortest: 10, longest: 20 }
+}
+
+test "any limits can be written as times" (limits: Limits, breath: BreathSeconds) {
+  times = [limits.shortest, limits.longest].map(breaths => {
+    seconds = i128(breaths) * breath
+    "{seconds / 60}:{Int(seconds % 60).zero_pad(2)}"
+  })
+
+  expect parse(times.join("-"), breath) == limits
+}
+
+test "a hold that isn't times in order is refused, at any pace" {
+  breath = each(1, 5, 600)
+  for word in ["0:00", "00:00-1:00", "0:00-0:00"] { expect parse(word, breath) fails :zero_time }
+  for word in ["2:00-1:00", "0:32-0:31", "1:00-0:00"] {
+    expect parse(word, breath) fails :backward_times
+  }
+
+  for word in ["8-1:00", "1:00-80", "8–1:00"] { expect parse(word, breath) fails :mixed }
+  for word in [
+    "1:5", "1:60", ":30", ":", "-1:00", "1:00-", "1:00-1:60", "1:00-2:00-3:00", "1.5:00",
+  ] {
+    expect parse(word, breath) fails :malformed_time
+  }
+
+  expect parse("{"9".repeat(each(25, 40))}:00", breath) fails :too_large
+}
 
 test "a range of times keeps just the counts that last within it" {
   expect from_times(60, 120, 5) == Limits { shortest: 12, longest: 24 }

@@ -54,22 +54,26 @@ fn parse_file<T: Owned>(
 }
 
 fn print_sheet(options: Options) -> u8 {
-  // All that's read is parsed, unchanged, and the class uses the pose list that was read.
-  claim before poses.parse(text) {
-    last io.Reader.read_all(_, _) returned bytes and text.bytes == bytes
-  }
-
-  claim before shorthand.expand(text, pose_list, length, _) {
+  // All that's read is parsed, unchanged and at the pace that was given, and the class uses the
+  // pose list that was read.
+  claim before poses.parse(text, breath) {
     last io.Reader.read_all(_, _) returned bytes
       and text.bytes == bytes
-      and last poses.parse(_) returned parsed
+      and breath == options.breath
+  }
+
+  claim before shorthand.expand(text, pose_list, breath, length, _) {
+    last io.Reader.read_all(_, _) returned bytes
+      and text.bytes == bytes
+      and last poses.parse(_, _) returned parsed
       and parsed == pose_list
+      and breath == options.breath
       and length == options.minutes * 60
   }
 
   // The sheet is for the class that was read, timed by the options that were given.
   claim before sheet.render(class, _) {
-    last shorthand.expand(_, _, _, _) returned expanded and expanded == class
+    last shorthand.expand(_, _, _, _, _) returned expanded and expanded == class
   }
 
   claim before sheet.render(class, timed) {
@@ -102,12 +106,13 @@ fn print_sheet(options: Options) -> u8 {
     options.poses.path(),
     "{options.poses}",
     most.file_bytes(),
-    text => poses.parse(text),
+    text => poses.parse(text, options.breath),
   )
   name = if options.class.file() is some(file) { "{file}" } else { "standard input" }
   length = options.minutes * 60
   class = parse_file(options.class.path(), name, most.file_bytes(), text => {
-    shorthand.expand(text, pose_list, length, most.cues(pose_list.longest_name_size()))
+    max_cues = most.cues(pose_list.longest_name_size())
+    shorthand.expand(text, pose_list, options.breath, length, max_cues)
   })
 
   if class.cues.is_empty() { fail BadInput { message: "{name}: the class has no poses" } }

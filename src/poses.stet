@@ -3,7 +3,7 @@
 //     W2 | Warrior II | standing | sided | 4-8
 import unicode
 import ./headings
-import ./holds { Limits }
+import ./holds { BreathSeconds, Limits }
 import ./source { Line }
 
 pub type Level = standing | between | floor
@@ -38,10 +38,11 @@ pub fn PoseList.longest_name_size(self) -> Size {
   @by_abbreviation.map((_, pose) => pose.name.size).max() else 0
 }
 
-pub fn parse(text: Str) -> PoseList {
+// A usual hold that's written as a time is turned into breaths that each take `breath`.
+pub fn parse(text: Str, breath: BreathSeconds) -> PoseList {
   var by_abbreviation = Map<Text, Pose>()
   for line in source.lines(text) {
-    (abbreviation, pose) = parse_line(line)
+    (abbreviation, pose) = parse_line(line, breath)
     key = unicode.name_key(abbreviation)
     if by_abbreviation.has(key) {
       fail line.mistake("\"{abbreviation}\" is already in the list")
@@ -53,7 +54,7 @@ pub fn parse(text: Str) -> PoseList {
   PoseList { by_abbreviation }
 }
 
-fn parse_line(line: Line) -> (Text, Pose) {
+fn parse_line(line: Line, breath: BreathSeconds) -> (Text, Pose) {
   cells = line.text.split('|').map(cell => unicode.trim(cell))
   [abbreviation, name, level_name, ..] = cells
     else fail line.mistake("expected a line such as: W2 | Warrior II | standing | sided | 4-8")
@@ -74,18 +75,18 @@ fn parse_line(line: Line) -> (Text, Pose) {
     else fail line.mistake("expected standing, floor or between, but found \"{level_name}\"")
 
   var pose = Pose { name, level }
-  for cell in cells[3..] { pose.add_detail(cell, line) }
+  for cell in cells[3..] { pose.add_detail(cell, line, breath) }
   (abbreviation, pose)
 }
 
 // An empty cell is allowed, so that the list's columns can line up.
-fn Pose.add_detail(edit self, cell: Str, line: Line) {
+fn Pose.add_detail(edit self, cell: Str, line: Line, breath: BreathSeconds) {
   if cell.is_empty() { return }
   if cell.equals_no_case_ascii("sided") {
     @has_sides = true
   } else if source.classify(cell) is :hold {
     if @usual_hold is not none { fail line.mistake("{@name} has more than one usual hold") }
-    @usual_hold = holds.parse(cell) catch e { fail line.mistake("\"{cell}\": {e.message}") }
+    @usual_hold = holds.parse(cell, breath) catch e { fail line.mistake("\"{cell}\": {e.message}") }
   } else {
     fail line.mistake("expected sided or a hold such as 5 or 4-8, but found \"{cell}\"")
   }

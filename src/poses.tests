@@ -1,6 +1,8 @@
 test "a pose has a name and a level, and may have sides and a usual hold" {
-  list =
-    parse("TAD | Mountain | standing\nW2|Warrior II|Standing|sided|4-8\nDD | Dog | between | | 5")
+  list = parse(
+    "TAD | Mountain | standing\nW2|Warrior II|Standing|sided|4-8\nDD | Dog | between | | 5",
+    5,
+  )
   expect list.find("TAD") == Pose { name: "Mountain", level: :standing }
   expect list.find("w2") == Pose {
     name: "Warrior II",
@@ -13,10 +15,16 @@ test "a pose has a name and a level, and may have sides and a usual hold" {
   expect list.find("W1") is none
 }
 
-expect parse("ŚAV | Śavāsana | floor").find("śav")?.name == "Śavāsana"
+expect parse("ŚAV | Śavāsana | floor", 5).find("śav")?.name == "Śavāsana"
+
+test "a usual hold can be a time" {
+  list = parse("SAV | Savasana | floor | 5:00\nPIG | Pigeon | floor | sided | 1:00-2:00", 4)
+  expect list.find("SAV")?.usual_hold == Limits { shortest: 75, longest: 75 }
+  expect list.find("PIG")?.usual_hold == Limits { shortest: 15, longest: 30 }
+}
 
 fn mistake_in(text: Str) -> Text {
-  _ = parse(text) catch e { return "{e.line}: {e.message}" }
+  _ = parse(text, 5) catch e { return "{e.line}: {e.message}" }
   "no mistake"
 }
 
@@ -25,14 +33,16 @@ test "a mistake gives its line and what's wrong" {
   expect mistake_in("A | One").starts_with("1: expected a line such as")
   expect mistake_in("A | | floor") == `1: "A" needs a name`
   expect mistake_in("A | One | up") == `1: expected standing, floor or between, but found "up"`
-  expect mistake_in("A | One | floor | 1 | 2") == "1: One has more than one usual hold"
+  expect mistake_in("A | One | floor | 1 | {each("2", "0:05")}")
+    == "1: One has more than one usual hold"
   expect mistake_in("A | One | floor | 8-4") == `1: "8-4": a range needs the smaller number first`
   expect mistake_in("A | One | floor | sides")
     == `1: expected sided or a hold such as 5 or 4-8, but found "sides"`
 }
 
 test "an abbreviation that a class couldn't use is refused" {
-  abbreviation = each("", "L", "r", "5", "4-8", "x2", "~", "A B", "A,B", "A(", "A~")
+  abbreviation =
+    each("", "L", "r", "5", "4-8", "1:00", ":", "1:2-.", "x2", "~", "A B", "A,B", "A(", "A~")
   expect mistake_in("{abbreviation} | One | floor").contains("can't be an abbreviation")
 }
 
@@ -55,7 +65,7 @@ test "each pose of a drawn list is found as it was written" (
     expected.push(Pose { name: "Pose, no. {at}", level, has_sides, usual_hold })
   }
 
-  list = parse(text)
+  list = parse(text, 5)
   for at, pose in expected { expect list.find("p{at}") == pose }
   expect list.find("p{expected.size}") is none
 }

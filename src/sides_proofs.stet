@@ -1,7 +1,7 @@
 // Why a class that's mirrored throughout has even totals. None of this runs.
 part of sides
 
-import ./holds { Limits }
+import ./holds { BreathSeconds, Limits }
 import ./poses { Pose, PoseList }
 import ./shorthand { Planned }
 
@@ -10,14 +10,15 @@ import ./shorthand { Planned }
 pub proof fn mirrored_class_is_even(
   lines: [source.Line],
   pose_list: PoseList,
+  breath: BreathSeconds,
   class: Sequence,
   entries: [Entry],
   name: Text,
 ) {
-  require shorthand.is_all_mirrored(lines, pose_list)
+  require shorthand.is_all_mirrored(lines, pose_list, breath)
 
   // These are what shorthand.expand and timetable.plan claim of their results.
-  require shorthand.longhand(class) == shorthand.meaning(lines, pose_list)
+  require shorthand.longhand(class) == shorthand.meaning(lines, pose_list, breath)
   require timetable.has_every_cue(class, entries), timetable.has_even_sides(class, entries)
 
   claim breaths_on(:right, name, class, entries) == breaths_on(:left, name, class, entries)
@@ -25,6 +26,7 @@ pub proof fn mirrored_class_is_even(
   shorthand.mirrored_class_is_level(
     lines,
     pose_list,
+    breath,
     (pose, limits, in_part) => breaths_toward(name, pose, limits, in_part, class, entries),
   )
 

@@ -39,8 +39,8 @@ pub fn words(text: Str) -> List<Text> {
 pub type Side = left | right
 pub type Word = open | close | mirror | repeat(digits: Text) | side(Side) | hold | abbreviation
 
-// A word that only looks like a hold, such as 2.5, counts as one, so that its error is about
-// breaths. An abbreviation may still begin with a digit, as 3LD does.
+// A word that only looks like a hold, such as 2.5 or :30, counts as one, so that its error is about
+// holds. An abbreviation may still begin with a digit, as 3LD does.
 pub fn classify(word: Str) -> Word {
   claim (result == :open) == (word == "(") and (result == :close) == (word == ")")
   claim (result == :mirror) == (word == "~")
@@ -58,12 +58,15 @@ pub fn classify(word: Str) -> Word {
     "R" | "r" => :side(:right)
     else => {
       count = word.strip_prefix("x") else word.strip_prefix("X") else word.strip_prefix("×")
-      if count is some(digits) and is_numeric(digits) { return :repeat(digits) }
+      if count is some(digits) and is_numeric(digits) and not digits.has(':') {
+        return :repeat(digits)
+      }
+
       if is_numeric(word) { :hold } else { :abbreviation }
     }
   }
 }
 
 fn is_numeric(text: Str) -> Bool {
-  not text.is_empty() and text.char_list().all(c => c is '0'..='9' | '-' | '–' | '.')
+  not text.is_empty() and text.char_list().all(c => c is '0'..='9' | '-' | '–' | '.' | ':')
 }

@@ -12,8 +12,9 @@ expect words("(W2 R 4-8,DD\u{a0}5)x2~") == ["(", "W2", "R", "4-8", "DD", "5", ")
 
 test "each kind of word is recognized" {
   expect classify(each("x3", "X3", "×3")) == :repeat("3")
-  expect classify(each("5", "4-8", "2.5", "-1")) == :hold
-  expect classify(each("W2", "3LD", "x", "XL", "Rest", "1/2")) == :abbreviation
+  expect classify(each("5", "4-8", "2.5", "-1", "5:00", "1:00–2:00", ":30", ":")) == :hold
+  expect classify(each("W2", "3LD", "x", "XL", "Rest", "1/2", "x1:00", "X:", "A:1"))
+    == :abbreviation
   expect classify(each("l", "L")) == :side(:left)
   expect classify(each("r", "R")) == :side(:right)
 }
