@@ -487,6 +487,169 @@ test "a miss comes before uneven sides, with its name as printed and its time fr
   })
 }
 
+const breath_pose_text = """
+  DD    | Downward Dog | between |       | 3-6
+  CHILD | Child's Pose | floor   |       | 4-12
+  PIG   | Pigeon       | floor   | sided | 8-20
+  SAV   | Savasana     | floor   |       | 6-30
+  """
+
+const clock_pose_text = """
+  DD    | Downward Dog | between |       | 3-6
+  CHILD | Child's Pose | floor   |       | 1:00
+  PIG   | Pigeon       | floor   | sided | 1:00-2:00
+  SAV   | Savasana     | floor   |       | 2:00-5:00
+  """
+
+test "a time is held for as many breaths as it takes" with scenarios {
+  with_poses(breath_pose_text, () => {
+    class = "CHILD 0:30, DD 5, SAV 5:00\n"
+    expect run_command("poses - -m 6", input: class) == CommandResult {
+      stdout: """
+        Start  Pose          Side  Breaths  Limits
+         0:00  Child's Pose              6
+         0:30  Downward Dog              5
+         0:55  Savasana                 60
+         5:55  End
+
+        Leaves 0:05 of the 6:00 class spare. No holds within your limits come closer.
+
+        """,
+    }
+  })
+}
+
+test "a slower breath changes the counts of times, and not of breaths" with scenarios {
+  with_poses(breath_pose_text, () => {
+    class = "CHILD 0:30, DD 5, SAV 5:00\n"
+    expect run_command("poses - -m 6 -b 6", input: class) == CommandResult {
+      stdout: """
+        Start  Pose          Side  Breaths  Limits
+         0:00  Child's Pose              5
+         0:30  Downward Dog              5
+         1:00  Savasana                 50
+         6:00  End
+
+        Fills the 6:00 class exactly.
+
+        """,
+    }
+  })
+}
+
+test "a range of times is fitted and mirrored like any other" with scenarios {
+  with_poses(breath_pose_text, () => {
+    class = "(DD 2, PIG 0:40–01:20 R) ~\nSAV 1:00\n"
+    expect run_command("poses - -m 3 -b 4", input: class) == CommandResult {
+      stdout: """
+        Start  Pose          Side   Breaths  Limits
+         0:00  Downward Dog               2
+         0:08  Pigeon        right       13  10-20
+         1:00  Downward Dog               2
+         1:08  Pigeon        left        13  10-20
+         2:00  Savasana                  15
+         3:00  End
+
+        Fills the 3:00 class exactly.
+
+        """,
+    }
+  })
+}
+
+test "usual holds can be times, in a class with sections" with scenarios {
+  with_poses(clock_pose_text, () => {
+    class = "CHILD, DD 5, CHILD 5\n= Hips\nPIG R ~\n= Rest @ -3:00\nSAV\n"
+    expect run_command("poses - -m 8 -b 3", input: class) == CommandResult {
+      stdout: """
+        Start  Pose          Side   Breaths  Limits
+         0:00  Child's Pose              20
+         1:00  Downward Dog               5
+         1:15  Child's Pose               5
+
+        == Hips (lasts 3:30)
+         1:30  Pigeon        right       35  20-40
+         3:15  Pigeon        left        35  20-40
+
+        == Rest (lasts 3:00)
+         5:00  Savasana                  60  40-100
+         8:00  End
+
+        Fills the 8:00 class exactly.
+
+        """,
+    }
+  })
+}
+
+test "a range of times shares a count with the same range in breaths" with scenarios {
+  with_poses(breath_pose_text, () => {
+    class = "PIG R 1:00-2:00, DD 1, PIG L 12-24\n"
+    expect run_command("poses - -m 3", input: class) == CommandResult {
+      stdout: """
+        Start  Pose          Side   Breaths  Limits
+         0:00  Pigeon        right       17  12-24
+         1:25  Downward Dog               1
+         1:30  Pigeon        left        17  12-24
+         2:55  End
+
+        Leaves 0:05 of the 3:00 class spare, so that repeated poses keep the same count.
+
+        """,
+    }
+  })
+}
+
+test "times are repeated, and can run the class over" with scenarios {
+  with_poses(breath_pose_text, () => {
+    class = "CHILD 0:20 x2\nSAV 2:00-3:00\n"
+    expect run_command("poses - -m 2 -b 4", input: class) == CommandResult {
+      exit_code: 1,
+      stderr: "cues: OVERRUN: 0:40 longer than the 2:00 class, with every hold at its shortest.\n",
+      stdout: """
+        Start  Pose          Side  Breaths  Limits
+         0:00  Child's Pose              5
+         0:20  Child's Pose              5
+         0:40  Savasana                 30  30-45
+         2:40  End
+
+        OVERRUN: 0:40 longer than the 2:00 class, with every hold at its shortest.
+
+        """,
+    }
+  })
+}
+
+test "a range can't have breaths at one end and a time at the other" with scenarios {
+  with_poses(breath_pose_text, () => {
+    class = "CHILD 0:30\nSAV 8-1:00\n"
+    expect run_command("poses - -m 2", input: class) == refusal(
+      `standard input: line 2: "8-1:00": a range needs times at both ends, or breaths at both`
+    )
+  })
+}
+
+test "a wrong time in the pose list is a mistake, even if the class doesn't use it" with scenarios {
+  with_poses(clock_pose_text.replace("1:00-2:00", "1:00-1:60"), () => {
+    class = "DD 5\nSAV\n"
+    expect run_command("poses - -m 3", input: class) == refusal(
+      `poses: line 3: "1:00-1:60": expected minutes and seconds, such as 5:00 or 1:00-2:00`
+    )
+  })
+}
+
+test "a word like a time can't be an abbreviation, but one with a letter still can" with scenarios {
+  with_poses("1:1 | One | floor", () => {
+    expect run_command("poses - -m 1", input: "1:1 5") == refusal(
+      `poses: line 1: "1:1" can't be an abbreviation: use one word that isn't a side, a count or a mark`
+    )
+  })
+
+  with_poses("X1:00 | One | floor | 1", () => {
+    expect run_command("poses - -m 1", input: "x1:00 x1:00").stdout.count("One") == 2
+  })
+}
+
 fn refusal(message: Str) -> CommandResult {
   CommandResult { exit_code: 2, stderr: "cues: {message}\n" }
 }
