@@ -852,3 +852,53 @@ test "a drawn class whose sided poses are all mirrored is never called uneven" (
     expect not run.stdout.contains("Uneven")
   })
 }
+
+type HoldSeconds = Int where 1 <= it <= 70
+type Stretch = fixed | slightly(Seconds) | by(HoldSeconds)
+
+fn drawn_hold(least: HoldSeconds, stretch: Stretch, breath: Seconds) -> (Text, Text) {
+  most = match stretch {
+    :fixed => least
+    :slightly(extra) => least + extra
+    :by(extra) => least + extra
+  }
+
+  model.both_ways(least, most, breath)
+}
+
+test "a drawn class gives the same result, whichever holds are written as times" (
+  drawn: [(Above, model.Passage); 3],
+  usual: (HoldSeconds, Stretch),
+  other: (HoldSeconds, Stretch),
+  breath: Seconds,
+  minutes: ClassMinutes,
+) with scenarios {
+  (usual_time, usual_breaths) = drawn_hold(usual.0, usual.1, breath)
+  (other_time, other_breaths) = drawn_hold(other.0, other.1, breath)
+
+  // Two of the model's holds give way to the drawn ones. The first is every pose's usual hold too.
+  class = in_sections(drawn, minutes * 60).0.shorthand.replace("2-4", "?").replace("5-40", "!")
+  in_times = class.replace("?", usual_time).replace("!", other_time)
+  in_breaths = class.replace("?", usual_breaths).replace("!", other_breaths)
+  files: [(Str, [u8])] = [
+    ("times", model.pose_list().replace("2-4", usual_time)),
+    ("breaths", model.pose_list().replace("2-4", usual_breaths)),
+  ]
+
+  scenarios.run(main, autostart: false, files: files, () => {
+    options = "- -m {minutes} -b {breath}"
+    expected = run_command("breaths {options}", input: in_breaths)
+    expect expected.exit_code <= 1
+    expect run_command("times {options}", input: in_times) == expected
+    expect run_command("times {options}", input: in_breaths) == expected
+    expect run_command("breaths {options}", input: in_times) == expected
+  })
+}
+
+test "the pace changes no count of a fixed hold in breaths, even among times" with scenarios {
+  with_poses("DD | Dog | between | 7\nSAV | Corpse | floor | 1:00-5:00", () => {
+    run = run_command("poses - -m 5 -b {each(1, 4, 7, 60, 600)}", input: "DD, SAV, DD 3, SAV 0:30")
+    dogs = run.stdout.lines().filter(line => line.contains("Dog"))
+    expect dogs.filter_map(line => line.words().last()) == ["7", "3"]
+  })
+}

@@ -163,6 +163,17 @@ pub fn best_starts(rows: [Row], headings: [Heading], total: Int, breath: Int) ->
 
 pub fn clock(seconds: Int) -> Text { "{seconds / 60}:{seconds % 60 / 10}{seconds % 10}" }
 
+// A hold from `least` to `most` seconds, as the teacher would write it by the clock and in breaths.
+pub fn both_ways(least: Int, most: Int, breath: Int) -> (Text, Text) {
+  counts = List.filled_by(most + 1, at => at + 1)
+  within = counts.filter(count => least <= count * breath <= most)
+  by_miss = counts.sorted_by(count => max(least - count * breath, count * breath - most))
+  (
+    if least == most { clock(least) } else { "{clock(least)}-{clock(most)}" },
+    if within.is_empty() { "{by_miss[0]}" } else { "{within[0]}-{within[within.size - 1]}" },
+  )
+}
+
 pub fn last_line(rows: [Row], end: Int, breath: Int, minutes: Int) -> Text {
   spare = minutes * 60 - end
   end_by_limits_alone = min(rows.sum(row => row.hold.longest), minutes * 60 / breath) * breath
