@@ -31,10 +31,26 @@ pub spec fn spells(word: [u8], limits: Limits) -> Bool {
     }
 }
 
+// The same for one time or two, with the limits that they come to.
+spec fn spells_in_times(word: [u8], breath: Int, limits: Limits) -> Bool {
+  plain = word.replace("–", "-")
+  come_to(plain, plain, breath, limits) or any dash in 0..plain.size {
+    plain[dash] == '-' and come_to(plain[..dash], plain[dash + 1..], breath, limits)
+  }
+}
+
+spec fn come_to(first: [u8], second: [u8], breath: Int, limits: Limits) -> Bool {
+  clock.seconds_in(first) is some(least)
+    and clock.seconds_in(second) is some(most)
+    and 0 < least <= most
+    and are_counts_for(least, most, breath, limits)
+}
+
 // Reads "5", "4-8", "5:00" or "1:00-2:00". An en dash will do too, since word processors put one in
 // a range.
 pub fn parse(word: Str, breath: BreathSeconds) -> Limits {
   claim if succeeds and not word.has(':') { spells(word, result) }
+  claim if succeeds and word.has(':') { spells_in_times(word, breath, result) }
 
   plain = word.replace("–", "-")
   (first, second) = plain.cut('-')
@@ -45,6 +61,12 @@ pub fn parse(word: Str, breath: BreathSeconds) -> Limits {
   Limits { shortest, longest }
 }
 
+// Changing the pace never changes a hold that I wrote in breaths.
+pub proof fn pace_leaves_breaths_alone(word: Str, pace: BreathSeconds, other: BreathSeconds) {
+  require not word.has(':')
+  claim if parse(word, pace) returns limits { parse(word, other) == limits }
+}
+
 fn parse_breaths(digits: Str) -> Breaths {
   if not clock.is_digits(digits) { fail Problem.malformed }
   number = digits.to_int() else fail Problem.too_large
@@ -53,6 +75,8 @@ fn parse_breaths(digits: Str) -> Breaths {
 
 // The times are compared before they're rounded, so that a slip is refused at every pace.
 fn parse_times(first: Str, second: Str, breath: BreathSeconds) -> Limits {
+  claim if succeeds { come_to(first, second, breath, result) }
+
   if clock.is_digits(first) or clock.is_digits(second) { fail Problem.mixed }
   least = parse_time(first)
   most = parse_time(second)
@@ -67,10 +91,44 @@ fn parse_time(time: Str) -> Seconds {
   }
 }
 
+// Whether the limits allow just the counts that last from `least` to `most`, or if there are none,
+// just the shortest of those that miss by least.
+spec fn are_counts_for(least: Int, most: Int, breath: Int, limits: Limits) -> Bool {
+  if any count: Breaths { least <= count * breath <= most } {
+    return every count: Breaths {
+      (limits.shortest <= count <= limits.longest) == (least <= count * breath <= most)
+    }
+  }
+
+  own_miss = miss(limits.shortest * breath, least, most)
+  limits.shortest == limits.longest and every count: Breaths {
+    other_miss = miss(count * breath, least, most)
+    own_miss < other_miss or (own_miss == other_miss and limits.shortest <= count)
+  }
+}
+
+spec fn miss(lasts: Int, least: Int, most: Int) -> Int { max(least - lasts, lasts - most) }
+
 // Returns the counts that last from `least` to `most`. If there are none, it's the one count that
 // comes nearest, or the shorter of two that are equally near.
 pub fn from_times(least: Seconds, most: Seconds, breath: BreathSeconds) -> Limits {
   require 1 <= least <= most
+  claim if succeeds { are_counts_for(least, most, breath, result) }
+
+  // The harm that must never happen: I get a whole breath less or more than I asked for.
+  claim if succeeds {
+    least - breath < result.shortest * breath and result.longest * breath < most + breath
+  }
+
+  // Times that are whole breaths become just those breaths.
+  claim every limits: Limits {
+    if least == limits.shortest * breath and most == limits.longest * breath {
+      succeeds and result == limits
+    }
+  }
+
+  // Only a time that's too long to count is refused.
+  claim if fails { most > Int.max_value() * breath }
 
   rounded_up = (least - 1) / breath + 1
   rounded_down = most / breath
