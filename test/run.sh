@@ -59,6 +59,12 @@ code=0
 [ "$code" = 1 ]
 grep '^Off time' sheet | diff misses -
 
+# 200,000 holds that are written as times give the sheet that their breaths do.
+awk 'BEGIN { for (n = 0; n < 200000; n++) print "W2 R", 1 + n % 3 ":00-4:00 ~" }' > class
+expect_sheet 0 400000 'Fills the 1600000:00 class exactly.' --minutes 1600000 --breath 4
+awk 'BEGIN { for (n = 0; n < 200000; n++) print "W2 R", 15 * (1 + n % 3) "-60 ~" }' > class
+"$PROGRAM" poses class --minutes 1600000 --breath 4 | cmp sheet -
+
 # Usage: expect_refusal MESSAGE OPTION...
 expect_refusal() {
   expected="exit 2, 0 bytes, cues: class: $1"
