@@ -38,7 +38,8 @@ and a right, and its usual hold if it has one.
     TAD | Mountain     | standing
     W2  | Warrior II   | standing | sided | 3-8
     DD  | Downward Dog | between  |       | 5
-    SAV | Savasana     | floor
+    SAV | Savasana     | floor    |       | 5:00
+    CAT | Cat          | floor
 
 Going straight from a `standing` pose to a `floor` pose, or back, is marked as abrupt. A move into or
 out of a `between` pose never is.
@@ -51,6 +52,7 @@ Names are printed as they are, so `~` refuses to mirror a pose whose name has th
 |-|-|
 | `DD 5` | a hold of 5 breaths |
 | `DD 4-8` | an adjustable hold, of 4 to 8 breaths |
+| `SAV 5:00`, `PIG R 1:00-2:00` | a hold by the clock, fixed or adjustable |
 | `DD` | the pose's usual hold |
 | `W2 R 5`, `W2 L 5` | a side, which every sided pose needs |
 | `(CAT COW) x3` | three rounds in all |
@@ -59,6 +61,35 @@ Names are printed as they are, so `~` refuses to mirror a pose whose name has th
 
 `x3` and `~` apply to the pose or the bracket just before them, on the same line. Brackets can nest
 and span lines. Commas are optional, capitals don't matter, and `#` starts a comment in either file.
+
+## Holds by the clock
+Wherever you can write a hold, in the class or the pose list, you can write a time: minutes, a colon
+and two digits of seconds. It's turned into breaths at that run's `--breath`, and from there on it's
+like any other hold. So `SAV 5:00` is `SAV 60` at 5 seconds, and `SAV 75` at 4.
+
+    $ cat examples/clock.txt
+    CHILD 0:30, DD 5
+    PIG R 1:00-2:00 ~
+    SAV 5:00
+
+    $ tmp/main examples/poses.txt examples/clock.txt --minutes 9 --breath 4
+    Start  Pose          Side   Breaths  Limits
+     0:00  Child's Pose               7
+     0:28  Downward Dog               5
+     0:48  Pigeon        right       24  15-30
+     2:24  Pigeon        left        24  15-30
+     4:00  Savasana                  75
+     9:00  End
+
+    Fills the 9:00 class exactly.
+
+A time needn't be a whole number of breaths. A range keeps just the counts that last within it, so
+`1:00-2:00` is `9-17` at 7 seconds. A single time, or a range with no count inside it, gets the nearest
+count, and at least 1. Of two that are equally near it gets the shorter, as Child's Pose does above.
+
+A hold can't be `0:00` or start there. A range has the shorter time first, and can't mix a time with
+breaths, as `8-1:00` does. A word made only of digits, colons, dashes and full stops counts as a hold,
+so it can't be an abbreviation.
 
 ## Fitting the class
 An adjustable hold gets one count for both sides and all its rounds. If you write a sided pose more
@@ -140,6 +171,10 @@ so the class and the exit code aren't changed.
 These are proved, for every class that gets a sheet:
 - Every pose that you wrote becomes a cue, in your order, with the side and the limits that you wrote,
   or else its usual hold. The only other cues are those that your marks add.
+- A hold in the class that's written in breaths has just those limits, whatever `--breath` is.
+- A hold in the class that's written as a time has just the counts that last within it at your
+  `--breath`, or if there are none, the nearest as is said above. It's never a whole breath shorter or
+  longer than you asked for.
 - A mark takes the whole of the pose or the bracket before it, with any earlier marks on that. `~`
   adds the same poses in the same order, with every `L` and `R` swapped. A repeat adds just the
   rounds that were asked for.
@@ -177,7 +212,7 @@ The proofs begin at the class's words and the parsed pose list, and end at the c
 the lines below it. src/shorthand_meaning.stet says what they take each word to mean. These are only
 tested:
 - Splitting a file into lines and words, telling a hold or a repeat from an abbreviation, reading the
-  pose list and finding a pose in it, and reading a heading's name and time.
+  pose list with its usual holds and finding a pose in it, and reading a heading's name and time.
 - That the files which are read are the ones that you named.
 - That a correct class is accepted, that a mistake is refused, and the messages and other exit codes.
   That includes refusing to mirror a name with "left" or "right" in it.
@@ -186,6 +221,8 @@ tested:
   Whole sheets for drawn classes are compared with a plain model, in src/model.tests.
 - How a class compares with the same one without its headings: that times never make it run over or
   leave it less full, and that headings without times change nothing else on the sheet.
+- How a class compares with the same one in breaths: that holds which are written as times give the
+  same sheet and exit code.
 - That the name by which sides are added up is the one that the table shows.
 - That a class which is too large for memory is refused in time. The sizes behind that are measured.
 
