@@ -125,6 +125,8 @@ fn even_out(holds: [Hold], take filled: List<Breaths>) -> List<Breaths> {
 
     // The least slack that works is between `low` and `high`.
     invariant 0 <= low and 0 <= high and are_within_slack(shares, best, high)
+
+    // No slack below `low` works.
     invariant needs_slack(holds, shares, total, low)
 
     // It's nearly always a small slack that works, and those are the quickest to try.

@@ -148,6 +148,8 @@ fn fit_to_ends(holds: [Hold], goals: [Goal], ends: [Int]) -> List<Breaths> {
     invariant breaths.size == border(holds, goals, at) and start == (ends.get(at - 1) else 0)
     invariant is_within_limits(holds[..breaths.size], breaths)
       and has_ends(holds, breaths, goals, ends[..at])
+
+    // Fitting a later part leaves the earlier ones in proportion.
     invariant every done in 0..at {
       is_part_in_proportion(
         holds,
