@@ -168,66 +168,76 @@ Each uneven pose gets one line, in the order of their first rows with a side. Yo
 so the class and the exit code aren't changed.
 
 ## What's proved, and what's tested
-These are proved, for every class that gets a sheet:
-- Every pose that you wrote becomes a cue, in your order, with the side and the limits that you wrote,
-  or else its usual hold. The only other cues are those that your marks add.
-- A hold in the class that's written in breaths has just those limits, whatever `--breath` is.
-- A hold in the class that's written as a time has just the counts that last within it at your
-  `--breath`, or if there are none, the nearest as is said above. It's never a whole breath shorter or
-  longer than you asked for.
-- A mark takes the whole of the pose or the bracket before it, with any earlier marks on that. `~`
-  adds the same poses in the same order, with every `L` and `R` swapped. A repeat adds just the
-  rounds that were asked for.
-- Timing drops no pose and changes no order, even in an overrun.
-- Every hold is whole breaths within its limits. A pose that you wrote once has one count, in every
-  round and on the side that `~` adds. Two that you wrote separately share a count if they're the same
-  sided pose with the same limits in the same part, and otherwise each has its own.
-- If any such counts would fit the class, it doesn't run over, and no others would fill it better.
-  Otherwise the overrun is the smallest possible.
-- Each heading begins a section at the next pose, and nothing else does.
-- No counts that are as full, and that start the earlier timed sections at the same times, would start
-  a timed section nearer to its time, or as near and earlier.
-- If any counts that give a part the same total would keep each of its holds less than 1 breath from
-  its share, these do too. The same goes for 2 breaths, 3 and so on. A hold's share is what it would
-  get if every hold in its part stretched by the same fraction of its range. A class without times is
-  one part.
-- Each pose starts when the one before it ends.
-- Every move straight between standing and the floor is marked, and no other is.
-- The sheet has one row for each cue, with its start, name, side, breaths, limits and mark. The last
-  line gives the size of any overrun or spare time.
-- The table's lines are printed unchanged, and all that's put between them is the headings. Each has
-  the wording and the gap that are shown above, and lasts from its first pose's start to the next
-  section's, or to the end.
-- Each section that misses its time by a breath or more gets one "Off time" line, with the start that's
-  in its first pose's row, and no other section does. They're in class order, above any uneven sides.
+These rules are proved for every class that gets a sheet. The proofs start from the words of your class
+and the poses in your list, so reading those from the files is only tested. So is laying out the table.
+
+Poses and holds:
+- Every pose that you wrote is on the sheet, in your order, even in an overrun. It has the side and the
+  limits that you wrote, or else its usual hold. Only `~` and repeats add other poses.
+- `~` and a repeat take the whole of the pose or the bracket before them, with any `~` or repeat that
+  it already has. `~` adds the same poses in the same order, with every `L` and `R` swapped. `x3` makes
+  just three rounds.
+- A hold that you wrote in breaths in the class has just those limits, whatever `--breath` is.
+- A hold that you wrote as a time in the class is turned into breaths as "Holds by the clock" says. Each
+  such hold is less than a breath shorter or longer than you asked for, though over many holds the
+  differences can add up.
+- Every hold is a whole number of breaths within its limits. For a time, those are the limits in
+  breaths that it was turned into.
+- A pose that you wrote once has the same count in every round, and on the side that `~` adds. Two that
+  you wrote separately share a count if they're the same sided pose, with the same limits, in the same
+  part. Otherwise each is fitted by itself.
+
+Fitting, within your limits and those shared counts:
+- If the class can fit, it doesn't run over, and it's as full as it can be. Otherwise the overrun is as
+  small as it can be.
+- Each timed section starts as near to its time as a full class and the timed sections before it allow,
+  and at the earlier of two starts that are equally near.
+- Within each part, the holds stretch in proportion as far as the part's total allows. A hold's share
+  is what it would get if they all stretched by the same fraction of their ranges. No other counts with
+  that total would bring the furthest hold nearer to its share, ignoring fractions of a breath. A class
+  without timed sections is one part.
+
+With timed sections, these three rules rely on a check that's made on every run, and isn't proved to
+pass: that each part makes up the total chosen for it. If it failed, you'd get no sheet.
+
+The sheet:
+- Each pose has a row with its start, name, side, breaths and limits, and starts when the one before it
+  ends.
+- Every move straight between standing and the floor is marked as abrupt, and no other is.
+- Each heading is printed above its first pose, with how long its section really lasts. Nothing else is
+  added to the table.
+- Each section that misses its time by a breath or more gets one "Off time" line, with its true start,
+  and no other section does.
 - Each pose whose right and left totals differ gets one "Uneven sides" line, with those totals, and no
-  other pose does. The lines have the wording, the order and the place that are given above.
-- If every sided pose is inside a passage that `~` mirrors, every pose's two totals are equal.
-- The sheet that's printed is for the whole of the class and the pose list that were read, with your
-  `--minutes` and `--breath`. It's printed once, and nothing else goes to standard output.
-- Once the options are accepted, a run that ends with 0 has written the sheet of a class that fits,
-  and one that ends with 1 has written the sheet of a class that runs over.
+  other pose does. If every sided pose is inside a passage that `~` mirrors, there are no such lines.
+- Headings, "Off time" lines and "Uneven sides" lines are worded as in the examples above. "Off time"
+  lines come first, in class order, and then the uneven poses, in the order of their first rows with a
+  side.
+- The last line gives the size of any overrun or spare time.
+- The sheet is for all of the class and the pose list that were read, with your `--minutes` and
+  `--breath`. It's printed once, and nothing else goes to standard output.
+- Exit code 0 means that the sheet was written and the class fits, and 1 that it was written and the
+  class runs over. That leaves out a run that stops at its options, as `--help` does.
 
-The proofs begin at the class's words and the parsed pose list, and end at the cells of the table and
-the lines below it. src/shorthand_meaning.stet says what they take each word to mean. These are only
-tested:
-- Splitting a file into lines and words, telling a hold or a repeat from an abbreviation, reading the
-  pose list with its usual holds and finding a pose in it, and reading a heading's name and time.
-- That the files which are read are the ones that you named.
-- That a correct class is accepted, that a mistake is refused, and the messages and other exit codes.
-  That includes refusing to mirror a name with "left" or "right" in it.
-- Lining the cells up in columns, their titles, and that each row takes one line, which a heading's
-  place relies on. The same goes for the rest of the last line's wording, such as why time is spare.
-  Whole sheets for drawn classes are compared with a plain model, in src/model.tests.
-- How a class compares with the same one without its headings: that times never make it run over or
-  leave it less full, and that headings without times change nothing else on the sheet.
-- How a class compares with the same one in breaths: that holds which are written as times give the
-  same sheet and exit code.
-- That the name by which sides are added up is the one that the table shows.
-- That a class which is too large for memory is refused in time. The sizes behind that are measured.
+These are only tested:
+- Reading your files: opening the ones that you named, splitting them into lines and words, and telling
+  a heading, a hold or a repeat from an abbreviation.
+- Reading a heading's name and time, reading the pose list with its usual holds, and finding a pose in
+  that list.
+- That a correct class is accepted and a mistake is refused, with the right message and exit code. That
+  includes a class that's too large for memory, and mirroring a name with "left" or "right" in it.
+- Laying out the table: its titles, its columns, and one line for each row, which a heading's place
+  relies on.
+- That sides are added up under the name that the table shows.
+- The rest of the last line, such as the reason that time is spare.
+- That giving sections times never makes a class run over or leaves it less full, and that a heading
+  without a time changes nothing else on the sheet.
+- That a hold written as a time gives the same sheet and exit code as the same hold in breaths.
 
-Freedom from crashes isn't proved: indexes and arithmetic are checked as the program runs, and so is
-each step of the search for a fit, including that each part makes up the total that was chosen for it.
-Nor is it proved that a run ends. Fitting takes time in proportion to the adjustable holds times the
-spare breaths. Reading can take time in proportion to the square of the poses that are written out,
-such as 10 seconds for 80,000.
+src/shorthand_meaning.stet says what the proofs take each word to mean. The tests also compare whole
+sheets for random classes with a plain model, in src/model.tests.
+
+It isn't proved that the program never crashes, or that a run ends. Indexes, arithmetic and each step
+of the search for a fit are checked as it runs. Fitting takes time in proportion to the adjustable
+holds times the spare breaths. Reading can take time in proportion to the square of the poses that are
+written out, such as 10 seconds for 80,000.
