@@ -650,6 +650,44 @@ test "a word like a time can't be an abbreviation, but one with a letter still c
   })
 }
 
+const studio_pose_text = """
+  TAD   | Mountain                           | standing |       | 1
+  W1    | Warrior I                          | standing | sided | 3-8
+  W2    | Warrior II                         | standing | sided | 3-8
+  DD    | Downward Dog                       | between  |       | 3-6
+  CAT   | Cat                                | floor    |       | 1
+  COW   | Cow                                | floor    |       | 1
+  SAV   | Savasana                           | floor    |       | 24-60
+  CHILD | Child's Pose                       | floor    |       | 0:30
+  PIG   | Pigeon                             | floor    | sided | 0:29-0:31
+  FISH  | Fish                               | floor    |       | 0:21-0:23
+  RA    | Right-Angle Pose                   | standing | sided | 2
+  TW    | Twist to the right, angle the knee | floor    | sided | 3
+  """
+
+test "a range with no whole count inside it is a mistake, which gives the nearest" with scenarios {
+  with_poses(studio_pose_text, () => {
+    no_count = "no whole number of breaths lasts within that range"
+    expect run_command("poses - -m 1", input: "DD 5\nSAV 0:31-0:33\n") == refusal(
+      "standard input: line 2: \"0:31-0:33\": {no_count}: "
+        + "the nearest are 6 breaths (0:30) and 7 breaths (0:35)"
+    )
+    expect run_command("poses - -m 1", input: "SAV 0:01-0:04") == refusal(
+      "standard input: line 1: \"0:01-0:04\": {no_count}: the nearest is 1 breath (0:05)"
+    )
+  })
+}
+
+test "a usual hold with no whole count is a mistake only where the class uses it" with scenarios {
+  with_poses(studio_pose_text, () => {
+    expect run_command("poses - -m 1 -b 4", input: "DD 5\nFISH 5\n").exit_code == 0
+    expect run_command("poses - -m 1 -b 4", input: "DD 5\nFISH 5\nFISH\n") == refusal(
+      "standard input: line 3: FISH's usual hold: no whole number of breaths lasts within that "
+        + "range: the nearest are 5 breaths (0:20) and 6 breaths (0:24)"
+    )
+  })
+}
+
 fn refusal(message: Str) -> CommandResult {
   CommandResult { exit_code: 2, stderr: "cues: {message}\n" }
 }
