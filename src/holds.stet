@@ -115,7 +115,12 @@ pub fn from_times(least: Seconds, most: Seconds, breath: BreathSeconds) -> Limit
   require 1 <= least <= most
   claim if succeeds { are_counts_for(least, most, breath, result) }
 
-  // The harm that must never happen: I get a whole breath less or more than I asked for.
+  // The harm that must never happen: a hold lasts outside a range that I wrote.
+  claim if succeeds and least < most {
+    least <= result.shortest * breath and result.longest * breath <= most
+  }
+
+  // Nor do I ever get a whole breath less or more than I asked for.
   claim if succeeds {
     least - breath < result.shortest * breath and result.longest * breath < most + breath
   }

@@ -933,6 +933,32 @@ test "a drawn class gives the same result, whichever holds are written as times"
   })
 }
 
+test "a drawn range is kept to or refused, whether it's in the class or the pose list" (
+  least: HoldSeconds,
+  extra: Seconds,
+  breath: Seconds,
+  is_usual: Bool,
+) with scenarios {
+  most = least + extra
+  range = "{model.clock(least)}-{model.clock(most)}"
+  (usual, written) = if is_usual { (range, "") } else { ("", range) }
+  with_poses("DD | Dog | between | {usual}\nSAV | Corpse | floor | {range}", () => {
+    // The second Dog has time to stretch, or else the class runs over.
+    run = run_command("poses - -m 2 -b {breath}", input: "DD {each(1, 200)}\nDD {written}")
+    if any seconds in least..=most { seconds % breath == 0 } {
+      breaths = run.stdout.lines()[2].words().get(2)?.to_int() else panic("a row has its breaths")
+      expect least <= breaths * breath <= most
+    } else {
+      expect (run.exit_code, run.stdout) == (2, "")
+      expect run.stderr.starts_with("cues: standard input: line 2: ")
+      for count in [least / breath, least / breath + 1] {
+        named = count.with_noun("breath")
+        expect run.stderr.contains(" {named} ({model.clock(count * breath)})") == (count > 0)
+      }
+    }
+  })
+}
+
 test "the pace changes no count of a fixed hold in breaths, even among times" with scenarios {
   with_poses("DD | Dog | between | 7\nSAV | Corpse | floor | 1:00-5:00", () => {
     run = run_command("poses - -m 5 -b {each(1, 4, 7, 60, 600)}", input: "DD, SAV, DD 3, SAV 0:30")
