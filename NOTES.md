@@ -1,25 +1,14 @@
 # Notes
 
 ## Open questions
-**What should a time become when it isn't a whole number of breaths?** "Holds by the clock" doesn't
-say, and all its examples divide exactly. It isn't among the ticket's mistakes, and refusing it would
-send me back to converting by hand when the pace changes. So for now it's rounded, with no warning:
-- A range keeps just the counts that last within its two times, since they're my limits (rule 3).
-  At `--breath 7`, `1:00-2:00` is `9-17`.
-- A single time becomes the nearest count, or the shorter of two that are equally near, but at least 1.
-  `1:00` is `9` at `--breath 7`, and `0:30` is `7` at `--breath 4`.
-- A range with no whole count inside it becomes a fixed hold in the same way, of the count that's
-  nearest to it. At `--breath 5`, `0:31-0:33` is `6`.
-
-In the last two cases no whole count can keep to the time, so the hold is a little shorter or longer
-than I wrote. Would I sooner have those refused, or pointed out on the sheet?
+None.
 
 ## Rules that must always hold
 1. Every pose that I planned is on the sheet, in my order, even if the class runs over.
 2. The other side that `~` adds swaps every left and right, and holds each pose for just as many
    breaths.
-3. Every hold is a whole number of breaths within my limits. A hold that I wrote as a time lasts
-   within its times whenever some whole number of breaths does.
+3. Every hold is a whole number of breaths within my limits. No hold lasts outside a range that I
+   wrote.
 4. If my class can fit, it doesn't run over, and it ends as near to the end as my limits and the
    shared counts allow. The reason that I'm given for any spare time is true.
 5. If it can't fit, I'm told by how much, and no hold is longer than it has to be.
@@ -38,8 +27,7 @@ than I wrote. Would I sooner have those refused, or pointed out on the sheet?
     allow, and at the earlier of two starts that are equally near.
 15. Every miss of a breath or more is reported truly, and no other is.
 16. A heading without a time changes no pose's row, nothing below the table and no exit code.
-17. A hold that's written as a time gives the same sheet and exit code as that same hold written in
-    breaths.
+17. An accepted time gives the same sheet and exit code as that same hold written in breaths.
 18. Changing `--breath` never changes the count of a fixed hold that I wrote in breaths.
 
 ## Other rules

@@ -84,8 +84,12 @@ like any other hold. So `SAV 5:00` is `SAV 60` at 5 seconds, and `SAV 75` at 4.
     Fills the 9:00 class exactly.
 
 A time needn't be a whole number of breaths. A range keeps just the counts that last within it, so
-`1:00-2:00` is `9-17` at 7 seconds. A single time, or a range with no count inside it, gets the nearest
-count, and at least 1. Of two that are equally near it gets the shorter, as Child's Pose does above.
+`1:00-2:00` is `9-17` at 7 seconds. A range with no count inside it, such as `0:31-0:33` at 5 seconds,
+is a mistake, and you're told the nearest counts and their times. If it's a usual hold, the mistake is
+on the line of the class that uses it, and it stops nothing while it's unused.
+
+A single time, or two equal ones, gets the nearest count, and at least 1. Of two that are equally near
+it gets the shorter, as Child's Pose does above.
 
 A hold can't be `0:00` or start there. A range has the shorter time first, and can't mix a time with
 breaths, as `8-1:00` does. A word made only of digits, colons, dashes and full stops counts as a hold,

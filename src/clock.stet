@@ -31,6 +31,9 @@ pub fn parse(time: Str) -> Seconds {
   minutes.checked_mul(60)?.checked_add(seconds) else fail Problem.too_large
 }
 
-pub fn is_digits(text: Str) -> Bool {
-  not text.is_empty() and text.bytes.all(byte => byte.is_digit())
+pub fn is_digits(word: Str) -> Bool {
+  not word.is_empty() and word.bytes.all(byte => byte.is_digit())
 }
+
+// Minutes go on past 59, as they do when people speak of a 75-minute class.
+pub fn text(seconds: i128) -> Text { "{seconds / 60}:{Int(seconds % 60).zero_pad(2)}" }

@@ -18,6 +18,20 @@ pub table Problem | message: Str {
   malformed_time  | "expected minutes and seconds, such as 5:00 or 1:00-2:00"
 }
 
+// A range of times that falls between the counts `fewer` and `fewer + 1`, at this pace.
+pub data NoCount { fewer: Int, breath: BreathSeconds }
+
+pub fn NoCount.message(self) -> Text {
+  more = @describe(i128(@fewer) + 1)
+  nearest = if @fewer == 0 { "is {more}" } else { "are {@describe(@fewer)} and {more}" }
+  "no whole number of breaths lasts within that range: the nearest {nearest}"
+}
+
+fn NoCount.describe(self, count: i128) -> Text {
+  breaths = if count == 1 { "breath" } else { "breaths" }
+  "{count} {breaths} ({clock.text(count * @breath)})"
+}
+
 pub fn Limits.is_adjustable(self) -> Bool { @shortest < @longest }
 
 // Whether a word is one number that's both limits, or the two limits with a dash between them.
@@ -91,26 +105,26 @@ fn parse_time(time: Str) -> Seconds {
   }
 }
 
-// Whether the limits allow just the counts that last from `least` to `most`, or if there are none,
-// just the shortest of those that miss by least.
+// Whether the limits allow just the counts that last from `least` to `most`, or for a single time,
+// just the shortest of those that miss it by least.
 spec fn are_counts_for(least: Int, most: Int, breath: Int, limits: Limits) -> Bool {
-  if any count: Breaths { least <= count * breath <= most } {
+  if least < most {
     return every count: Breaths {
       (limits.shortest <= count <= limits.longest) == (least <= count * breath <= most)
     }
   }
 
-  own_miss = miss(limits.shortest * breath, least, most)
+  own_miss = miss(limits.shortest * breath, least)
   limits.shortest == limits.longest and every count: Breaths {
-    other_miss = miss(count * breath, least, most)
+    other_miss = miss(count * breath, least)
     own_miss < other_miss or (own_miss == other_miss and limits.shortest <= count)
   }
 }
 
-spec fn miss(lasts: Int, least: Int, most: Int) -> Int { max(least - lasts, lasts - most) }
+spec fn miss(lasts: Int, time: Int) -> Int { max(time - lasts, lasts - time) }
 
-// Returns the counts that last from `least` to `most`. If there are none, it's the one count that
-// comes nearest, or the shorter of two that are equally near.
+// Returns the counts that last from `least` to `most`. A single time gets the one count that comes
+// nearest, or the shorter of two that are equally near.
 pub fn from_times(least: Seconds, most: Seconds, breath: BreathSeconds) -> Limits {
   require 1 <= least <= most
   claim if succeeds { are_counts_for(least, most, breath, result) }
@@ -132,8 +146,11 @@ pub fn from_times(least: Seconds, most: Seconds, breath: BreathSeconds) -> Limit
     }
   }
 
-  // Only a time that's too long to count is refused.
-  claim if fails { most > Int.max_value() * breath }
+  // Only a time that's too long to count is refused, or a range that's between two counts.
+  claim if fails Problem(_) { most > Int.max_value() * breath }
+  claim if fails NoCount(gap) {
+    gap.breath == breath and gap.fewer * breath < least < most < (gap.fewer + 1) * breath
+  }
 
   rounded_up = (least - 1) / breath + 1
   rounded_down = most / breath
@@ -141,9 +158,12 @@ pub fn from_times(least: Seconds, most: Seconds, breath: BreathSeconds) -> Limit
     return Limits { shortest: as_breaths(rounded_up), longest: as_breaths(rounded_down) }
   }
 
+  if least < most {
+    fail NoCount { fewer: Int.of(rounded_down) else fail Problem.too_large, breath }
+  }
+
   too_short_by = least % breath
-  too_long_by = breath - most % breath
-  is_shorter_best = rounded_down >= 1 and too_short_by <= too_long_by
+  is_shorter_best = rounded_down >= 1 and too_short_by <= breath - too_short_by
   nearest = as_breaths(if is_shorter_best { rounded_down } else { rounded_up })
   Limits { shortest: nearest, longest: nearest }
 }

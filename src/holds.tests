@@ -61,15 +61,20 @@ test "a time between two counts takes the nearer, or the shorter in a tie, but n
   expect from_times(60, 60, 7) == fixed(9)
   expect from_times(30, 30, 7) == fixed(4)
   expect from_times(30, 30, 4) == fixed(7)
-  expect from_times(31, each(33, 34), 5) == fixed(6)
-  expect from_times(32, 34, 5) == fixed(7)
-  expect from_times(1, each(1, 2), each(5, Int.max_value())) == fixed(1)
+  expect from_times(1, 1, each(5, Int.max_value())) == fixed(1)
 }
 
-test "times are refused only if their breaths can't be counted" {
+test "a range between two counts is refused" {
+  expect from_times(each(31, 32), each(33, 34), 5) fails NoCount { fewer: 6, .. }
+  expect from_times(1, 2, each(5, Int.max_value())) fails NoCount { fewer: 0, .. }
+}
+
+test "long times are refused only if their breaths can't be counted" {
   most = i128(Int.max_value()) * 5
   expect from_times(5, most + 4, 5) == Limits { shortest: 1, longest: Int.max_value() }
   expect from_times(5, most + 5, 5) fails :too_large
   expect from_times(most + 2, most + 2, 5) == fixed(Int.max_value())
   expect from_times(most + 3, most + 3, 5) fails :too_large
+  expect from_times(most + 1, most + 2, 5) fails NoCount { .. }
+  expect from_times(most + 6, most + 7, 5) fails :too_large
 }

@@ -894,7 +894,7 @@ test "a drawn class whose sided poses are all mirrored is never called uneven" (
 type HoldSeconds = Int where 1 <= it <= 70
 type Stretch = fixed | slightly(Seconds) | by(HoldSeconds)
 
-fn drawn_hold(least: HoldSeconds, stretch: Stretch, breath: Seconds) -> (Text, Text) {
+fn drawn_hold(least: HoldSeconds, stretch: Stretch, breath: Seconds) -> model.Timed {
   most = match stretch {
     :fixed => least
     :slightly(extra) => least + extra
@@ -906,31 +906,45 @@ fn drawn_hold(least: HoldSeconds, stretch: Stretch, breath: Seconds) -> (Text, T
 
 test "a drawn class gives the same result, whichever holds are written as times" (
   drawn: [(Above, model.Passage); 3],
-  usual: (HoldSeconds, Stretch),
-  other: (HoldSeconds, Stretch),
+  drawn_usual: (HoldSeconds, Stretch),
+  drawn_other: (HoldSeconds, Stretch),
   breath: Seconds,
   minutes: ClassMinutes,
 ) with scenarios {
-  (usual_time, usual_breaths) = drawn_hold(usual.0, usual.1, breath)
-  (other_time, other_breaths) = drawn_hold(other.0, other.1, breath)
+  usual = drawn_hold(drawn_usual.0, drawn_usual.1, breath)
+  other = drawn_hold(drawn_other.0, drawn_other.1, breath)
 
   // Two of the model's holds give way to the drawn ones. The first is every pose's usual hold too.
-  class = in_sections(drawn, minutes * 60).0.shorthand.replace("2-4", "?").replace("5-40", "!")
-  in_times = class.replace("?", usual_time).replace("!", other_time)
-  in_breaths = class.replace("?", usual_breaths).replace("!", other_breaths)
+  (class, _) = in_sections(drawn, minutes * 60)
+  blanked = class.shorthand.replace("2-4", "?").replace("5-40", "!")
+  in_times = blanked.replace("?", usual.by_clock).replace("!", other.by_clock)
+  in_breaths = blanked.replace("?", usual.in_breaths).replace("!", other.in_breaths)
+  from_list = class.rows.filter(row => row.hold == :usual).map(_ => copy usual)
+  from_class = class.rows.filter(row => row.hold == :same).map(_ => copy usual)
+    + class.rows.filter(row => row.hold == :widest).map(_ => copy other)
   files: [(Str, [u8])] = [
-    ("times", model.pose_list().replace("2-4", usual_time)),
-    ("breaths", model.pose_list().replace("2-4", usual_breaths)),
+    ("times", model.pose_list().replace("2-4", usual.by_clock)),
+    ("breaths", model.pose_list().replace("2-4", usual.in_breaths)),
   ]
 
   scenarios.run(main, autostart: false, files: files, () => {
     options = "- -m {minutes} -b {breath}"
-    expected = run_command("breaths {options}", input: in_breaths)
-    expect expected.exit_code <= 1
-    expect run_command("times {options}", input: in_times) == expected
-    expect run_command("times {options}", input: in_breaths) == expected
-    expect run_command("breaths {options}", input: in_times) == expected
+    plain = run_command("breaths {options}", input: in_breaths)
+    expect plain.exit_code <= 1
+    expect_alike(run_command("times {options}", input: in_times), plain, from_list + from_class)
+    expect_alike(run_command("times {options}", input: in_breaths), plain, from_list)
+    expect_alike(run_command("breaths {options}", input: in_times), plain, from_class)
   })
+}
+
+// `timed` has the hold of each row that `run` has as a time, and `plain` has in breaths.
+fn expect_alike(run: CommandResult, plain: CommandResult, timed: [model.Timed]) {
+  if timed.any(hold => hold.is_mistake) {
+    expect (run.exit_code, run.stdout) == (2, "")
+    expect run.stderr.contains("no whole number of breaths lasts within that range")
+  } else {
+    expect run == plain
+  }
 }
 
 test "a drawn range is kept to or refused, whether it's in the class or the pose list" (
@@ -960,7 +974,7 @@ test "a drawn range is kept to or refused, whether it's in the class or the pose
 }
 
 test "the pace changes no count of a fixed hold in breaths, even among times" with scenarios {
-  with_poses("DD | Dog | between | 7\nSAV | Corpse | floor | 1:00-5:00", () => {
+  with_poses("DD | Dog | between | 7\nSAV | Corpse | floor | 1:00-10:00", () => {
     run = run_command("poses - -m 5 -b {each(1, 4, 7, 60, 600)}", input: "DD, SAV, DD 3, SAV 0:30")
     dogs = run.stdout.lines().filter(line => line.contains("Dog"))
     expect dogs.filter_map(line => line.words().last()) == ["7", "3"]

@@ -164,14 +164,20 @@ pub fn best_starts(rows: [Row], headings: [Heading], total: Int, breath: Int) ->
 pub fn clock(seconds: Int) -> Text { "{seconds / 60}:{seconds % 60 / 10}{seconds % 10}" }
 
 // A hold from `least` to `most` seconds, as the teacher would write it by the clock and in breaths.
-pub fn both_ways(least: Int, most: Int, breath: Int) -> (Text, Text) {
+// A range that has no whole count is a mistake, and then any count can stand in for it.
+pub data Timed { by_clock: Text, in_breaths: Text, is_mistake: Bool = false }
+
+pub fn both_ways(least: Int, most: Int, breath: Int) -> Timed {
   counts = List.filled_by(most + 1, at => at + 1)
+  if least == most {
+    nearest = counts.sorted_by(count => (count * breath - least).abs())[0]
+    return Timed { by_clock: clock(least), in_breaths: "{nearest}" }
+  }
+
+  by_clock = "{clock(least)}-{clock(most)}"
   within = counts.filter(count => least <= count * breath <= most)
-  by_miss = counts.sorted_by(count => max(least - count * breath, count * breath - most))
-  (
-    if least == most { clock(least) } else { "{clock(least)}-{clock(most)}" },
-    if within.is_empty() { "{by_miss[0]}" } else { "{within[0]}-{within[within.size - 1]}" },
-  )
+  if within.is_empty() { return Timed { by_clock, in_breaths: "1", is_mistake: true } }
+  Timed { by_clock, in_breaths: "{within[0]}-{within[within.size - 1]}" }
 }
 
 pub fn last_line(rows: [Row], end: Int, breath: Int, minutes: Int) -> Text {

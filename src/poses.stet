@@ -3,12 +3,15 @@
 //     W2 | Warrior II | standing | sided | 4-8
 import unicode
 import ./headings
-import ./holds { BreathSeconds, Limits }
+import ./holds { BreathSeconds, Limits, NoCount }
 import ./source { Line }
 
 pub type Level = standing | between | floor
 
-pub data Pose { name: Text, level: Level, has_sides: Bool = false, usual_hold: Limits? = none }
+// A range with no count inside it is only a mistake in a class that uses it.
+pub type UsualHold = counts(Limits) | no_count(NoCount)
+
+pub data Pose { name: Text, level: Level, has_sides: Bool = false, usual_hold: UsualHold? = none }
 
 // A name as it's seen in a table, which replaces control characters and drops direction marks. A
 // space that's left at the end can't be told from the column's padding.
@@ -86,7 +89,12 @@ fn Pose.add_detail(edit self, cell: Str, line: Line, breath: BreathSeconds) {
     @has_sides = true
   } else if source.classify(cell) is :hold {
     if @usual_hold is not none { fail line.mistake("{@name} has more than one usual hold") }
-    @usual_hold = holds.parse(cell, breath) catch e { fail line.mistake("\"{cell}\": {e.message}") }
+    @usual_hold = UsualHold.counts(holds.parse(cell, breath)) catch e {
+      match e {
+        NoCount(gap) => :no_count(gap)
+        holds.Problem(problem) => fail line.mistake("\"{cell}\": {problem.message}")
+      }
+    }
   } else {
     fail line.mistake("expected sided or a hold such as 5 or 4-8, but found \"{cell}\"")
   }

@@ -8,10 +8,10 @@ test "a pose has a name and a level, and may have sides and a usual hold" {
     name: "Warrior II",
     level: :standing,
     has_sides: true,
-    usual_hold: Limits { shortest: 4, longest: 8 },
+    usual_hold: :counts(Limits { shortest: 4, longest: 8 }),
   }
 
-  expect list.find("DD")?.usual_hold == Limits { shortest: 5, longest: 5 }
+  expect list.find("DD")?.usual_hold == :counts(Limits { shortest: 5, longest: 5 })
   expect list.find("W1") is none
 }
 
@@ -19,8 +19,8 @@ expect parse("ŚAV | Śavāsana | floor", 5).find("śav")?.name == "Śavāsana"
 
 test "a usual hold can be a time" {
   list = parse("SAV | Savasana | floor | 5:00\nPIG | Pigeon | floor | sided | 1:00-2:00", 4)
-  expect list.find("SAV")?.usual_hold == Limits { shortest: 75, longest: 75 }
-  expect list.find("PIG")?.usual_hold == Limits { shortest: 15, longest: 30 }
+  expect list.find("SAV")?.usual_hold == :counts(Limits { shortest: 75, longest: 75 })
+  expect list.find("PIG")?.usual_hold == :counts(Limits { shortest: 15, longest: 30 })
 }
 
 fn mistake_in(text: Str) -> Text {
@@ -57,11 +57,12 @@ test "each pose of a drawn list is found as it was written" (
   drawn: [(Level, Bool, Limits?, Bool)],
 ) {
   var text = "", expected = List<Pose>()
-  for at, (level, has_sides, usual_hold, is_hold_first) in drawn {
+  for at, (level, has_sides, usual, is_hold_first) in drawn {
     sided = if has_sides { "sided" } else { "" }
-    hold = if usual_hold is some(limits) { "{limits.shortest}-{limits.longest}" } else { "" }
+    hold = if usual is some(limits) { "{limits.shortest}-{limits.longest}" } else { "" }
     details = if is_hold_first { "{hold} | {sided}" } else { "{sided} | {hold}" }
     text.add("P{at} | Pose, no. {at} | {level.name} | {details}\n")
+    usual_hold = usual.map(limits => UsualHold.counts(limits))
     expected.push(Pose { name: "Pose, no. {at}", level, has_sides, usual_hold })
   }
 

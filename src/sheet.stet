@@ -1,5 +1,6 @@
 // Writes a timetable out for the teacher to read.
 import unicode
+import ./clock
 import ./poses
 import ./sequence { Section, Sequence, Step }
 import ./sides { Totals }
@@ -100,7 +101,7 @@ fn heading_lines(class: Sequence, timed: Timetable, at: Size) -> Text {
   end = class.sections.get(at + 1)?.start else class.end()
   lasts = timed.time_after(end.cues) - timed.time_after(section.start.cues)
   gap = if section.start.cues == 0 { "" } else { "\n" }
-  "{gap}== {poses.as_printed(section.heading.name)} (lasts {clock(lasts)})\n"
+  "{gap}== {poses.as_printed(section.heading.name)} (lasts {clock.text(lasts)})\n"
 }
 
 fn rows_of(class: Sequence, timed: Timetable) -> List<List<Text>> {
@@ -114,7 +115,7 @@ fn rows_of(class: Sequence, timed: Timetable) -> List<List<Text>> {
 
   var rows: List<List<Text>> = [["Start", "Pose", "Side", "Breaths", "Limits"]]
   for entry in timed.entries { rows.push(row(entry, class.steps[entry.cue.step])) }
-  rows.push([clock(timed.end), "End"])
+  rows.push([clock.text(timed.end), "End"])
   rows
 }
 
@@ -152,7 +153,7 @@ fn row(entry: Entry, step: Step) -> List<Text> {
   limits = step.limits
   range = if limits.is_adjustable() { "{limits.shortest}-{limits.longest}" } else { "" }
   mark = if entry.abrupt is some(move) { "! abrupt: {move.text}" } else { "" }
-  [clock(entry.start), step.pose.name, side, "{entry.breaths}", range, mark]
+  [clock.text(entry.start), step.pose.name, side, "{entry.breaths}", range, mark]
 }
 
 fn off_time_lines(class: Sequence, timed: Timetable) -> Text {
@@ -194,7 +195,8 @@ fn off_time_line(section: Section, timed: Timetable) -> Text {
   if miss < timed.breath { return "" }
   name = poses.as_printed(section.heading.name)
   way = if start < wanted { "before" } else { "after" }
-  "Off time: {name} starts at {clock(start)}, {clock(miss)} {way} the {clock(wanted)} you asked for.\n"
+  "Off time: {name} starts at {clock.text(start)}, "
+    + "{clock.text(miss)} {way} the {clock.text(wanted)} you asked for.\n"
 }
 
 fn uneven_lines(class: Sequence, entries: [Entry]) -> Text {
@@ -249,21 +251,17 @@ pub fn summary(class: Sequence, timed: Timetable) -> Text {
     result.starts_with("Fills ")
   }
 
-  the_class = "the {clock(timed.length)} class"
+  the_class = "the {clock.text(timed.length)} class"
   match timed.outcome() {
     :exact => "Fills {the_class} exactly."
-    :early(seconds) if seconds >= timed.breath and not are_all_longest(class, timed.entries) =>
-      "Leaves {clock(seconds)} of {the_class} spare, so that repeated poses keep the same count."
+    :early(seconds) if seconds >= timed.breath and not are_all_longest(class, timed.entries) => "Leaves {clock.text(seconds)} of {the_class} spare, so that repeated poses keep the same count."
     :early(seconds) =>
-      "Leaves {clock(seconds)} of {the_class} spare. No holds within your limits come closer."
+      "Leaves {clock.text(seconds)} of {the_class} spare. No holds within your limits come closer."
     :over(seconds) =>
-      "OVERRUN: {clock(seconds)} longer than {the_class}, with every hold at its shortest."
+      "OVERRUN: {clock.text(seconds)} longer than {the_class}, with every hold at its shortest."
   }
 }
 
 fn are_all_longest(class: Sequence, entries: [Entry]) -> Bool {
   entries.all(entry => entry.breaths == class.steps[entry.cue.step].limits.longest)
 }
-
-// Minutes go on past 59, as they do when people speak of a 75-minute class.
-fn clock(seconds: Int) -> Text { "{seconds / 60}:{(seconds % 60).zero_pad(2)}" }

@@ -245,7 +245,7 @@ fn Expander.add_pose(
   spec listed = as_listed(pose, earlier + 1, @sequence.part)
   for at, word in details {
     invariant with_details(listed, details[..at], breath)
-      == Planned { ..listed, side, limits: hold else pose.usual_hold }
+      == Planned { ..listed, side, limits: hold else listed.limits }
 
     if source.classify(word) is :side(named) {
       if not pose.has_sides {
@@ -256,14 +256,29 @@ fn Expander.add_pose(
       side = named
     } else {
       if hold is not none { fail line.mistake("{abbreviation} has more than one hold") }
-      hold = holds.parse(word, breath) catch e { fail line.mistake("\"{word}\": {e.message}") }
+      hold = parse_hold(word, line, breath)
     }
   }
 
   if pose.has_sides and side is none { fail line.mistake("{abbreviation} needs a side, R or L") }
-  limits = hold
-    else pose.usual_hold
-    else fail line.mistake("{abbreviation} needs a breath count, here or in the pose list")
+  limits = hold else usual_hold(pose, abbreviation, line)
   if @sequence.cues.size >= @max_cues { fail too_many_poses(abbreviation, line) }
   @sequence.add(Step { pose, limits, part: @sequence.part }, side)
+}
+
+fn parse_hold(word: Str, line: Line, breath: BreathSeconds) -> Limits {
+  holds.parse(word, breath) catch e {
+    fail match e {
+      holds.Problem(problem) => line.mistake("\"{word}\": {problem.message}")
+      holds.NoCount(gap) => line.mistake("\"{word}\": {gap.message()}")
+    }
+  }
+}
+
+fn usual_hold(pose: Pose, abbreviation: Str, line: Line) -> Limits {
+  match pose.usual_hold {
+    some(:counts(limits)) => limits
+    some(:no_count(gap)) => fail line.mistake("{abbreviation}'s usual hold: {gap.message()}")
+    none => fail line.mistake("{abbreviation} needs a breath count, here or in the pose list")
+  }
 }

@@ -107,7 +107,7 @@ spec fn as_listed(pose: Pose, number: Int, in_part: Int) -> Planned {
   Planned {
     pose,
     side: none,
-    limits: pose.usual_hold,
+    limits: if pose.usual_hold is some(:counts(limits)) { limits } else { none },
     number: if pose.has_sides { 0 } else { number },
     part: in_part,
   }
