@@ -688,6 +688,78 @@ test "a usual hold with no whole count is a mistake only where the class uses it
   })
 }
 
+test "rounded times are pointed out, in an overrun that they cause" with scenarios {
+  with_poses(studio_pose_text, () => {
+    overrun = "OVERRUN: 0:20 longer than the 5:00 class, with every hold at its shortest.\n"
+    run = run_command("poses - -m 5 -b 4", input: "(CAT 0:15, COW 0:15) x10\n")
+    expect (run.exit_code, run.stderr) == (1, "cues: {overrun}")
+    expect run.stdout.count("               4\n") == 20
+    expect run.stdout.ends_with("""
+       5:04  Cow               4
+       5:20  End
+
+      Rounded to whole breaths: 20 holds, from 5:00 to 5:20 in all.
+      {overrun}
+      """)
+  })
+}
+
+test "just the rounded rows are counted, first below the table, even if they cancel out"
+    with scenarios {
+  with_poses(studio_pose_text, () => {
+    class = "CHILD, DD 0:20\n= Hips @ 1:00\nPIG R 0:31 ~, W2 R 0:10-0:14\nSAV 0:40-2:00\n"
+    expect run_command("poses - -m 3 -b 4", input: class) == CommandResult {
+      stdout: """
+        Start  Pose          Side   Breaths  Limits
+         0:00  Child's Pose               7
+         0:28  Downward Dog               5
+
+        == Hips (lasts 2:12)
+         0:48  Pigeon        right        8
+         1:20  Pigeon        left         8
+         1:52  Warrior II    right        3          ! abrupt: floor to standing
+         2:04  Savasana                  14  10-30   ! abrupt: standing to floor
+         3:00  End
+
+        Rounded to whole breaths: 3 holds, from 1:32 to 1:32 in all.
+        Off time: Hips starts at 0:48, 0:12 before the 1:00 you asked for.
+        Uneven sides: Warrior II has 3 breaths on the right and 0 on the left.
+        Fills the 3:00 class exactly.
+
+        """,
+    }
+  })
+}
+
+test "rows that share a count are each rounded from their own time" with scenarios {
+  with_poses(studio_pose_text, () => {
+    rounded = "End\n\nRounded to whole breaths:"
+    expect run_command(
+      "poses - -m 2 -b 4",
+      input: "W2 R 8, W2 L {each("0:31", "0:31–00:31")}",
+    ).stdout.contains("{rounded} 1 hold, from 0:31 to 0:32 in all.\n")
+    expect run_command("poses - -m 2 -b 4", input: "W2 R 0:31, W2 L 0:32, W2 R 0:34").stdout
+      .contains("{rounded} 2 holds, from 1:05 to 1:04 in all.\n")
+  })
+}
+
+test "two lines of the pose list are still one pose, if one has its usual hold as a time"
+    with scenarios {
+  with_poses("A | Pigeon | floor | sided | 0:31\nB | Pigeon | floor | sided | 6", () => {
+    expect run_command("poses - -m 1", input: "A R 1-9, B L 1-9, A R 1-9 ~ x2, B R 1-9").stdout
+      .ends_with(
+        "Leaves 0:25 of the 1:00 class spare, so that repeated poses keep the same count.\n"
+      )
+  })
+}
+
+test "a rounded time's total can be more seconds than any class lasts" with scenarios {
+  with_poses(studio_pose_text, () => {
+    expect run_command("poses - -m 1 -b 7", input: "SAV 153722867280912930:08").stdout
+      .contains("1 hold, from 153722867280912930:08 to 153722867280912930:07 in all.\n")
+  })
+}
+
 fn refusal(message: Str) -> CommandResult {
   CommandResult { exit_code: 2, stderr: "cues: {message}\n" }
 }
