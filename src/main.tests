@@ -976,7 +976,7 @@ fn drawn_hold(least: HoldSeconds, stretch: Stretch, breath: Seconds) -> model.Ti
   model.both_ways(least, most, breath)
 }
 
-test "a drawn class gives the same result, whichever holds are written as times" (
+test "a drawn class in times differs from one in breaths just by a true Rounded line" (
   drawn: [(Above, model.Passage); 3],
   drawn_usual: (HoldSeconds, Stretch),
   drawn_other: (HoldSeconds, Stretch),
@@ -1015,7 +1015,8 @@ fn expect_alike(run: CommandResult, plain: CommandResult, timed: [model.Timed]) 
     expect (run.exit_code, run.stdout) == (2, "")
     expect run.stderr.contains("no whole number of breaths lasts within that range")
   } else {
-    expect run == plain
+    stdout = plain.stdout.replace("  End\n\n", "  End\n\n{model.rounded_line(timed)}")
+    expect run == CommandResult { ..plain, stdout }
   }
 }
 

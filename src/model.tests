@@ -165,19 +165,38 @@ pub fn clock(seconds: Int) -> Text { "{seconds / 60}:{seconds % 60 / 10}{seconds
 
 // A hold from `least` to `most` seconds, as the teacher would write it by the clock and in breaths.
 // A range that has no whole count is a mistake, and then any count can stand in for it.
-pub data Timed { by_clock: Text, in_breaths: Text, is_mistake: Bool = false }
+// A single time has its seconds, as written and as held.
+pub data Timed {
+  by_clock: Text,
+  in_breaths: Text,
+  is_mistake: Bool = false,
+  seconds: (Int, Int)? = none,
+}
 
 pub fn both_ways(least: Int, most: Int, breath: Int) -> Timed {
   counts = List.filled_by(most + 1, at => at + 1)
   if least == most {
     nearest = counts.sorted_by(count => (count * breath - least).abs())[0]
-    return Timed { by_clock: clock(least), in_breaths: "{nearest}" }
+    return Timed {
+      by_clock: clock(least),
+      in_breaths: "{nearest}",
+      seconds: (least, nearest * breath),
+    }
   }
 
   by_clock = "{clock(least)}-{clock(most)}"
   within = counts.filter(count => least <= count * breath <= most)
   if within.is_empty() { return Timed { by_clock, in_breaths: "1", is_mistake: true } }
   Timed { by_clock, in_breaths: "{within[0]}-{within[within.size - 1]}" }
+}
+
+// `holds` has one for each row that's written as a time.
+pub fn rounded_line(holds: [Timed]) -> Text {
+  missed = holds.filter_map(hold => hold.seconds).filter(((written, held)) => written != held)
+  if missed.is_empty() { return "" }
+  count = if missed.size == 1 { "1 hold" } else { "{missed.size} holds" }
+  (from, to) = (clock(missed.sum(seconds => seconds.0)), clock(missed.sum(seconds => seconds.1)))
+  "Rounded to whole breaths: {count}, from {from} to {to} in all.\n"
 }
 
 pub fn last_line(rows: [Row], end: Int, breath: Int, minutes: Int) -> Text {
