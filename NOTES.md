@@ -27,8 +27,10 @@ None.
     allow, and at the earlier of two starts that are equally near.
 15. Every miss of a breath or more is reported truly, and no other is.
 16. A heading without a time changes no pose's row, nothing below the table and no exit code.
-17. An accepted time gives the same sheet and exit code as that same hold written in breaths.
+17. Apart from the "Rounded" line, an accepted time gives the same sheet and exit code as that same
+    hold written in breaths.
 18. Changing `--breath` never changes the count of a fixed hold that I wrote in breaths.
+19. The "Rounded" line truly counts every row that misses its single time, and no other.
 
 ## Other rules
 - A transition is abrupt if it goes straight from standing to the floor, or back. A move into or out
@@ -46,7 +48,8 @@ None.
 - Sides are added up by the name that the table prints, which shows a tab or another control character
   as U+FFFD, and leaves out invisible direction marks. An "Uneven sides" line has that name too.
 - A pose without sides is fitted afresh each time that it's written.
-- For fitting, two lines of the pose list are the same pose if only their abbreviations differ.
+- For fitting, two lines of the pose list are the same pose if only their abbreviations differ. Their
+  usual holds are compared in breaths.
 - Filling the class comes before proportion, even where that gains just one breath.
 - A hold's share may be rounded down or up, and not always to the nearer whole breath.
 - An abbreviation is one word, and can't be `L`, `R`, a repeat such as `x2`, or made only of digits,

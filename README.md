@@ -81,6 +81,7 @@ like any other hold. So `SAV 5:00` is `SAV 60` at 5 seconds, and `SAV 75` at 4.
      4:00  Savasana                  75
      9:00  End
 
+    Rounded to whole breaths: 1 hold, from 0:30 to 0:28 in all.
     Fills the 9:00 class exactly.
 
 A time needn't be a whole number of breaths. A range keeps just the counts that last within it, so
@@ -89,7 +90,10 @@ is a mistake, and you're told the nearest counts and their times. If it's a usua
 on the line of the class that uses it, and it stops nothing while it's unused.
 
 A single time, or two equal ones, gets the nearest count, and at least 1. Of two that are equally near
-it gets the shorter, as Child's Pose does above.
+it gets the shorter, as Child's Pose does above. If any row's length then differs from its time, the
+"Rounded" line comes first below the table, in an overrun too. It counts just those rows, with every
+round and side, and gives their total as written and as held, even if those are equal. It changes no
+row and no exit code.
 
 A hold can't be `0:00` or start there. A range has the shorter time first, and can't mix a time with
 breaths, as `8-1:00` does. A word made only of digits, colons, dashes and full stops counts as a hold,

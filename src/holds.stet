@@ -7,6 +7,9 @@ pub type BreathSeconds = Int where it >= 1, "has to be at least 1"
 // A fixed hold is one whose two limits are the same.
 pub data Limits { shortest: Breaths, longest: Breaths } where shortest <= longest
 
+// A hold as the teacher wrote it. `single_time` is there for one time, or two equal ones.
+pub data Written { limits: Limits, single_time: Seconds? = none }
+
 pub table Problem | message: Str {
   zero            | "a hold needs at least 1 breath"
   backward        | "a range needs the smaller number first"
@@ -45,25 +48,29 @@ pub spec fn spells(word: [u8], limits: Limits) -> Bool {
     }
 }
 
-// The same for one time or two, with the limits that they come to.
-spec fn spells_in_times(word: [u8], breath: Int, limits: Limits) -> Bool {
+// The same for one time or two, with the hold that they come to.
+spec fn spells_in_times(word: [u8], breath: Int, hold: Written) -> Bool {
   plain = word.replace("–", "-")
-  come_to(plain, plain, breath, limits) or any dash in 0..plain.size {
-    plain[dash] == '-' and come_to(plain[..dash], plain[dash + 1..], breath, limits)
+  come_to(plain, plain, breath, hold) or any dash in 0..plain.size {
+    plain[dash] == '-' and come_to(plain[..dash], plain[dash + 1..], breath, hold)
   }
 }
 
-spec fn come_to(first: [u8], second: [u8], breath: Int, limits: Limits) -> Bool {
+spec fn come_to(first: [u8], second: [u8], breath: Int, hold: Written) -> Bool {
   clock.seconds_in(first) is some(least)
     and clock.seconds_in(second) is some(most)
     and 0 < least <= most
-    and are_counts_for(least, most, breath, limits)
+    and are_counts_for(least, most, breath, hold.limits)
+    and (if least == most { hold.single_time == least } else { hold.single_time is none })
 }
 
 // Reads "5", "4-8", "5:00" or "1:00-2:00". An en dash will do too, since word processors put one in
 // a range.
-pub fn parse(word: Str, breath: BreathSeconds) -> Limits {
-  claim if succeeds and not word.has(':') { spells(word, result) }
+pub fn parse(word: Str, breath: BreathSeconds) -> Written {
+  claim if succeeds and not word.has(':') {
+    spells(word, result.limits) and result.single_time is none
+  }
+
   claim if succeeds and word.has(':') { spells_in_times(word, breath, result) }
 
   plain = word.replace("–", "-")
@@ -72,13 +79,13 @@ pub fn parse(word: Str, breath: BreathSeconds) -> Limits {
   shortest = parse_breaths(first)
   longest = parse_breaths(second else first)
   if shortest > longest { fail Problem.backward }
-  Limits { shortest, longest }
+  Written { limits: Limits { shortest, longest } }
 }
 
 // Changing the pace never changes a hold that I wrote in breaths.
 pub proof fn pace_leaves_breaths_alone(word: Str, pace: BreathSeconds, other: BreathSeconds) {
   require not word.has(':')
-  claim if parse(word, pace) returns limits { parse(word, other) == limits }
+  claim if parse(word, pace) returns hold { parse(word, other) == hold }
 }
 
 fn parse_breaths(digits: Str) -> Breaths {
@@ -88,7 +95,7 @@ fn parse_breaths(digits: Str) -> Breaths {
 }
 
 // The times are compared before they're rounded, so that a slip is refused at every pace.
-fn parse_times(first: Str, second: Str, breath: BreathSeconds) -> Limits {
+fn parse_times(first: Str, second: Str, breath: BreathSeconds) -> Written {
   claim if succeeds { come_to(first, second, breath, result) }
 
   if clock.is_digits(first) or clock.is_digits(second) { fail Problem.mixed }
@@ -96,7 +103,8 @@ fn parse_times(first: Str, second: Str, breath: BreathSeconds) -> Limits {
   most = parse_time(second)
   if least == 0 { fail Problem.zero_time }
   if least > most { fail Problem.backward_times }
-  from_times(least, most, breath)
+  single_time: Seconds? = if least == most { least } else { none }
+  Written { limits: from_times(least, most, breath), single_time }
 }
 
 fn parse_time(time: Str) -> Seconds {

@@ -1,6 +1,6 @@
-expect parse("5", 5) == Limits { shortest: 5, longest: 5 }
-expect parse("4-8", 5) == Limits { shortest: 4, longest: 8 }
-expect parse("4–8", 5) == Limits { shortest: 4, longest: 8 }
+expect parse("5", 5).limits == Limits { shortest: 5, longest: 5 }
+expect parse("4-8", 5).limits == Limits { shortest: 4, longest: 8 }
+expect parse("4–8", 5).limits == Limits { shortest: 4, longest: 8 }
 
 test "a hold that isn't whole breaths in order is refused" {
   expect parse(each("", "2.5", "-3", "3-", "+3", "1-2-3", "five"), 5) fails :malformed
@@ -13,15 +13,20 @@ test "any limits can be written, and mean the same at every pace" (
   limits: Limits,
   breath: BreathSeconds,
 ) {
-  expect parse("{limits.shortest}-{limits.longest}", breath) == limits
+  expect parse("{limits.shortest}-{limits.longest}", breath).limits == limits
 }
 
 fn fixed(breaths: Breaths) -> Limits { Limits { shortest: breaths, longest: breaths } }
 
 test "a time is turned into breaths at the given pace" {
-  expect parse(each("5:00", "005:00", "5:00-5:00"), 5) == fixed(60)
-  expect parse("5:00", 4) == fixed(75)
-  expect parse(each("0:40-1:20", "0:40–01:20"), 4) == Limits { shortest: 10, longest: 20 }
+  expect parse(each("5:00", "005:00", "5:00-5:00"), 5).limits == fixed(60)
+  expect parse("5:00", 4).limits == fixed(75)
+  expect parse(each("0:40-1:20", "0:40–01:20"), 4).limits == Limits { shortest: 10, longest: 20 }
+}
+
+test "just one time, or two equal ones, are kept as a single time" {
+  expect parse(each("0:31", "0:31-0:31", "0:31–00:31"), 5).single_time == 31
+  expect parse(each("6", "6-6", "0:29-0:31", "0:30-1:00"), 5).single_time is none
 }
 
 test "any limits can be written as times" (limits: Limits, breath: BreathSeconds) {
@@ -30,7 +35,7 @@ test "any limits can be written as times" (limits: Limits, breath: BreathSeconds
     "{seconds / 60}:{Int(seconds % 60).zero_pad(2)}"
   })
 
-  expect parse(times.join("-"), breath) == limits
+  expect parse(times.join("-"), breath).limits == limits
 }
 
 test "a hold that isn't times in order is refused, at any pace" {

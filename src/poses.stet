@@ -2,6 +2,7 @@
 //
 //     W2 | Warrior II | standing | sided | 4-8
 import unicode
+import ./clock { Seconds }
 import ./headings
 import ./holds { BreathSeconds, Limits, NoCount }
 import ./source { Line }
@@ -30,34 +31,38 @@ pub fn Pose.has_side_in_name(self) -> Bool {
   false
 }
 
-pub type PoseList { by_abbreviation: Map<Text, Pose> }
+// `single_time` is the usual hold's. It's no part of the pose, since two lines are the same pose
+// whether their usual hold is written as a time or in breaths.
+pub data Listed { pose: Pose, single_time: Seconds? = none }
+
+pub type PoseList { by_abbreviation: Map<Text, Listed> }
 
 // Capitals don't matter in an abbreviation.
-pub fn PoseList.find(self, abbreviation: Str) -> read Pose? {
+pub fn PoseList.find(self, abbreviation: Str) -> read Listed? {
   @by_abbreviation.get(unicode.name_key(abbreviation))
 }
 
 pub fn PoseList.longest_name_size(self) -> Size {
-  @by_abbreviation.map((_, pose) => pose.name.size).max() else 0
+  @by_abbreviation.map((_, listed) => listed.pose.name.size).max() else 0
 }
 
 // A usual hold that's written as a time is turned into breaths that each take `breath`.
 pub fn parse(text: Str, breath: BreathSeconds) -> PoseList {
-  var by_abbreviation = Map<Text, Pose>()
+  var by_abbreviation = Map<Text, Listed>()
   for line in source.lines(text) {
-    (abbreviation, pose) = parse_line(line, breath)
+    (abbreviation, listed) = parse_line(line, breath)
     key = unicode.name_key(abbreviation)
     if by_abbreviation.has(key) {
       fail line.mistake("\"{abbreviation}\" is already in the list")
     }
 
-    by_abbreviation[key] = pose
+    by_abbreviation[key] = listed
   }
 
   PoseList { by_abbreviation }
 }
 
-fn parse_line(line: Line, breath: BreathSeconds) -> (Text, Pose) {
+fn parse_line(line: Line, breath: BreathSeconds) -> (Text, Listed) {
   cells = line.text.split('|').map(cell => unicode.trim(cell))
   [abbreviation, name, level_name, ..] = cells
     else fail line.mistake("expected a line such as: W2 | Warrior II | standing | sided | 4-8")
@@ -77,24 +82,32 @@ fn parse_line(line: Line, breath: BreathSeconds) -> (Text, Pose) {
   level = Level.from_name(level_name.lower_ascii())
     else fail line.mistake("expected standing, floor or between, but found \"{level_name}\"")
 
-  var pose = Pose { name, level }
-  for cell in cells[3..] { pose.add_detail(cell, line, breath) }
-  (abbreviation, pose)
+  var listed = Listed { pose: Pose { name, level } }
+  for cell in cells[3..] { listed.add_detail(cell, line, breath) }
+  (abbreviation, listed)
 }
 
 // An empty cell is allowed, so that the list's columns can line up.
-fn Pose.add_detail(edit self, cell: Str, line: Line, breath: BreathSeconds) {
+fn Listed.add_detail(edit self, cell: Str, line: Line, breath: BreathSeconds) {
   if cell.is_empty() { return }
   if cell.equals_no_case_ascii("sided") {
-    @has_sides = true
+    @pose.has_sides = true
   } else if source.classify(cell) is :hold {
-    if @usual_hold is not none { fail line.mistake("{@name} has more than one usual hold") }
-    @usual_hold = UsualHold.counts(holds.parse(cell, breath)) catch e {
-      match e {
-        NoCount(gap) => :no_count(gap)
-        holds.Problem(problem) => fail line.mistake("\"{cell}\": {problem.message}")
-      }
+    if @pose.usual_hold is not none {
+      fail line.mistake("{@pose.name} has more than one usual hold")
     }
+
+    hold = holds.parse(cell, breath) catch e {
+      match e {
+        holds.Problem(problem) => fail line.mistake("\"{cell}\": {problem.message}")
+        NoCount(gap) => @pose.usual_hold = :no_count(gap)
+      }
+
+      return
+    }
+
+    @pose.usual_hold = :counts(hold.limits)
+    @single_time = hold.single_time
   } else {
     fail line.mistake("expected sided or a hold such as 5 or 4-8, but found \"{cell}\"")
   }

@@ -3,24 +3,24 @@ test "a pose has a name and a level, and may have sides and a usual hold" {
     "TAD | Mountain | standing\nW2|Warrior II|Standing|sided|4-8\nDD | Dog | between | | 5",
     5,
   )
-  expect list.find("TAD") == Pose { name: "Mountain", level: :standing }
-  expect list.find("w2") == Pose {
+  expect list.find("TAD")?.pose == Pose { name: "Mountain", level: :standing }
+  expect list.find("w2")?.pose == Pose {
     name: "Warrior II",
     level: :standing,
     has_sides: true,
     usual_hold: :counts(Limits { shortest: 4, longest: 8 }),
   }
 
-  expect list.find("DD")?.usual_hold == :counts(Limits { shortest: 5, longest: 5 })
+  expect list.find("DD")?.pose.usual_hold == :counts(Limits { shortest: 5, longest: 5 })
   expect list.find("W1") is none
 }
 
-expect parse("ŚAV | Śavāsana | floor", 5).find("śav")?.name == "Śavāsana"
+expect parse("ŚAV | Śavāsana | floor", 5).find("śav")?.pose.name == "Śavāsana"
 
 test "a usual hold can be a time" {
   list = parse("SAV | Savasana | floor | 5:00\nPIG | Pigeon | floor | sided | 1:00-2:00", 4)
-  expect list.find("SAV")?.usual_hold == :counts(Limits { shortest: 75, longest: 75 })
-  expect list.find("PIG")?.usual_hold == :counts(Limits { shortest: 15, longest: 30 })
+  expect list.find("SAV")?.pose.usual_hold == :counts(Limits { shortest: 75, longest: 75 })
+  expect list.find("PIG")?.pose.usual_hold == :counts(Limits { shortest: 15, longest: 30 })
 }
 
 fn mistake_in(text: Str) -> Text {
@@ -67,6 +67,6 @@ test "each pose of a drawn list is found as it was written" (
   }
 
   list = parse(text, 5)
-  for at, pose in expected { expect list.find("p{at}") == pose }
+  for at, pose in expected { expect list.find("p{at}")?.pose == pose }
   expect list.find("p{expected.size}") is none
 }

@@ -1,4 +1,5 @@
 // A class written out in full, before its holds are fitted.
+import ./clock { Seconds }
 import ./headings { Heading }
 import ./holds { Limits }
 import ./poses { Level, Pose }
@@ -8,8 +9,9 @@ import ./source { Side }
 // step are held equally long. `part` is how many headings with a time come before it.
 pub data Step { pose: Pose, limits: Limits, part: Int }
 
-// One time that a step is done. `step` is a position in the sequence's steps.
-pub data Cue { step: Size, side: Side? }
+// One time that a step is done. `step` is a position in the sequence's steps. If its hold was
+// written as a single time, that's kept here, so that it can't affect which cues share a step.
+pub data Cue { step: Size, side: Side?, single_time: Seconds? }
 
 // A point in the class, by how many cues and steps come before it.
 pub data Place { cues: Size, steps: Size }
@@ -74,13 +76,16 @@ pub fn Sequence.begin_section(edit self, take heading: Heading) {
 
 // A pose with sides joins an earlier step of its part that has the same limits, so that its sides
 // stay even when the teacher writes them both out.
-pub fn Sequence.add(edit self, take step: Step, side: Side?) {
+pub fn Sequence.add(edit self, take step: Step, side: Side?, single_time: Seconds?) {
   require (side is not none) == step.pose.has_sides, step.part == @part
 
   // The pose goes at the end, and nothing before it changes.
   claim @cues.size == old @cues.size + 1 and @cues.starts_with(old @cues)
   claim @steps.starts_with(old @steps)
-  claim @cues.last() is some(cue) and cue.side == side and @steps[cue.step] == old step
+  claim @cues.last() is some(cue)
+    and cue.side == side
+    and cue.single_time == single_time
+    and @steps[cue.step] == old step
 
   // It shares a step only if it has sides.
   claim if side is none {
@@ -90,7 +95,7 @@ pub fn Sequence.add(edit self, take step: Step, side: Side?) {
   }
 
   earlier = if side is none { none } else { @steps.find(step) }
-  @cues.push(Cue { step: earlier else @steps.size, side })
+  @cues.push(Cue { step: earlier else @steps.size, side, single_time })
   if earlier is none { @steps.push(step) }
 }
 
@@ -133,11 +138,12 @@ pub fn Sequence.mirror(edit self, first: Size) {
       == @cues[first..].count(cue => cue.step == step and cue.side == :right)
   }
 
-  @cues.append(@cues[first..].map(cue => Cue { step: cue.step, side: cue.side.map(opposite) }))
+  @cues.append(@cues[first..].map(cue => Cue { ..cue, side: cue.side.map(opposite) }))
 }
 
 spec fn is_reflection(a: Cue, b: Cue) -> Bool {
   a.step == b.step
+    and a.single_time == b.single_time
     and (a.side == :left) == (b.side == :right)
     and (a.side == :right) == (b.side == :left)
 }

@@ -11,17 +11,18 @@ const alignments: List<unicode.Align> = [:right, :left, :left, :right]
 pub fn render(class: Sequence, timed: Timetable) -> Text {
   proved require timetable.has_every_cue(class, timed.entries)
 
-  // The table is printed, then any sections that are off time, then any uneven poses, then the
-  // summary as the last line, and nothing else.
+  // The table is printed, then any rounding, then any sections that are off time, then any uneven
+  // poses, then the summary as the last line, and nothing else.
   claim result.bytes
     == table_of(class, timed)
       + "\n"
+      + rounded_line(timed)
       + off_time_lines(class, timed)
       + uneven_lines(class, timed.entries)
       + summary(class, timed)
       + "\n"
 
-  warnings = off_time_lines(class, timed) + uneven_lines(class, timed.entries)
+  warnings = rounded_line(timed) + off_time_lines(class, timed) + uneven_lines(class, timed.entries)
   "{table_of(class, timed)}\n{warnings}{summary(class, timed)}\n"
 }
 
@@ -154,6 +155,55 @@ fn row(entry: Entry, step: Step) -> List<Text> {
   range = if limits.is_adjustable() { "{limits.shortest}-{limits.longest}" } else { "" }
   mark = if entry.abrupt is some(move) { "! abrupt: {move.text}" } else { "" }
   [clock.text(entry.start), step.pose.name, side, "{entry.breaths}", range, mark]
+}
+
+// This is empty unless a row misses its single time.
+fn rounded_line(timed: Timetable) -> Text {
+  claim result.bytes == said_of_rounding(timed)
+
+  var count = 0, written: i128 = 0, held: i128 = 0
+  for at, entry in timed.entries {
+    invariant Rounding { count, written, held } == rounding_in(timed.entries[..at], timed.breath)
+
+    time = entry.cue.single_time else continue
+    lasts = i128(entry.breaths) * timed.breath
+    if lasts == time { continue }
+    count += 1
+    written += time
+    held += lasts
+  }
+
+  if count == 0 { return "" }
+  holds = if count == 1 { "hold" } else { "holds" }
+  "Rounded to whole breaths: {count} {holds}, "
+    + "from {clock.text(written)} to {clock.text(held)} in all.\n"
+}
+
+// The rows that miss their single times, with their seconds as written and as held.
+spec data Rounding { count: Int, written: Int, held: Int }
+
+spec fn rounding_in(entries: [Entry], breath: Int) -> Rounding {
+  missed = entries.filter(entry => {
+    entry.cue.single_time is some(time) and entry.breaths * breath != time
+  })
+
+  Rounding {
+    count: missed.size,
+    written: missed.sum(entry => entry.cue.single_time else 0),
+    held: missed.sum(entry => entry.breaths * breath),
+  }
+}
+
+spec fn said_of_rounding(timed: Timetable) -> [u8] {
+  rounding = rounding_in(timed.entries, timed.breath)
+  if rounding.count == 0 { return [] }
+  "Rounded to whole breaths: "
+    + signed_decimal(rounding.count)
+    + (if rounding.count == 1 { " hold, from " } else { " holds, from " })
+    + as_clock(rounding.written)
+    + " to "
+    + as_clock(rounding.held)
+    + " in all.\n"
 }
 
 fn off_time_lines(class: Sequence, timed: Timetable) -> Text {

@@ -1,9 +1,10 @@
 // Reads a class's shorthand, and expands it as it goes.
 part shorthand_meaning, shorthand_mirroring, shorthand_proofs
 
+import ./clock { Seconds }
 import ./headings { Heading }
-import ./holds { BreathSeconds, Limits }
-import ./poses { Pose, PoseList }
+import ./holds { BreathSeconds, Limits, Written }
+import ./poses { Listed, Pose, PoseList }
 import ./sequence { Cue, Sequence, Step }
 import ./source { Line, Mistake, Side }
 
@@ -17,7 +18,7 @@ pub fn expand(
   length: Size,
   max_cues: Size = Size.largest(),
 ) -> Sequence {
-  // The cues are just the poses that were written, in order, each with its own side and limits, and
+  // The cues are just the poses that were written, in order, each with its own side and hold, and
   // with what each mark adds.
   claim if succeeds {
     longhand(result) == meaning(source.lines(text), pose_list, breath)
@@ -231,21 +232,23 @@ fn Expander.add_pose(
   claim if succeeds { @sequence.cues.size <= @max_cues }
   claim @open_brackets == old @open_brackets
   claim if succeeds {
-    pose_list.find(abbreviation) is some(pose)
-      and count_without_sides(@sequence.steps) == earlier + if pose.has_sides { 0 } else { 1 }
+    pose_list.find(abbreviation) is some(listed)
+      and count_without_sides(@sequence.steps)
+        == earlier + if listed.pose.has_sides { 0 } else { 1 }
       and longhand(@sequence)
         == longhand(old @sequence)
-          + [with_details(as_listed(pose, earlier + 1, @sequence.part), details, breath)]
+          + [with_details(as_listed(listed, earlier + 1, @sequence.part), details, breath)]
   }
 
-  pose =
+  listed =
     pose_list.find(abbreviation) else fail line.mistake("\"{abbreviation}\" isn't in the pose list")
 
-  var side: Side? = none, hold: Limits? = none
-  spec listed = as_listed(pose, earlier + 1, @sequence.part)
+  pose = listed.pose
+  var side: Side? = none, hold: Written? = none
+  spec row = as_listed(listed, earlier + 1, @sequence.part)
   for at, word in details {
-    invariant with_details(listed, details[..at], breath)
-      == Planned { ..listed, side, limits: hold else listed.limits }
+    invariant with_details(row, details[..at], breath)
+      == Planned { ..(if hold is some(own) { row.held(own) } else { row }), side }
 
     if source.classify(word) is :side(named) {
       if not pose.has_sides {
@@ -261,12 +264,12 @@ fn Expander.add_pose(
   }
 
   if pose.has_sides and side is none { fail line.mistake("{abbreviation} needs a side, R or L") }
-  limits = hold else usual_hold(pose, abbreviation, line)
+  held = hold else usual_hold(listed, abbreviation, line)
   if @sequence.cues.size >= @max_cues { fail too_many_poses(abbreviation, line) }
-  @sequence.add(Step { pose, limits, part: @sequence.part }, side)
+  @sequence.add(Step { pose, limits: held.limits, part: @sequence.part }, side, held.single_time)
 }
 
-fn parse_hold(word: Str, line: Line, breath: BreathSeconds) -> Limits {
+fn parse_hold(word: Str, line: Line, breath: BreathSeconds) -> Written {
   holds.parse(word, breath) catch e {
     fail match e {
       holds.Problem(problem) => line.mistake("\"{word}\": {problem.message}")
@@ -275,9 +278,9 @@ fn parse_hold(word: Str, line: Line, breath: BreathSeconds) -> Limits {
   }
 }
 
-fn usual_hold(pose: Pose, abbreviation: Str, line: Line) -> Limits {
-  match pose.usual_hold {
-    some(:counts(limits)) => limits
+fn usual_hold(listed: Listed, abbreviation: Str, line: Line) -> Written {
+  match listed.pose.usual_hold {
+    some(:counts(limits)) => Written { limits, single_time: listed.single_time }
     some(:no_count(gap)) => fail line.mistake("{abbreviation}'s usual hold: {gap.message()}")
     none => fail line.mistake("{abbreviation} needs a breath count, here or in the pose list")
   }

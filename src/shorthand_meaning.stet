@@ -5,7 +5,18 @@ part of shorthand
 // One row of the class in longhand. A pose without sides is fitted afresh each time that it's
 // written, so `number` says which of those it is, counting from 1. It's 0 for a pose with sides.
 // `part` is how many headings with a time come before it.
-pub spec data Planned { pose: Pose, side: Side?, limits: Limits?, number: Int, part: Int }
+pub spec data Planned {
+  pose: Pose,
+  side: Side?,
+  limits: Limits?,
+  single_time: Seconds?,
+  number: Int,
+  part: Int,
+}
+
+spec fn Planned.held(self, hold: Written) -> Planned {
+  Planned { ..self, limits: hold.limits, single_time: hold.single_time }
+}
 
 // The class so far. `passage` is what a mark would apply to, and `before` is the rest since the
 // last ( that's still open. `outside` has what came before each of those.
@@ -76,19 +87,19 @@ spec fn after_word(draft: Draft, word: Text, pose_list: PoseList, breath: Breath
   so_far = draft.before + draft.passage
   match source.classify(word) {
     :abbreviation => {
-      pose = pose_list.find(word) else return draft
-      without_sides = draft.without_sides + if pose.has_sides { 0 } else { 1 }
+      listed = pose_list.find(word) else return draft
+      without_sides = draft.without_sides + if listed.pose.has_sides { 0 } else { 1 }
       Draft {
         ..draft,
         before: so_far,
-        passage: [as_listed(pose, without_sides, draft.part)],
+        passage: [as_listed(listed, without_sides, draft.part)],
         without_sides,
       }
     }
     :side(side) => Draft { ..draft, passage: draft.passage.map(row => Planned { ..row, side }) }
     :hold => {
-      limits = holds.parse(word, breath) catch _ { return draft }
-      Draft { ..draft, passage: draft.passage.map(row => Planned { ..row, limits }) }
+      hold = holds.parse(word, breath) catch _ { return draft }
+      Draft { ..draft, passage: draft.passage.map(row => row.held(hold)) }
     }
     :open => Draft { ..draft, outside: draft.outside + [so_far], before: [], passage: [] }
     :close => {
@@ -103,11 +114,13 @@ spec fn after_word(draft: Draft, word: Text, pose_list: PoseList, breath: Breath
   }
 }
 
-spec fn as_listed(pose: Pose, number: Int, in_part: Int) -> Planned {
+spec fn as_listed(listed: Listed, number: Int, in_part: Int) -> Planned {
+  pose = listed.pose
   Planned {
     pose,
     side: none,
     limits: if pose.usual_hold is some(:counts(limits)) { limits } else { none },
+    single_time: listed.single_time,
     number: if pose.has_sides { 0 } else { number },
     part: in_part,
   }
@@ -138,7 +151,14 @@ spec fn row_of(steps: [Step], cue: Cue) -> Planned {
 
   step = steps[cue.step]
   number = if step.pose.has_sides { 0 } else { count_without_sides(steps[..cue.step]) + 1 }
-  Planned { pose: step.pose, side: cue.side, limits: step.limits, number, part: step.part }
+  Planned {
+    pose: step.pose,
+    side: cue.side,
+    limits: step.limits,
+    single_time: cue.single_time,
+    number,
+    part: step.part,
+  }
 }
 
 spec fn count_without_sides(steps: [Step]) -> Int { steps.count(step => not step.pose.has_sides) }
@@ -174,7 +194,7 @@ pub proof fn no_pose_is_lost(
   spec words = source.words(lines[line].text)
 
   require 0 <= at < words.size, source.classify(words[at]) == :abbreviation
-  require pose_list.find(words[at]) == pose
+  require pose_list.find(words[at])?.pose == pose
 
   spec start = after_lines(lines[..line], pose_list, breath)
   spec earlier = after_words(start, words[..at], pose_list, breath).rows()

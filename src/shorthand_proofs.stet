@@ -36,8 +36,8 @@ spec fn with_details(row: Planned, details: [Text], breath: BreathSeconds) -> Pl
   last = details.last() else return row
   earlier = with_details(row, details[..details.size - 1], breath)
   if source.classify(last) is :side(side) { return Planned { ..earlier, side } }
-  limits = holds.parse(last, breath) catch _ { return earlier }
-  Planned { ..earlier, limits }
+  hold = holds.parse(last, breath) catch _ { return earlier }
+  earlier.held(hold)
 }
 
 // The sides and holds after a pose change just that pose.
