@@ -760,6 +760,34 @@ test "a rounded time's total can be more seconds than any class lasts" with scen
   })
 }
 
+test "like holds get like counts, where that fills the class as well" with scenarios {
+  with_poses(studio_pose_text, () => {
+    expect run_command("poses - -m 5", input: "(W1 R, W2 R) ~ x2, DD 3-8 x3\n") == CommandResult {
+      stdout: """
+        Start  Pose          Side   Breaths  Limits
+         0:00  Warrior I     right        6  3-8
+         0:30  Warrior II    right        6  3-8
+         1:00  Warrior I     left         6  3-8
+         1:30  Warrior II    left         6  3-8
+         2:00  Warrior I     right        6  3-8
+         2:30  Warrior II    right        6  3-8
+         3:00  Warrior I     left         6  3-8
+         3:30  Warrior II    left         6  3-8
+         4:00  Downward Dog               4  3-8
+         4:20  Downward Dog               4  3-8
+         4:40  Downward Dog               4  3-8
+         5:00  End
+
+        Fills the 5:00 class exactly.
+
+        """,
+    }
+
+    wider = run_command("poses - -m 25", input: "(W1 R 5-12, W2 R 5-12) ~ x5, DD 8-20 x7").stdout
+    expect (wider.count(" 8  5-12\n"), wider.count(" 20  8-20\n")) == (20, 7)
+  })
+}
+
 fn refusal(message: Str) -> CommandResult {
   CommandResult { exit_code: 2, stderr: "cues: {message}\n" }
 }
