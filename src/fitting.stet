@@ -81,6 +81,15 @@ pub spec fn is_in_proportion(holds: [Hold], breaths: [Int]) -> Bool {
   }
 }
 
+// Holds with the same limits and uses differ by a breath at most.
+pub spec fn are_like_holds_level(holds: [Hold], breaths: [Int]) -> Bool {
+  breaths.size == holds.size and every a, first in holds {
+    every b, second in holds {
+      if first == second { breaths[a] <= breaths[b] + 1 }
+    }
+  }
+}
+
 // Returns how many breaths `fit` has to share out, which is what its memory grows with. That's none
 // if every hold has to be at its shortest, or can be at its longest.
 pub fn breaths_to_share(holds: [Hold], budget: Size) -> Size {
@@ -98,6 +107,7 @@ pub fn fit(holds: [Hold], budget: Size) -> List<Breaths> {
   }
 
   claim is_in_proportion(holds, result)
+  claim are_like_holds_level(holds, result)
   claim if breaths_to_share(holds, budget) == 0 {
     is_shortest(holds, result) or is_longest(holds, result)
   }

@@ -78,6 +78,28 @@ test "holds that are alike end up within a breath of each other" (count: Small, 
   }
 }
 
+test "like holds are within a breath of each other in each part, whatever is beside them" (
+  kinds: [(Small, Small, Small); 3],
+  picks: [u8; 5],
+  seconds: u8,
+) {
+  holds = picks.map(pick => {
+    (shortest, room, uses) = kinds[pick % kinds.size]
+    hold(shortest, shortest + room, uses)
+  })
+
+  cut = each(0, 2)
+  goals: List<Goal> = if cut == 0 { [] } else { [goal(cut, seconds)] }
+  for budget in shortest_total(holds)..=holds.sum(hold => hold.uses * hold.limits.longest) {
+    breaths = fit_parts(holds, budget, goals, 1)
+    for a in 0..holds.size {
+      for b in 0..holds.size {
+        if holds[a] == holds[b] and (a < cut) == (b < cut) { expect breaths[a] <= breaths[b] + 1 }
+      }
+    }
+  }
+}
+
 fn every_choice(holds: [Hold]) -> List<List<Int>> {
   [first, ..] = holds else return [[]]
   var choices = List<List<Int>>()

@@ -890,6 +890,8 @@ fn run_against_model(
     expect counts.get_or_insert(row.count_name, breaths[at]) == breaths[at]
   }
 
+  expect model.widest_gap_between_like_holds(rows, breaths, headings) <= 1
+
   end = breaths.sum() * breath
   is_over = end > minutes * 60
   expected = CommandResult {

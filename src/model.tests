@@ -161,6 +161,28 @@ pub fn best_starts(rows: [Row], headings: [Heading], total: Int, breath: Int) ->
   starts
 }
 
+// Holds are alike if they're in one part, with the same limits and equally many rows.
+pub fn widest_gap_between_like_holds(rows: [Row], breaths: [Int], headings: [Heading]) -> Int {
+  alike = List
+    .filled_by(rows.size, at => at)
+    .group_by(
+      at => (
+        headings.count(heading => heading.wanted is not none and heading.row <= at),
+        rows[at].hold.shortest,
+        rows[at].hold.longest,
+        rows.count(row => row.count_name == rows[at].count_name),
+      )
+    )
+
+  var widest = 0
+  for _, places in alike {
+    counts = places.map(at => breaths[at]).sorted()
+    widest = max(widest, counts[counts.size - 1] - counts[0])
+  }
+
+  widest
+}
+
 pub fn clock(seconds: Int) -> Text { "{seconds / 60}:{seconds % 60 / 10}{seconds % 10}" }
 
 // A hold from `least` to `most` seconds, as the teacher would write it by the clock and in breaths.
