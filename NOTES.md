@@ -31,6 +31,7 @@ None.
     hold written in breaths.
 18. Changing `--breath` never changes the count of a fixed hold that I wrote in breaths.
 19. The "Rounded" line truly counts every row that misses its single time, and no other.
+20. Within a part, holds with the same limits and equally many rows differ by one breath at most.
 
 ## Other rules
 - A transition is abrupt if it goes straight from standing to the floor, or back. A move into or out

@@ -105,9 +105,11 @@ than once, those with the same limits share a count, and those with different li
 separately. So `W2 R 3-8, W2 L 3-8` is always even, but `W2 R 3-8, W2 L 3-9` may not be.
 
 With those shared counts, the class is made as full as it can be without running over, and as far as
-that allows, the holds stretch in proportion to their ranges. The sheet's last line gives any time
-that's spare, and whether your limits or the shared counts are the cause. If the class can't fit, the
-whole sheet is still printed, with every hold at its shortest, and the last line gives the overrun.
+that allows, the holds stretch in proportion to their ranges. Holds with the same limits and equally
+many rows differ by one breath at most, unless a heading with a time comes between them. The sheet's
+last line gives any time that's spare, and whether your limits or the shared counts are the cause. If
+the class can't fit, the whole sheet is still printed, with every hold at its shortest, and the last
+line gives the overrun.
 
 The exit code is 0 if the class fits, 1 for an overrun, 2 for a mistake in a file or an option, and 3
 if the sheet couldn't be written.

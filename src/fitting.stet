@@ -3,8 +3,8 @@
 // A hold that's done on both sides or in several rounds grows by that many breaths at a time, so
 // just sharing out the spare breaths could miss an exact fit. Instead this works out which totals
 // the holds can make, and then shares out the best of them. If that leaves a hold far from its
-// share, it does the same again with narrower limits.
-part fitting_parts, fitting_parts_proofs, fitting_proofs
+// share, it does the same again with narrower limits. Last, it levels the holds that are alike.
+part fitting_level_proofs, fitting_parts, fitting_parts_proofs, fitting_proofs
 
 import ./holds { Breaths, Limits }
 
@@ -113,7 +113,7 @@ pub fn fit(holds: [Hold], budget: Size) -> List<Breaths> {
   }
 
   breaths = fill(holds, budget)
-  if breaths_to_share(holds, budget) > 0 { return even_out(holds, breaths) }
+  if breaths_to_share(holds, budget) > 0 { return level(holds, even_out(holds, breaths)) }
   proof extremes_are_in_proportion(holds, breaths)
   breaths
 }
@@ -154,6 +154,24 @@ fn even_out(holds: [Hold], take filled: List<Breaths>) -> List<Breaths> {
 
   proof least_slack_is_in_proportion(holds, shares, best, low)
   best
+}
+
+// Holds with the same limits and uses can pass breaths to each other without changing the total.
+fn level(holds: [Hold], take breaths: List<Breaths>) -> List<Breaths> {
+  places = List.filled_by(holds.size, at => at)
+  for _, alike in places.group_by(at => holds[at]) { share_equally(edit breaths, alike) }
+  breaths
+}
+
+// Each count in turn moves to the average of those that are left, rounded toward where it was. So
+// counts that are already within a breath of each other don't change.
+fn share_equally(edit breaths: List<Breaths>, alike: [Int]) {
+  var left = alike.sum(at => breaths[at])
+  for done, at in alike {
+    sharing = alike.size - done
+    breaths[at] = breaths[at].clamp(left / sharing, left.ceil_div(sharing))
+    left -= breaths[at]
+  }
 }
 
 fn total_of(holds: [Hold], breaths: [Breaths]) -> Size {

@@ -100,6 +100,13 @@ test "like holds are within a breath of each other in each part, whatever is bes
   }
 }
 
+test "leveling changes just the like holds that are over a breath apart" {
+  (narrow, wide) = (hold(3, 8), hold(3, 9))
+  holds = [narrow, wide, narrow, hold(3, 8, uses: 2), narrow, wide]
+  expect level(holds, [8, 4, 3, 3, 5, 5]) == [6, 4, 5, 3, 5, 5]
+  expect level(holds, [5, 5, 6, 8, 5, 4]) == [5, 5, 6, 8, 5, 4]
+}
+
 fn every_choice(holds: [Hold]) -> List<List<Int>> {
   [first, ..] = holds else return [[]]
   var choices = List<List<Int>>()
