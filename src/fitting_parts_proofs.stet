@@ -87,6 +87,20 @@ pub spec fn are_parts_in_proportion(holds: [Hold], breaths: [Int], goals: [Goal]
   }
 }
 
+pub spec fn is_part_level(holds: [Hold], breaths: [Int], from: Int, to: Int) -> Bool {
+  0 <= from <= to <= holds.size and to <= breaths.size and every a in from..to {
+    every b in from..to {
+      if holds[a] == holds[b] { breaths[a] <= breaths[b] + 1 }
+    }
+  }
+}
+
+pub spec fn are_parts_level(holds: [Hold], breaths: [Int], goals: [Goal]) -> Bool {
+  every at in 0..goals.size + 1 {
+    is_part_level(holds, breaths, border(holds, goals, at), border(holds, goals, at + 1))
+  }
+}
+
 pub proof fn taken_by_part(holds: [Hold], breaths: [Int], from: Int, to: Int) {
   require 0 <= from <= to <= holds.size, to <= breaths.size
   claim taken_by_first(holds, breaths, to)

@@ -48,12 +48,14 @@ pub fn plan(class: Sequence, length: Size, breath: BreathSeconds) -> Timetable {
   }
 
   // No choice that's as full starts the timed sections nearer to their times, taking them in order.
-  // None that gives a part the same total keeps its holds nearer to their shares.
+  // None that gives a part the same total keeps its holds nearer to their shares. Within a
+  // part, holds with the same limits and equally many rows differ by a breath at most.
   claim if succeeds {
     any chosen: [Int] {
       follows(result.entries, chosen)
         and has_nearest_starts(class, chosen, breath)
         and is_in_proportion(class, chosen)
+        and are_like_holds_level(class, chosen)
     }
   }
 
@@ -72,6 +74,7 @@ pub fn plan(class: Sequence, length: Size, breath: BreathSeconds) -> Timetable {
   proof fitted_to_class(class, holds, chosen, length, breath)
   proof on_time_in_class(class, holds, goals, chosen, breath)
   proof in_proportion_to_class(class, holds, goals, chosen)
+  proof level_in_class(class, holds, goals, chosen)
   var entries = List<Entry>(), clock = 0
   for at, cue in class.cues {
     invariant entries.size == at and clock == breaths_in(class.cues[..at], chosen) * breath

@@ -152,6 +152,25 @@ spec fn is_in_proportion(class: Sequence, chosen: [Int]) -> Bool {
   }
 }
 
+spec fn is_part_level(class: Sequence, chosen: [Int], from: Place, to: Place) -> Bool {
+  chosen.size == class.steps.size and every a, first in class.steps {
+    every b, second in class.steps {
+      if from.steps <= a < to.steps
+          and from.steps <= b < to.steps
+          and first.limits == second.limits
+          and uses_of(class.cues, a) == uses_of(class.cues, b) {
+        chosen[a] <= chosen[b] + 1
+      }
+    }
+  }
+}
+
+spec fn are_like_holds_level(class: Sequence, chosen: [Int]) -> Bool {
+  every at in 0..with_times(class.sections).size + 1 {
+    is_part_level(class, chosen, border(class, at), border(class, at + 1))
+  }
+}
+
 spec fn uses_of(cues: [Cue], step: Int) -> Int { cues.count(cue => cue.step == step) }
 
 spec fn are_holds_of(class: Sequence, holds: [Hold]) -> Bool {
