@@ -788,6 +788,23 @@ test "like holds get like counts, where that fills the class as well" with scena
   })
 }
 
+test "a number in front of a pose is a mistake, and doesn't go to the pose before" with scenarios {
+  with_poses(studio_pose_text, () => {
+    expect run_command("poses - -m 1", input: "DD 5\nTAD, x3 (CAT COW)\n") == refusal(
+      `standard input: line 2: "x3": holds, sides, repeats and ~ go after their pose or bracket`
+    )
+    expect run_command("poses - -m 1", input: "TAD, 5 CAT, 5 COW") == refusal(
+      `standard input: line 1: "5": holds, sides, repeats and ~ go after their pose or bracket`
+    )
+
+    for class in ["(CAT COW), x3", "W2 R, 5, TAD", "W2 R, 5\nTAD", "(W2 R, 5) TAD"] {
+      run = run_command("poses - -m 1", input: class)
+      expect run.exit_code == 0
+      expect run == run_command("poses - -m 1", input: class.replace(",", ""))
+    }
+  })
+}
+
 fn refusal(message: Str) -> CommandResult {
   CommandResult { exit_code: 2, stderr: "cues: {message}\n" }
 }
