@@ -87,6 +87,52 @@ test "a pose that's written out is refused only if it's one too many" {
   expect expanded("TAD x2\nDD 1", max_cues: 2) == `2: "DD": that's too many poses to count`
 }
 
+table Token | written: Str | is_trailing: Bool | is_start: Bool {
+  comma     | ","          | false             | false
+  pose      | "TRI R"      | false             | true
+  open      | "("          | false             | true
+  close     | ")"          | false             | false
+  hold      | "4"          | true              | false
+  time      | "0:20-0:30"  | true              | false
+  side      | "l"          | true              | false
+  repeat    | "x2"         | true              | false
+  mirror    | "~"          | true              | false
+}
+
+// Returns the first words that have a comma just before them, and a pose or a ( just after.
+fn written_in_front(tokens: [Token]) -> Text? {
+  for from in 1..tokens.size {
+    for to in from + 1..tokens.size {
+      if tokens[from - 1] == :comma
+          and tokens[from..to].all(token => token.is_trailing)
+          and tokens[to].is_start {
+        return tokens[from..to].map(token => token.written).join(" ")
+      }
+    }
+  }
+
+  none
+}
+
+test "words between a comma and a pose are refused, and any other comma changes nothing" (
+  drawn: [(Bool, Token); 4],
+) {
+  var tokens: List<Token> = [:pose]
+  for (has_comma, token) in drawn {
+    if has_comma { tokens.push(:comma) }
+    tokens.push(token)
+  }
+
+  line = tokens.map(token => token.written).join(" ").replace(" , ", each(" , ", ",", ",\u{a0}"))
+  class = "TAD,\n{line}\nTAD"
+  if written_in_front(tokens) is some(words) {
+    expect expanded(class)
+      == "2: \"{words}\": holds, sides, repeats and ~ go after their pose or bracket"
+  } else {
+    expect expanded(class) == expanded(class.replace(",", " "))
+  }
+}
+
 expect expanded("(".repeat(50_000) + "TAD" + ")".repeat(50_000)) == "Mountain 2"
 
 test "a heading begins a section at the next pose" {
