@@ -64,5 +64,6 @@ None.
   nearly always slips. Empty brackets, `x0`, a hold of 0 and a class with no poses are refused too.
 - A mirrored passage repeats its poses that have no sides too.
 - A mistake stops the program before it prints a sheet. Only the first is reported, with its line.
+  Within a line, a hold or a mark in front of a pose is reported before any other mistake.
 - An overrun is reported on standard error as well as on the sheet.
 - Times are minutes and seconds, so an hour and a quarter is 75:00.

@@ -62,6 +62,10 @@ Names are printed as they are, so `~` refuses to mirror a pose whose name has th
 `x3` and `~` apply to the pose or the bracket just before them, on the same line. Brackets can nest
 and span lines. Commas are optional, capitals don't matter, and `#` starts a comment in either file.
 
+Holds, sides, repeats and `~` go after their pose. It's a mistake if one or more of them have a comma
+just before and a pose or `(` just after on the same line, as in `TAD, 5 CAT` or `TAD, x3 (CAT COW)`.
+`(CAT COW), x3` and `W2 R, 5, TAD` are fine.
+
 ## Holds by the clock
 Wherever you can write a hold, in the class or the pose list, you can write a time: minutes, a colon
 and two digits of seconds. It's turned into breaths at that run's `--breath`, and from there on it's

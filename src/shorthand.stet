@@ -101,6 +101,7 @@ fn Expander.add_line(
     @agrees_with(after_words(start, source.words(line.text), pose_list, breath))
   }
 
+  check_commas(line, pose_list)
   words = source.words(line.text)
   var at = 0
 
@@ -142,6 +143,23 @@ fn Expander.add_line(
         @mirror(passage else fail stray_mark(word, line), line)
       }
       :side(_) | :hold => fail line.mistake("\"{word}\" has to follow a pose on the same line")
+    }
+  }
+}
+
+// A comma means nothing to the shorthand. But in `TAD, 5 CAT` a reader takes the 5 to be the Cat's,
+// and it would go to the Mountain.
+fn check_commas(line: Line, pose_list: PoseList) {
+  rest = line.text.cut(',').1 else return
+  for phrase in rest.split(',') {
+    words = source.words(phrase)
+    end = words.find_where(word => source.classify(word) is :abbreviation | :open | :close)
+      else continue
+    if end > 0 and (words[end] == "(" or pose_list.find(words[end]) is not none) {
+      in_front = words[..end].join(" ")
+      fail line.mistake(
+        "\"{in_front}\": holds, sides, repeats and ~ go after their pose or bracket"
+      )
     }
   }
 }

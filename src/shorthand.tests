@@ -34,6 +34,7 @@ test "the usual hold applies only if the class gives none" {
 
 test "a mistake in a pose gives its line and what's wrong" {
   expect expanded("TAD\n\nW9 5") == `3: "W9" isn't in the pose list`
+  expect expanded("TAD, 5 breaths") == `1: "breaths" isn't in the pose list`
   expect expanded("W2 5") == "1: W2 needs a side, R or L"
   expect expanded("DD R 5") == "1: DD has no sides in the pose list"
   expect expanded("W2 R L 5") == "1: W2 has more than one side"
