@@ -805,6 +805,38 @@ test "a number in front of a pose is a mistake, and doesn't go to the pose befor
   })
 }
 
+test "a # before a digit is part of a heading's name, and a comment anywhere else" with scenarios {
+  with_poses(studio_pose_text, () => {
+    class = """
+      (CAT COW), x2, DD  #2 more would be too many
+      = Flow #2 @ 1:00 #3 is next week
+      RA R, 3, ~, DD 2
+      SAV 8-24
+      """
+    expect run_command("poses - -m 3", input: class) == CommandResult {
+      stdout: """
+        Start  Pose              Side   Breaths  Limits
+         0:00  Cat                            1
+         0:05  Cow                            1
+         0:10  Cat                            1
+         0:15  Cow                            1
+         0:20  Downward Dog                   6  3-6
+
+        == Flow #2 (lasts 2:10)
+         0:50  Right-Angle Pose  right        3
+         1:05  Right-Angle Pose  left         3
+         1:20  Downward Dog                   2
+         1:30  Savasana                      18  8-24
+         3:00  End
+
+        Off time: Flow #2 starts at 0:50, 0:10 before the 1:00 you asked for.
+        Fills the 3:00 class exactly.
+
+        """,
+    }
+  })
+}
+
 fn refusal(message: Str) -> CommandResult {
   CommandResult { exit_code: 2, stderr: "cues: {message}\n" }
 }
