@@ -972,7 +972,7 @@ fn in_sections(drawn: [(Above, model.Passage)], length: Int) -> (model.Class, Li
   var class = model.Class {}, headings = List<model.Heading>(), earliest = 0
   for at, (above, passage) in drawn {
     if above is not :nothing {
-      name = "Section ({at % 3}), with a long name"
+      name = "Section (#{at % 3}), with a long name"
       class.shorthand.add("\n = {name}")
       var wanted: Int? = none
       if earliest < length and above is :from_start(tenths) | :from_end(tenths) {

@@ -48,3 +48,18 @@ test "every line with a pose is kept, under its own number" (drawn: [(Bool, Bool
 
   expect lines(text) == expected
 }
+
+test "a line keeps all but its comment, and only a heading's name can have a # in it" (
+  picks: [u8; 4],
+  is_heading: Bool,
+  has_time: Bool,
+) {
+  pieces = ["Flow", " ", "#2", "#10", "é", "3"]
+  name = "{picks.map(pick => pieces[pick % pieces.size]).join("")}A"
+  time = if has_time { " @ 1:00" } else { "" }
+  kept = if is_heading { "={name}{time}" } else { "DD {name.replace("#", "")}{time}" }
+  comment = each("", "#", " # 2", "##2", " #two @ 2:00", " #٢", "# a #2", "#2", " #3 @ 2:00")
+  is_in_name = is_heading and not has_time and (comment == "#2" or comment == " #3 @ 2:00")
+  text = if is_in_name { kept + comment } else { kept }
+  expect lines("{each("", " \u{a0}")}{kept}{comment}") == [Line { number: 1, text }]
+}
