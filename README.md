@@ -60,7 +60,8 @@ Names are printed as they are, so `~` refuses to mirror a pose whose name has th
 | `= Floor`, `= Floor @ 30:00` | a section's heading, on a line of its own |
 
 `x3` and `~` apply to the pose or the bracket just before them, on the same line. Brackets can nest
-and span lines. Commas are optional, capitals don't matter, and `#` starts a comment in either file.
+and span lines. Commas are optional, capitals don't matter, and `#` starts a comment in either file,
+unless it's straight before a digit in a heading's name, as in `= Flow #2 @ 1:00`.
 
 Holds, sides, repeats and `~` go after their pose. It's a mistake if one or more of them have a comma
 just before and a pose or `(` just after on the same line, as in `TAD, 5 CAT` or `TAD, x3 (CAT COW)`.

@@ -8,8 +8,6 @@ import ./source { Line }
 // `wanted` is in seconds from the start of the class, however it was written.
 pub data Heading { line: Int, name: Text, wanted: Size? }
 
-pub fn is_heading(text: Str) -> Bool { text.starts_with("=") }
-
 // `length` is the class's, in seconds.
 pub fn parse(line: Line, length: Size) -> Heading {
   claim if succeeds { (result.wanted is not none) == line.text.has('@') }

@@ -3,7 +3,6 @@
 //     W2 | Warrior II | standing | sided | 4-8
 import unicode
 import ./clock { Seconds }
-import ./headings
 import ./holds { BreathSeconds, Limits, NoCount }
 import ./source { Line }
 
@@ -74,7 +73,7 @@ fn parse_line(line: Line, breath: BreathSeconds) -> (Text, Listed) {
     )
   }
 
-  if headings.is_heading(abbreviation) {
+  if source.is_heading(abbreviation) {
     fail line.mistake("\"{abbreviation}\" can't be an abbreviation: = begins a heading")
   }
 

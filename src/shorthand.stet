@@ -38,7 +38,7 @@ pub fn expand(
     invariant expander.agrees_with(after_lines(lines[..at], pose_list, breath))
     invariant outline_of(expander.sequence) == outline(lines[..at], pose_list, breath, length)
 
-    if headings.is_heading(line.text) {
+    if source.is_heading(line.text) {
       expander.add_heading(line, length)
     } else {
       expander.add_line(line, pose_list, breath, proof_only(lines[..at]))

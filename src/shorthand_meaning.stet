@@ -39,7 +39,7 @@ spec fn after_lines(lines: [Line], pose_list: PoseList, breath: BreathSeconds) -
   last = lines.last()
     else return Draft { outside: [], before: [], passage: [], without_sides: 0, part: 0 }
   draft = after_lines(lines[..lines.size - 1], pose_list, breath)
-  if not headings.is_heading(last.text) {
+  if not source.is_heading(last.text) {
     return after_words(draft, source.words(last.text), pose_list, breath)
   }
 
@@ -58,7 +58,7 @@ pub spec fn outline(
   last = lines.last() else return []
   above = lines[..lines.size - 1]
   earlier = outline(above, pose_list, breath, length)
-  if not headings.is_heading(last.text) { return earlier }
+  if not source.is_heading(last.text) { return earlier }
   heading = headings.parse(last, length) catch _ { return earlier }
   earlier + [Placed { heading, rows_above: meaning(above, pose_list, breath).size }]
 }
@@ -189,7 +189,7 @@ pub proof fn no_pose_is_lost(
   pose_list: PoseList,
   breath: BreathSeconds,
 ) {
-  require 0 <= line < lines.size, not headings.is_heading(lines[line].text)
+  require 0 <= line < lines.size, not source.is_heading(lines[line].text)
 
   spec words = source.words(lines[line].text)
 

@@ -18,7 +18,7 @@ spec fn unmirrored_in_lines(
   last = lines.last() else return Unmirrored { outside: [], before: false, passage: false }
   earlier = lines[..lines.size - 1]
   start = unmirrored_in_lines(earlier, pose_list, breath)
-  if headings.is_heading(last.text) { return start }
+  if source.is_heading(last.text) { return start }
   start.after_words(
     after_lines(earlier, pose_list, breath),
     source.words(last.text),

@@ -12,11 +12,25 @@ pub fn Line.mistake(self, message: Str) -> Mistake { Mistake { line: @number, me
 pub fn lines(text: Str) -> List<Line> {
   var found = List<Line>()
   for index, line in with_plain_breaks(text).lines() {
-    content = unicode.trim(line.cut('#').0)
+    content = unicode.trim(without_comment(unicode.trim(line)))
     if not content.is_empty() { found.push(Line { number: index + 1, text: content }) }
   }
 
   found
+}
+
+pub fn is_heading(text: Str) -> Bool { text.starts_with("=") }
+
+// A # begins a comment, unless it's straight before a digit in a heading's name.
+fn without_comment(line: Str) -> Str {
+  if not is_heading(line) { return line.cut('#').0 }
+  name = line.cut('@').0
+  for at, byte in line.bytes {
+    is_in_name = name.get(at + 1) is some(next) and next.is_digit()
+    if byte == '#' and not is_in_name { return line[..at] }
+  }
+
+  line
 }
 
 // Text pasted from a word processor can have other line breaks. If one were missed, a comment
