@@ -837,6 +837,14 @@ test "a # before a digit is part of a heading's name, and a comment anywhere els
   })
 }
 
+test "a heading's time without its @ is a mistake" with scenarios {
+  with_poses(studio_pose_text, () => {
+    expect run_command("poses - -m 5", input: "DD\n= Rest -2:00\nSAV\n") == refusal(
+      "standard input: line 2: this name ends in a time: to start the section then, put @ before it"
+    )
+  })
+}
+
 fn refusal(message: Str) -> CommandResult {
   CommandResult { exit_code: 2, stderr: "cues: {message}\n" }
 }
