@@ -53,4 +53,29 @@ test "a time outside the class is refused, however far" {
   }
 }
 
+type Digit = Int where 0 <= it <= 9
+
+test "a name may end in a time only if the heading has an @" (
+  minutes: u8,
+  tens: Digit,
+  ones: Digit,
+) {
+  before = each("", "Rest ", "Rest", "Rest -", "Rest –", "Ruhe é", "1:00-")
+  name = "{before}{minutes}:{tens}{ones}{each("", "\u{200e}", "\u{a0}\u{200f}")}"
+  expect described("= {name}")
+    == if tens <= 5 {
+      "7: this name ends in a time: to start the section then, put @ before it"
+    } else {
+      name
+    }
+
+  expect described("= {name} @ 0:01") == "{name} at 1"
+  for longer in ["{name} flow", "({name})", "{name}0"] { expect described("= {longer}") == longer }
+}
+
+test "a name that ends in any other number is just a name" {
+  name = each("Flow 2", "Flow #2", "1:1", "Part 1:5", "Rest :30", "Rest 2.00", "é:30", "é30", "2")
+  expect described("= {name}") == name
+}
+
 test "no text crashes the reader" (text: Text) { _ = described("={each("", "a@", "a@1:")}{text}") }
