@@ -59,6 +59,8 @@ None.
   ends may come to the same count. Two equal times are a fixed hold.
 - A heading's minutes may have leading zeros. Its minus is a plain `-`, straight before the digits, so
   a word processor's dash is refused there.
+- A heading's name ends in a time if its last visible characters are a digit, a colon and 00 to 59,
+  whatever comes before them. So `= John 3:16` is refused, and `= Rest (2:00)` is just a name.
 - A section with no pose is reported on its own heading's line.
 - `~` is refused after a passage with no sides, and straight after another `~`, since both are
   nearly always slips. Empty brackets, `x0`, a hold of 0 and a class with no poses are refused too.

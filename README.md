@@ -158,6 +158,7 @@ A line that begins with `=` is a heading, and its section runs to the next headi
 
 Poses may come before the first heading. A heading needs a name and at least one pose, and can't be
 inside brackets. A time has to be from 0:00 to before the class's end, and later than those above it.
+A heading that has no `@` can't end in a time, so `= Rest -2:00` is a mistake.
 
 Headings with a time cut the class into parts, and those without one change no pose's row. A sided pose
 that you write more than once shares a count only within its part, so its sides can come out uneven if

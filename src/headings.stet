@@ -16,9 +16,19 @@ pub fn parse(line: Line, length: Size) -> Heading {
   (before, after) = line.text.trim_prefix("=").cut('@')
   name = unicode.trim(before)
   if name.is_empty() { fail line.mistake("this heading needs a name") }
+  if after is none and ends_in_time(source.visible_part(name)) {
+    fail line.mistake("this name ends in a time: to start the section then, put @ before it")
+  }
+
   time = unicode.trim(after else return Heading { line: line.number, name, wanted: none })
   wanted = parse_time(time, length) catch e { fail line.mistake("\"{time}\": {e.message}") }
   Heading { line: line.number, name, wanted }
+}
+
+// Every time ends in a shortest one, with just one digit of minutes.
+fn ends_in_time(name: Str) -> Bool {
+  _ = clock.parse(name.last_bytes("0:00".size)) catch _ { return false }
+  true
 }
 
 table Problem | message: Str {

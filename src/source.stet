@@ -44,6 +44,11 @@ fn with_plain_breaks(text: Str) -> Text {
   plain
 }
 
+// A name without its direction marks, which are invisible, or the spaces around it.
+pub fn visible_part(name: Str) -> Text {
+  unicode.trim(name.replace("\u{200e}", "").replace("\u{200f}", "").replace("\u{61c}", ""))
+}
+
 // Splits at spaces and commas. A bracket or a ~ is a word even if it touches its neighbors.
 pub fn words(text: Str) -> List<Text> {
   spaced = text.replace(",", " ").replace("(", " ( ").replace(")", " ) ").replace("~", " ~ ")
