@@ -845,6 +845,17 @@ test "a heading's time without its @ is a mistake" with scenarios {
   })
 }
 
+test "a name that would print as nothing is missing" with scenarios {
+  with_poses(studio_pose_text, () => {
+    expect run_command("poses - -m 1", input: "DD\n= \u{200e}\nSAV 5\n")
+      == refusal("standard input: line 2: this heading needs a name")
+  })
+
+  with_poses("DD | \u{200e} | between", () => {
+    expect run_command("poses - -m 1", input: "DD 5") == refusal(`poses: line 1: "DD" needs a name`)
+  })
+}
+
 fn refusal(message: Str) -> CommandResult {
   CommandResult { exit_code: 2, stderr: "cues: {message}\n" }
 }
