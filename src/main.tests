@@ -856,6 +856,29 @@ test "a name that would print as nothing is missing" with scenarios {
   })
 }
 
+test "a drawn name is missing just if it's all spaces and direction marks, in either file" (
+  picks: [u8; 3],
+) with scenarios {
+  unseen = [" ", "\t", "\u{a0}", "\u{3000}", "\u{200e}", "\u{200f}", "\u{61c}"]
+  blank = picks.map(pick => unseen[pick % unseen.size]).join("")
+  letter = each("", "א")
+  name = "{blank}{letter}{blank}"
+  for (list, class) in [
+    ("DD | {name} | between", "DD 5"),
+    ("DD | Dog | between", "={name}\nDD 5"),
+    ("DD | Dog | between", "={name}@ 0:00\nDD 5"),
+  ] {
+    with_poses(list, () => {
+      run = run_command("poses - -m 1", input: class)
+      if letter == "" {
+        expect run.exit_code == 2 and run.stderr.ends_with(" needs a name\n")
+      } else {
+        expect run.exit_code == 0 and run.stdout.contains(letter)
+      }
+    })
+  }
+}
+
 fn refusal(message: Str) -> CommandResult {
   CommandResult { exit_code: 2, stderr: "cues: {message}\n" }
 }
