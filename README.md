@@ -44,6 +44,8 @@ and a right, and its usual hold if it has one.
 Going straight from a `standing` pose to a `floor` pose, or back, is marked as abrupt. A move into or
 out of a `between` pose never is.
 
+A name that's only spaces and direction marks is a missing name, here or in a heading.
+
 Names are printed as they are, so `~` refuses to mirror a pose whose name has the word "left" or
 "right". "Right Angle" is fine. A side that's written another way, such as "Lunge (R)", isn't noticed.
 

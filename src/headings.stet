@@ -15,8 +15,9 @@ pub fn parse(line: Line, length: Size) -> Heading {
 
   (before, after) = line.text.trim_prefix("=").cut('@')
   name = unicode.trim(before)
-  if name.is_empty() { fail line.mistake("this heading needs a name") }
-  if after is none and ends_in_time(source.visible_part(name)) {
+  visible = source.visible_part(name)
+  if visible.is_empty() { fail line.mistake("this heading needs a name") }
+  if after is none and ends_in_time(visible) {
     fail line.mistake("this name ends in a time: to start the section then, put @ before it")
   }
 

@@ -77,7 +77,7 @@ fn parse_line(line: Line, breath: BreathSeconds) -> (Text, Listed) {
     fail line.mistake("\"{abbreviation}\" can't be an abbreviation: = begins a heading")
   }
 
-  if name.is_empty() { fail line.mistake("\"{abbreviation}\" needs a name") }
+  if source.visible_part(name).is_empty() { fail line.mistake("\"{abbreviation}\" needs a name") }
   level = Level.from_name(level_name.lower_ascii())
     else fail line.mistake("expected standing, floor or between, but found \"{level_name}\"")
 
