@@ -907,6 +907,17 @@ test "the other side is never cued with a name that's for the first" with scenar
   })
 }
 
+test "a side isn't taken for a right angle because the next phrase begins with angle"
+    with scenarios {
+  with_poses(studio_pose_text, () => {
+    expect run_command("poses - -m 1", input: "RA R ~\nDD 2\nTW R ~\n") == refusal(
+      `standard input: line 3: ~ can't swap the side in the name `
+        + `"Twist to the right, angle the knee": `
+        + "take it out of the name, and use R or L on a sided pose"
+    )
+  })
+}
+
 test "a wrong option is refused" with scenarios {
   with_tool(() => {
     run = run_command("poses class {each("", "-m 0", "-m 1.5", "-m 1 -b 0", "-m 1 extra")}")
