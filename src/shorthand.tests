@@ -231,6 +231,36 @@ test "a mirrored name is true of the other side, or else the ~ is refused" (
   expect expand("{pose} TRI R ~ {pose} x2", list, breath, hour).cues.size == 5
 }
 
+table Between         | written: Str | is_space: Bool | is_hyphen: Bool {
+  space               | " "          | true           | false
+  no_break_space      | "\u{a0}"     | true           | false
+  hyphen              | "-"          | false          | true
+  typeset_hyphen      | "\u{2010}"   | false          | true
+  non_breaking_hyphen | "\u{2011}"   | false          | true
+  dash                | "–"          | false          | false
+  comma               | ","          | false          | false
+  full_stop           | "."          | false          | false
+  bracket             | "("          | false          | false
+  digit               | "2"          | false          | false
+}
+
+test "right is a side, unless just spaces or just a hyphen join it to angle" (
+  first: Between,
+  rest: List<Between>,
+) {
+  gap = [first] + rest.first_items(2)
+  (before, after) = each(("", ""), ("Half ", " Pose"), ("Right Angle, ", "!"))
+  word = each("Angle", "ANGLE", "Angled", "Leg")
+  name = "{before}Right{gap.map(piece => piece.written).join("")}{word}{after}"
+  list = poses.parse("P | {name} | floor | sided | 1", breath)
+  is_joined = gap.all(piece => piece.is_space) or (gap.size == 1 and first.is_hyphen)
+  if is_joined and word.equals_no_case_ascii("angle") {
+    expect expand("P R ~", list, breath, hour).cues.size == 2
+  } else {
+    expect expand("P R ~", list, breath, hour) fails Mistake { line: 1, .. }
+  }
+}
+
 test "no jumble of words crashes the reader" (picks: [u8; 12]) {
   vocabulary = [
     "TAD", "TRI", "TRI R", "L", "3", "2-4", "(", ")", "~", "x2", "\n", "#", "é", "\n=", "@ 1:00",
