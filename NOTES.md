@@ -43,7 +43,8 @@ None.
   within one part, even if that leaves time spare. Two sides with different limits, or in different
   parts, are fitted separately.
 - `~` refuses a name that says left or right, and never rewrites it. A side that's written another
-  way, such as "Lunge (R)", isn't noticed.
+  way, such as "Lunge (R)", isn't noticed. The hyphen in "Right-Angle" may be a word processor's, but
+  not a dash.
 - A class is refused if either file, its poses or its length could need more than half of the
   computer's memory, so the limit differs between computers.
 - Sides are added up by the name that the table prints, which shows a tab or another control character

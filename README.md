@@ -47,7 +47,8 @@ out of a `between` pose never is.
 A name that's only spaces and direction marks is a missing name, here or in a heading.
 
 Names are printed as they are, so `~` refuses to mirror a pose whose name has the word "left" or
-"right". "Right Angle" is fine. A side that's written another way, such as "Lunge (R)", isn't noticed.
+"right". "Right Angle" is fine, with just spaces or just a hyphen between its words. A side that's
+written another way, such as "Lunge (R)", isn't noticed.
 
 ## The shorthand
 | Write | For |

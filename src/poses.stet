@@ -22,12 +22,27 @@ pub fn Pose.printed_name(self) -> Text { as_printed(@name) }
 // Whether the name has the word left or right, other than in a right angle.
 pub fn Pose.has_side_in_name(self) -> Bool {
   name = @name.lower_ascii()
-  words = unicode.split_where(name, c => not unicode.is_letter(c)).filter(word => word != "")
-  for at, word in words {
-    if word == "left" or (word == "right" and words.get(at + 1) != "angle") { return true }
+  var rest: Str = name
+  while not rest.is_empty() {
+    (word, gap, after) = first_word(rest)
+    is_angle = is_joining(gap) and first_word(after).0 == "angle"
+    if word == "left" or (word == "right" and not is_angle) { return true }
+    rest = after
   }
 
   false
+}
+
+// Returns the letters that the text begins with, what comes before the next letter, and the rest.
+fn first_word(text: Str) -> (Str, Str, Str) {
+  (word, after) = unicode.split_prefix_where(text, c => unicode.is_letter(c))
+  (gap, rest) = unicode.split_prefix_where(after, c => not unicode.is_letter(c))
+  (word, gap, rest)
+}
+
+// Just spaces, or just a hyphen of any kind, join two words in one phrase.
+fn is_joining(gap: Str) -> Bool {
+  unicode.trim(gap).is_empty() or gap is "-" | "\u{2010}" | "\u{2011}"
 }
 
 // `single_time` is the usual hold's. It's no part of the pose, since two lines are the same pose
