@@ -65,6 +65,21 @@ expect_sheet 0 400000 'Fills the 1600000:00 class exactly.' --minutes 1600000 --
 awk 'BEGIN { for (n = 0; n < 200000; n++) print "W2 R", 15 * (1 + n % 3) "-60 ~" }' > class
 "$PROGRAM" poses class --minutes 1600000 --breath 4 | cmp sheet -
 
+# Every one of 400,000 rounded rows is counted, and they change nothing else on the sheet.
+awk 'BEGIN { for (n = 0; n < 100000; n++) print "= Flow #" n "\n(W2 R 0:31, SAV 0:30), ~" }' > class
+"$PROGRAM" poses class --minutes 200000 --breath 4 > sheet
+grep -qx 'Rounded to whole breaths: 400000 holds, from 203333:20 to 200000:00 in all.' sheet
+awk 'BEGIN { for (n = 0; n < 100000; n++) print "= Flow #" n "\n(W2 R 8, SAV 7) ~" }' > class
+"$PROGRAM" poses class --minutes 200000 --breath 4 > in_breaths
+grep -v '^Rounded' sheet | cmp in_breaths -
+
+# Like holds get like counts in each of 2,000 parts.
+awk 'BEGIN {
+  for (n = 0; n < 2000; n++) print "= S @ " 5 * n ":00\nTAD 3-8 x4, TAD 3-8 x4, SAV 3-8 x3"
+}' > class
+"$PROGRAM" poses class --minutes 10000 > sheet
+[ "$(grep -c 'Mountain  *6  3-8' sheet)" = 16000 ]
+
 # Usage: expect_refusal MESSAGE OPTION...
 expect_refusal() {
   expected="exit 2, 0 bytes, cues: class: $1"
