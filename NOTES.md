@@ -51,6 +51,7 @@ None.
   as U+FFFD, and leaves out invisible direction marks. An "Uneven sides" line has that name too.
 - The direction marks are U+200E, U+200F and U+061C. A name of some other invisible character, such as
   U+200B, isn't taken to be missing.
+- Where a sided pose shares a count, all its rows in that part make one hold, for rule 20.
 - A pose without sides is fitted afresh each time that it's written.
 - For fitting, two lines of the pose list are the same pose if only their abbreviations differ. Their
   usual holds are compared in breaths.

@@ -183,8 +183,9 @@ line. `W2 R 6, TRI R 6 ~` has no brackets, so it mirrors only the Triangle, and 
 
 The totals are for the whole class as it was fitted, however many rows make them up. Rows with exactly
 the same printed name are one pose, whatever their abbreviations, and rows without a side don't count.
-Each uneven pose gets one line, in the order of their first rows with a side. You may have meant it,
-so the class and the exit code aren't changed.
+Names that look alike but are encoded differently, such as one with a no-break space, are different
+poses. Each uneven pose gets one line, in the order of their first rows with a side. You may have meant
+it, so the class and the exit code aren't changed.
 
 ## What's proved, and what's tested
 These rules are proved for every class that gets a sheet. The proofs start from the words of your class
@@ -197,9 +198,8 @@ Poses and holds:
   it already has. `~` adds the same poses in the same order, with every `L` and `R` swapped. `x3` makes
   just three rounds.
 - A hold that you wrote in breaths in the class has just those limits, whatever `--breath` is.
-- A hold that you wrote as a time in the class is turned into breaths as "Holds by the clock" says. Each
-  such hold is less than a breath shorter or longer than you asked for, though over many holds the
-  differences can add up.
+- A hold that you wrote as a time in the class is turned into breaths as "Holds by the clock" says. It
+  never lasts outside a range, and it's less than a breath from a single time.
 - Every hold is a whole number of breaths within its limits. For a time, those are the limits in
   breaths that it was turned into.
 - A pose that you wrote once has the same count in every round, and on the side that `~` adds. Two that
@@ -215,8 +215,9 @@ Fitting, within your limits and those shared counts:
   is what it would get if they all stretched by the same fraction of their ranges. No other counts with
   that total would bring the furthest hold nearer to its share, ignoring fractions of a breath. A class
   without timed sections is one part.
+- Within each part, holds with the same limits and equally many rows differ by one breath at most.
 
-With timed sections, these three rules rely on a check that's made on every run, and isn't proved to
+With timed sections, these four rules rely on a check that's made on every run, and isn't proved to
 pass: that each part makes up the total chosen for it. If it failed, you'd get no sheet.
 
 The sheet:
@@ -225,13 +226,15 @@ The sheet:
 - Every move straight between standing and the floor is marked as abrupt, and no other is.
 - Each heading is printed above its first pose, with how long its section really lasts. Nothing else is
   added to the table.
+- There's one "Rounded" line if any row misses its single time, and otherwise none. It counts just those
+  rows, with every round and side, and gives their true totals as written and as held.
 - Each section that misses its time by a breath or more gets one "Off time" line, with its true start,
   and no other section does.
 - Each pose whose right and left totals differ gets one "Uneven sides" line, with those totals, and no
   other pose does. If every sided pose is inside a passage that `~` mirrors, there are no such lines.
-- Headings, "Off time" lines and "Uneven sides" lines are worded as in the examples above. "Off time"
-  lines come first, in class order, and then the uneven poses, in the order of their first rows with a
-  side.
+- Headings and the "Rounded", "Off time" and "Uneven sides" lines are worded as in the examples above.
+  The "Rounded" line comes first, then "Off time" lines in class order, and then the uneven poses, in
+  the order of their first rows with a side.
 - The last line gives the size of any overrun or spare time.
 - The sheet is for all of the class and the pose list that were read, with your `--minutes` and
   `--breath`. It's printed once, and nothing else goes to standard output.
@@ -239,19 +242,21 @@ The sheet:
   class runs over. That leaves out a run that stops at its options, as `--help` does.
 
 These are only tested:
-- Reading your files: opening the ones that you named, splitting them into lines and words, and telling
-  a heading, a hold or a repeat from an abbreviation.
-- Reading a heading's name and time, reading the pose list with its usual holds, and finding a pose in
-  that list.
+- Reading your files: opening the ones that you named, splitting them into lines, comments and words,
+  and telling a heading, a hold or a repeat from an abbreviation.
+- Reading a heading's name and time, reading the pose list with its usual holds and their times, and
+  finding a pose in that list.
 - That a correct class is accepted and a mistake is refused, with the right message and exit code. That
-  includes a class that's too large for memory, and mirroring a name with "left" or "right" in it.
+  includes a class that's too large for memory, mirroring a name with "left" or "right" in it, a hold or
+  a mark in front of a pose, a missing name, and a heading's time without its `@`.
 - Laying out the table: its titles, its columns, and one line for each row, which a heading's place
   relies on.
 - That sides are added up under the name that the table shows.
 - The rest of the last line, such as the reason that time is spare.
 - That giving sections times never makes a class run over or leaves it less full, and that a heading
   without a time changes nothing else on the sheet.
-- That a hold written as a time gives the same sheet and exit code as the same hold in breaths.
+- That apart from the "Rounded" line, an accepted time gives the same sheet and exit code as the same
+  hold in breaths.
 
 src/shorthand_meaning.stet says what the proofs take each word to mean. The tests also compare whole
 sheets for random classes with a plain model, in src/model.tests.
