@@ -218,10 +218,11 @@ fn share_equally(edit breaths: List<Breaths>, alike: [Int]) {
   spec low = total / max(alike.size, 1)
   spec high = (total + alike.size - 1) / max(alike.size, 1)
   for done, at in alike {
-    invariant differs_only_at(alike, old breaths, breaths)
     invariant sum_at(alike[..done], breaths) + left == total
-    invariant low * (alike.size - done) <= left <= high * (alike.size - done)
     invariant every before in 0..done { low <= breaths[alike[before]] <= high }
+
+    // The average of what's left stays between the same two whole numbers.
+    invariant low * (alike.size - done) <= left <= high * (alike.size - done)
 
     spec earlier = breaths
     sharing = alike.size - done

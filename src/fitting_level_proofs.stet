@@ -48,7 +48,6 @@ proof fn like_holds_changed(holds: [Hold], before: [Int], after: [Int], places: 
     spec earlier = places[..places.size - 1]
     spec between = before.with_item_at(last, after[last])
     one_changed(holds, before, last, after[last])
-    prove between == before[..last] + [after[last]] + before[last + 1..]
     prove sum_at(earlier, between) == sum_at(earlier, before)
     like_holds_changed(holds, between, after, earlier, uses)
   } else {

@@ -149,11 +149,12 @@ fn fit_to_ends(holds: [Hold], goals: [Goal], ends: [Int]) -> List<Breaths> {
     invariant is_within_limits(holds[..breaths.size], breaths)
       and has_ends(holds, breaths, goals, ends[..at])
 
-    // Fitting a later part leaves the earlier ones level and in proportion.
+    // Fitting a later part leaves the earlier ones level.
     invariant every done in 0..at {
       is_part_level(holds, breaths, border(holds, goals, done), border(holds, goals, done + 1))
     }
 
+    // It leaves them in proportion too.
     invariant every done in 0..at {
       is_part_in_proportion(
         holds,

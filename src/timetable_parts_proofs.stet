@@ -155,11 +155,4 @@ proof fn level_in_class(class: Sequence, holds: [Hold], goals: [Goal], chosen: [
   require are_holds_of(class, holds), are_goals_of(with_times(class.sections), goals)
   require chosen.size == holds.size, fitting.are_parts_level(holds, chosen, goals)
   claim are_like_holds_level(class, chosen)
-
-  prove every at in 0..goals.size + 1 {
-    is_part_level(class, chosen, border(class, at), border(class, at + 1))
-  } by {
-    prove border(class, at).steps == fitting.border(holds, goals, at)
-    prove border(class, at + 1).steps == fitting.border(holds, goals, at + 1)
-  }
 }
