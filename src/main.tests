@@ -8,18 +8,19 @@ const pose_text = """
   SAV | Śavāsana   | floor
   """
 
-fn with_tool(scene: fn()) {
-  files: [(Str, [u8])] = [
-    ("poses", pose_text),
-    ("class", "TAD 2\n(W2 R 3-8, DD 1) ~\nSAV 5-15\n"),
-    ("latin1", [0xe9]),
-  ]
-
-  scenarios.run(main, autostart: false, files: files, scene)
+// Runs `scene` on a machine that has the program, the file "poses" and any other `files`.
+fn with_program(poses: Str = pose_text, files: [(Str, [u8])] = [], scene: fn()) {
+  scenarios.run(main, autostart: false, files: [("poses", poses.bytes)] + files, scene)
 }
 
+fn refusal(message: Str) -> CommandResult {
+  CommandResult { exit_code: 2, stderr: "cues: {message}\n" }
+}
+
+const class_file: (Str, [u8]) = ("class", "TAD 2\n(W2 R 3-8, DD 1) ~\nSAV 5-15\n")
+
 test "a class is printed as a timed sheet" with scenarios {
-  with_tool(() => {
+  with_program(files: [class_file], () => {
     expect run_command("poses class --minutes 2") == CommandResult {
       stdout: """
         Start  Pose        Side   Breaths  Limits
@@ -39,7 +40,7 @@ test "a class is printed as a timed sheet" with scenarios {
 }
 
 test "an abrupt transition is marked on the pose that it leads into" with scenarios {
-  with_tool(() => {
+  with_program(() => {
     expect run_command("poses - -m 1", input: "TAD 2 SAV 1-20 TAD 2") == CommandResult {
       stdout: """
         Start  Pose      Side  Breaths  Limits
@@ -56,7 +57,7 @@ test "an abrupt transition is marked on the pose that it leads into" with scenar
 }
 
 test "an overrun is reported, under the whole sheet" with scenarios {
-  with_tool(() => {
+  with_program(() => {
     overrun = "OVERRUN: 0:06 longer than the 1:00 class, with every hold at its shortest.\n"
     expect run_command("poses - -m 1 -b 6", input: "DD 10-12 SAV 1") == CommandResult {
       exit_code: 1,
@@ -74,7 +75,7 @@ test "an overrun is reported, under the whole sheet" with scenarios {
 }
 
 test "spare time is reported, and isn't a failure" with scenarios {
-  with_tool(() => {
+  with_program(files: [class_file], () => {
     run = run_command("poses class -m 75")
     expect run.exit_code == 0
     expect run.stdout.ends_with(
@@ -84,7 +85,7 @@ test "spare time is reported, and isn't a failure" with scenarios {
 }
 
 test "time that's spare to keep counts the same isn't blamed on the limits" with scenarios {
-  with_tool(() => {
+  with_program(() => {
     reason = "class spare, so that repeated poses keep the same count.\n"
     expect run_command("poses - -m 3", input: "DD 1-2 x20").stdout
       .ends_with("Leaves 1:20 of the 3:00 {reason}")
@@ -94,7 +95,7 @@ test "time that's spare to keep counts the same isn't blamed on the limits" with
 }
 
 test "less than a breath of spare time is no hold's to take" with scenarios {
-  with_tool(() => {
+  with_program(() => {
     expect run_command("poses - -m 1 -b 59", input: "DD 1-2").stdout
       .ends_with("Leaves 0:01 of the 1:00 class spare. No holds within your limits come closer.\n")
   })
@@ -110,12 +111,8 @@ const sided_pose_text = """
   PIG | Pigeon       | floor    | sided
   """
 
-fn with_poses(list: Str, scene: fn()) {
-  scenarios.run(main, autostart: false, files: [("poses", list.bytes)], scene)
-}
-
 test "poses that forgotten brackets leave on one side are pointed out" with scenarios {
-  with_poses(sided_pose_text, () => {
+  with_program(poses: sided_pose_text, () => {
     class = "W1 R, W2 R, TRI R ~"
     expect run_command("poses - -m 2", input: class) == CommandResult {
       stdout: """
@@ -136,7 +133,7 @@ test "poses that forgotten brackets leave on one side are pointed out" with scen
 }
 
 test "an R that was typed for an L is pointed out" with scenarios {
-  with_poses(sided_pose_text, () => {
+  with_program(poses: sided_pose_text, () => {
     class = "W2 R 5, TRI R 5\nW2 L 5, TRI R 5\nTAD 4"
     expect run_command("poses - -m 2", input: class) == CommandResult {
       stdout: """
@@ -158,7 +155,7 @@ test "an R that was typed for an L is pointed out" with scenarios {
 
 test "sides that are fitted to different counts are pointed out, in a class that ends early"
     with scenarios {
-  with_poses(sided_pose_text, () => {
+  with_program(poses: sided_pose_text, () => {
     class = "W2 R 3-8, W2 L 3-9"
     expect run_command("poses - -m 2", input: class) == CommandResult {
       stdout: """
@@ -176,7 +173,7 @@ test "sides that are fitted to different counts are pointed out, in a class that
 }
 
 test "uneven poses are pointed out in an overrun, but not on standard error" with scenarios {
-  with_poses(sided_pose_text, () => {
+  with_program(poses: sided_pose_text, () => {
     class = "W2 L 1, TRI R 1, PIG R 8 ~"
     overrun = "OVERRUN: 0:30 longer than the 1:00 class, with every hold at its shortest."
     expect run_command("poses - -m 1", input: class) == CommandResult {
@@ -200,7 +197,7 @@ test "uneven poses are pointed out in an overrun, but not on standard error" wit
 }
 
 test "sides with the same total are even, whatever their rows and abbreviations" with scenarios {
-  with_poses(sided_pose_text, () => {
+  with_program(poses: sided_pose_text, () => {
     class = "W2F R x3, TAD 6, W2 L 3"
     expect run_command("poses - -m 1", input: class) == CommandResult {
       stdout: """
@@ -220,7 +217,7 @@ test "sides with the same total are even, whatever their rows and abbreviations"
 }
 
 test "rows outside a mirrored passage can make its poses uneven" with scenarios {
-  with_poses(sided_pose_text, () => {
+  with_program(poses: sided_pose_text, () => {
     class = "(W2 R 2, TRI L 3) ~ x2, TRI L 3, W2F R"
     expect run_command("poses - -m 2", input: class) == CommandResult {
       stdout: """
@@ -247,7 +244,7 @@ test "rows outside a mirrored passage can make its poses uneven" with scenarios 
 }
 
 test "a mirrored passage is even, though each half of it isn't" with scenarios {
-  with_poses(sided_pose_text, () => {
+  with_program(poses: sided_pose_text, () => {
     class = "(W2 R 2, W2 L 3, DD 1) ~"
     expect run_command("poses - -m 1", input: class) == CommandResult {
       stdout: """
@@ -268,7 +265,7 @@ test "a mirrored passage is even, though each half of it isn't" with scenarios {
 }
 
 test "an uneven pose's name and numbers are written as they are in the table" with scenarios {
-  with_poses("MOON | Half\u{1b}Moon\u{200f} | standing | sided", () => {
+  with_program(poses: "MOON | Half\u{1b}Moon\u{200f} | standing | sided", () => {
     expect run_command("poses - -m 100", input: "MOON R 1200") == CommandResult {
       stdout: """
          Start  Pose       Side   Breaths  Limits
@@ -293,7 +290,7 @@ const section_pose_text = """
   """
 
 test "each heading is above its first pose, with how long its section lasts" with scenarios {
-  with_poses(section_pose_text, () => {
+  with_program(poses: section_pose_text, () => {
     class = "CHILD 4\n= Standing, both sides (slowly)  # no time\nW2 R 2-6 ~\n= Rest\nSAV 8-16\n"
     expect run_command("poses - -m 2", input: class) == CommandResult {
       stdout: """
@@ -316,14 +313,14 @@ test "each heading is above its first pose, with how long its section lasts" wit
 }
 
 test "a section's name is shown as a pose's would be" with scenarios {
-  with_poses(section_pose_text, () => {
+  with_program(poses: section_pose_text, () => {
     expect run_command("poses - -m 1", input: "= Lie\tdown\u{1b}\u{202e} \u{200f}\nSAV").stdout
       .contains("Limits\n== Lie\u{fffd}down\u{fffd}\u{fffd} (lasts 1:00)\n 0:00  Savasana")
   })
 }
 
 test "a heading inside brackets is a mistake" with scenarios {
-  with_poses(section_pose_text, () => {
+  with_program(poses: section_pose_text, () => {
     expect run_command("poses - -m 3", input: "(W2 R\n= Rest\nSAV) ~\n") == refusal(
       "standard input: line 2: a heading can't be inside brackets: close the ( on line 1 first"
     )
@@ -331,7 +328,7 @@ test "a heading inside brackets is a mistake" with scenarios {
 }
 
 test "sections start at their times, counted from either end of the class" with scenarios {
-  with_poses(section_pose_text, () => {
+  with_program(poses: section_pose_text, () => {
     class = "= Warm-up @ 0:00\nCHILD, (CAT COW) x2, DD 2-6\n= Standing @ 1:20\nW2 R ~\n= Down\nDD 4\n= Rest @ -1:00\nSAV\n"
     expect run_command("poses - -m 4", input: class) == CommandResult {
       stdout: """
@@ -363,7 +360,7 @@ test "sections start at their times, counted from either end of the class" with 
 }
 
 test "sides in different parts are fitted separately, and still added up together" with scenarios {
-  with_poses(section_pose_text, () => {
+  with_program(poses: section_pose_text, () => {
     class = "W2 R\n= Second side @ 0:20\nW2 L\n"
     expect run_command("poses - -m 1", input: class) == CommandResult {
       stdout: """
@@ -383,7 +380,7 @@ test "sides in different parts are fitted separately, and still added up togethe
 }
 
 test "each section that misses its time is reported, in order" with scenarios {
-  with_poses(section_pose_text, () => {
+  with_program(poses: section_pose_text, () => {
     class = "CHILD\n= Standing @ 1:30\nDD 2, W2 R 3-10 ~\n= Rest @ 2:35\nSAV\n"
     expect run_command("poses - -m 4", input: class) == CommandResult {
       stdout: """
@@ -409,7 +406,7 @@ test "each section that misses its time is reported, in order" with scenarios {
 }
 
 test "a section starts early, sooner than run the class over" with scenarios {
-  with_poses(section_pose_text, () => {
+  with_program(poses: section_pose_text, () => {
     class = "CHILD 4-20\n= Rest @ 1:30\nSAV 10-30\n"
     expect run_command("poses - -m 2", input: class) == CommandResult {
       stdout: """
@@ -429,7 +426,7 @@ test "a section starts early, sooner than run the class over" with scenarios {
 }
 
 test "a miss is reported in an overrun, but not on standard error" with scenarios {
-  with_poses(section_pose_text, () => {
+  with_program(poses: section_pose_text, () => {
     class = "CHILD 8-12\n= Rest @ 0:30\nSAV\n"
     expect run_command("poses - -m 1", input: class) == CommandResult {
       exit_code: 1,
@@ -451,7 +448,7 @@ test "a miss is reported in an overrun, but not on standard error" with scenario
 }
 
 test "a miss of less than a breath isn't reported" with scenarios {
-  with_poses(section_pose_text, () => {
+  with_program(poses: section_pose_text, () => {
     class = "CHILD 2-20\n= Dog @ 0:40\nDD 1-20\n= Rest @ 1:00\nSAV 2-4\n"
     expect run_command("poses - -m 2 -b 7", input: class) == CommandResult {
       stdout: """
@@ -475,7 +472,7 @@ test "a miss of less than a breath isn't reported" with scenarios {
 
 test "a miss comes before uneven sides, with its name as printed and its time from the start"
     with scenarios {
-  with_poses(section_pose_text, () => {
+  with_program(poses: section_pose_text, () => {
     expect run_command("poses - -m 1", input: "= A\tB @ -0:10\nW2 R 12").stdout.ends_with("""
       End
 
@@ -502,7 +499,7 @@ const clock_pose_text = """
   """
 
 test "a time is held for as many breaths as it takes" with scenarios {
-  with_poses(breath_pose_text, () => {
+  with_program(poses: breath_pose_text, () => {
     class = "CHILD 0:30, DD 5, SAV 5:00\n"
     expect run_command("poses - -m 6", input: class) == CommandResult {
       stdout: """
@@ -520,7 +517,7 @@ test "a time is held for as many breaths as it takes" with scenarios {
 }
 
 test "a slower breath changes the counts of times, and not of breaths" with scenarios {
-  with_poses(breath_pose_text, () => {
+  with_program(poses: breath_pose_text, () => {
     class = "CHILD 0:30, DD 5, SAV 5:00\n"
     expect run_command("poses - -m 6 -b 6", input: class) == CommandResult {
       stdout: """
@@ -538,7 +535,7 @@ test "a slower breath changes the counts of times, and not of breaths" with scen
 }
 
 test "a range of times is fitted and mirrored like any other" with scenarios {
-  with_poses(breath_pose_text, () => {
+  with_program(poses: breath_pose_text, () => {
     class = "(DD 2, PIG 0:40–01:20 R) ~\nSAV 1:00\n"
     expect run_command("poses - -m 3 -b 4", input: class) == CommandResult {
       stdout: """
@@ -558,7 +555,7 @@ test "a range of times is fitted and mirrored like any other" with scenarios {
 }
 
 test "usual holds can be times, in a class with sections" with scenarios {
-  with_poses(clock_pose_text, () => {
+  with_program(poses: clock_pose_text, () => {
     class = "CHILD, DD 5, CHILD 5\n= Hips\nPIG R ~\n= Rest @ -3:00\nSAV\n"
     expect run_command("poses - -m 8 -b 3", input: class) == CommandResult {
       stdout: """
@@ -583,7 +580,7 @@ test "usual holds can be times, in a class with sections" with scenarios {
 }
 
 test "a range of times shares a count with the same range in breaths" with scenarios {
-  with_poses(breath_pose_text, () => {
+  with_program(poses: breath_pose_text, () => {
     class = "PIG R 1:00-2:00, DD 1, PIG L 12-24\n"
     expect run_command("poses - -m 3", input: class) == CommandResult {
       stdout: """
@@ -601,7 +598,7 @@ test "a range of times shares a count with the same range in breaths" with scena
 }
 
 test "times are repeated, and can run the class over" with scenarios {
-  with_poses(breath_pose_text, () => {
+  with_program(poses: breath_pose_text, () => {
     class = "CHILD 0:20 x2\nSAV 2:00-3:00\n"
     expect run_command("poses - -m 2 -b 4", input: class) == CommandResult {
       exit_code: 1,
@@ -621,7 +618,7 @@ test "times are repeated, and can run the class over" with scenarios {
 }
 
 test "a range can't have breaths at one end and a time at the other" with scenarios {
-  with_poses(breath_pose_text, () => {
+  with_program(poses: breath_pose_text, () => {
     class = "CHILD 0:30\nSAV 8-1:00\n"
     expect run_command("poses - -m 2", input: class) == refusal(
       `standard input: line 2: "8-1:00": a range needs times at both ends, or breaths at both`
@@ -630,7 +627,7 @@ test "a range can't have breaths at one end and a time at the other" with scenar
 }
 
 test "a wrong time in the pose list is a mistake, even if the class doesn't use it" with scenarios {
-  with_poses(clock_pose_text.replace("1:00-2:00", "1:00-1:60"), () => {
+  with_program(poses: clock_pose_text.replace("1:00-2:00", "1:00-1:60"), () => {
     class = "DD 5\nSAV\n"
     expect run_command("poses - -m 3", input: class) == refusal(
       `poses: line 3: "1:00-1:60": expected minutes and seconds, such as 5:00 or 1:00-2:00`
@@ -639,13 +636,13 @@ test "a wrong time in the pose list is a mistake, even if the class doesn't use 
 }
 
 test "a word like a time can't be an abbreviation, but one with a letter still can" with scenarios {
-  with_poses("1:1 | One | floor", () => {
+  with_program(poses: "1:1 | One | floor", () => {
     expect run_command("poses - -m 1", input: "1:1 5") == refusal(
       `poses: line 1: "1:1" can't be an abbreviation: use one word that isn't a side, a count or a mark`
     )
   })
 
-  with_poses("X1:00 | One | floor | 1", () => {
+  with_program(poses: "X1:00 | One | floor | 1", () => {
     expect run_command("poses - -m 1", input: "x1:00 x1:00").stdout.count("One") == 2
   })
 }
@@ -666,7 +663,7 @@ const studio_pose_text = """
   """
 
 test "a range with no whole count inside it is a mistake, which gives the nearest" with scenarios {
-  with_poses(studio_pose_text, () => {
+  with_program(poses: studio_pose_text, () => {
     no_count = "no whole number of breaths lasts within that range"
     expect run_command("poses - -m 1", input: "DD 5\nSAV 0:31-0:33\n") == refusal(
       "standard input: line 2: \"0:31-0:33\": {no_count}: "
@@ -679,7 +676,7 @@ test "a range with no whole count inside it is a mistake, which gives the neares
 }
 
 test "a usual hold with no whole count is a mistake only where the class uses it" with scenarios {
-  with_poses(studio_pose_text, () => {
+  with_program(poses: studio_pose_text, () => {
     expect run_command("poses - -m 1 -b 4", input: "DD 5\nFISH 5\n").exit_code == 0
     expect run_command("poses - -m 1 -b 4", input: "DD 5\nFISH 5\nFISH\n") == refusal(
       "standard input: line 3: FISH's usual hold: no whole number of breaths lasts within that "
@@ -689,7 +686,7 @@ test "a usual hold with no whole count is a mistake only where the class uses it
 }
 
 test "rounded times are pointed out, in an overrun that they cause" with scenarios {
-  with_poses(studio_pose_text, () => {
+  with_program(poses: studio_pose_text, () => {
     overrun = "OVERRUN: 0:20 longer than the 5:00 class, with every hold at its shortest.\n"
     run = run_command("poses - -m 5 -b 4", input: "(CAT 0:15, COW 0:15) x10\n")
     expect (run.exit_code, run.stderr) == (1, "cues: {overrun}")
@@ -706,7 +703,7 @@ test "rounded times are pointed out, in an overrun that they cause" with scenari
 
 test "just the rounded rows are counted, first below the table, even if they cancel out"
     with scenarios {
-  with_poses(studio_pose_text, () => {
+  with_program(poses: studio_pose_text, () => {
     class = "CHILD, DD 0:20\n= Hips @ 1:00\nPIG R 0:31 ~, W2 R 0:10-0:14\nSAV 0:40-2:00\n"
     expect run_command("poses - -m 3 -b 4", input: class) == CommandResult {
       stdout: """
@@ -732,7 +729,7 @@ test "just the rounded rows are counted, first below the table, even if they can
 }
 
 test "rows that share a count are each rounded from their own time" with scenarios {
-  with_poses(studio_pose_text, () => {
+  with_program(poses: studio_pose_text, () => {
     rounded = "End\n\nRounded to whole breaths:"
     expect run_command(
       "poses - -m 2 -b 4",
@@ -745,7 +742,7 @@ test "rows that share a count are each rounded from their own time" with scenari
 
 test "two lines of the pose list are still one pose, if one has its usual hold as a time"
     with scenarios {
-  with_poses("A | Pigeon | floor | sided | 0:31\nB | Pigeon | floor | sided | 6", () => {
+  with_program(poses: "A | Pigeon | floor | sided | 0:31\nB | Pigeon | floor | sided | 6", () => {
     expect run_command("poses - -m 1", input: "A R 1-9, B L 1-9, A R 1-9 ~ x2, B R 1-9").stdout
       .ends_with(
         "Leaves 0:25 of the 1:00 class spare, so that repeated poses keep the same count.\n"
@@ -754,14 +751,14 @@ test "two lines of the pose list are still one pose, if one has its usual hold a
 }
 
 test "a rounded time's total can be more seconds than any class lasts" with scenarios {
-  with_poses(studio_pose_text, () => {
+  with_program(poses: studio_pose_text, () => {
     expect run_command("poses - -m 1 -b 7", input: "SAV 153722867280912930:08").stdout
       .contains("1 hold, from 153722867280912930:08 to 153722867280912930:07 in all.\n")
   })
 }
 
 test "like holds get like counts, where that fills the class as well" with scenarios {
-  with_poses(studio_pose_text, () => {
+  with_program(poses: studio_pose_text, () => {
     expect run_command("poses - -m 5", input: "(W1 R, W2 R) ~ x2, DD 3-8 x3\n") == CommandResult {
       stdout: """
         Start  Pose          Side   Breaths  Limits
@@ -789,7 +786,7 @@ test "like holds get like counts, where that fills the class as well" with scena
 }
 
 test "a number in front of a pose is a mistake, and doesn't go to the pose before" with scenarios {
-  with_poses(studio_pose_text, () => {
+  with_program(poses: studio_pose_text, () => {
     expect run_command("poses - -m 1", input: "DD 5\nTAD, x3 (CAT COW)\n") == refusal(
       `standard input: line 2: "x3": holds, sides, repeats and ~ go after their pose or bracket`
     )
@@ -806,7 +803,7 @@ test "a number in front of a pose is a mistake, and doesn't go to the pose befor
 }
 
 test "a # before a digit is part of a heading's name, and a comment anywhere else" with scenarios {
-  with_poses(studio_pose_text, () => {
+  with_program(poses: studio_pose_text, () => {
     class = """
       (CAT COW), x2, DD  #2 more would be too many
       = Flow #2 @ 1:00 #3 is next week
@@ -838,7 +835,7 @@ test "a # before a digit is part of a heading's name, and a comment anywhere els
 }
 
 test "a heading's time without its @ is a mistake" with scenarios {
-  with_poses(studio_pose_text, () => {
+  with_program(poses: studio_pose_text, () => {
     expect run_command("poses - -m 5", input: "DD\n= Rest -2:00\nSAV\n") == refusal(
       "standard input: line 2: this name ends in a time: to start the section then, put @ before it"
     )
@@ -846,12 +843,12 @@ test "a heading's time without its @ is a mistake" with scenarios {
 }
 
 test "a name that would print as nothing is missing" with scenarios {
-  with_poses(studio_pose_text, () => {
+  with_program(poses: studio_pose_text, () => {
     expect run_command("poses - -m 1", input: "DD\n= \u{200e}\nSAV 5\n")
       == refusal("standard input: line 2: this heading needs a name")
   })
 
-  with_poses("DD | \u{200e} | between", () => {
+  with_program(poses: "DD | \u{200e} | between", () => {
     expect run_command("poses - -m 1", input: "DD 5") == refusal(`poses: line 1: "DD" needs a name`)
   })
 }
@@ -868,7 +865,7 @@ test "a drawn name is missing just if it's all spaces and direction marks, in ei
     ("DD | Dog | between", "={name}\nDD 5"),
     ("DD | Dog | between", "={name}@ 0:00\nDD 5"),
   ] {
-    with_poses(list, () => {
+    with_program(poses: list, () => {
       run = run_command("poses - -m 1", input: class)
       if letter == "" {
         expect run.exit_code == 2 and run.stderr.ends_with(" needs a name\n")
@@ -879,12 +876,8 @@ test "a drawn name is missing just if it's all spaces and direction marks, in ei
   }
 }
 
-fn refusal(message: Str) -> CommandResult {
-  CommandResult { exit_code: 2, stderr: "cues: {message}\n" }
-}
-
 test "bad input names its file, and prints no sheet" with scenarios {
-  with_tool(() => {
+  with_program(files: [class_file, ("latin1", [0xe9])], () => {
     expect run_command("none class -m 1") == refusal("none: no such file or folder")
     expect run_command("poses latin1 -m 1") == refusal("latin1: save this as plain text, in UTF-8")
     expect run_command("class poses -m 1").stderr.starts_with("cues: class: line 1: expected")
@@ -898,8 +891,7 @@ test "bad input names its file, and prints no sheet" with scenarios {
 }
 
 test "the other side is never cued with a name that's for the first" with scenarios {
-  list = "LUNGE | Lunge, right foot forward | between | sided"
-  scenarios.run(main, autostart: false, files: [("poses", list.bytes)], () => {
+  with_program(poses: "LUNGE | Lunge, right foot forward | between | sided", () => {
     expect run_command("poses - -m 1", input: "LUNGE R 6 ~") == refusal(
       `standard input: line 1: ~ can't swap the side in the name "Lunge, right foot forward": `
         + "take it out of the name, and use R or L on a sided pose"
@@ -909,7 +901,7 @@ test "the other side is never cued with a name that's for the first" with scenar
 
 test "a side isn't taken for a right angle because the next phrase begins with angle"
     with scenarios {
-  with_poses(studio_pose_text, () => {
+  with_program(poses: studio_pose_text, () => {
     expect run_command("poses - -m 1", input: "RA R ~\nDD 2\nTW R ~\n") == refusal(
       `standard input: line 3: ~ can't swap the side in the name `
         + `"Twist to the right, angle the knee": `
@@ -919,14 +911,14 @@ test "a side isn't taken for a right angle because the next phrase begins with a
 }
 
 test "a wrong option is refused" with scenarios {
-  with_tool(() => {
+  with_program(files: [class_file], () => {
     run = run_command("poses class {each("", "-m 0", "-m 1.5", "-m 1 -b 0", "-m 1 extra")}")
     expect (run.exit_code, run.stdout) == (2, "")
   })
 }
 
 test "output that can't be written is a failure" with scenarios {
-  with_tool(() => {
+  with_program(files: [class_file], () => {
     process = start_command("poses class -m 2")
     process.close_output()
     expect process.wait_for_exit(1m) == 3
@@ -938,9 +930,8 @@ const example_class: [u8] = embed "../examples/morning.txt"
 
 // These files have every part of both formats, so they're good ones for stet to damage.
 test "the example class fills its 20 minutes" with scenarios {
-  files: [(Str, [u8])] = [("poses", example_poses), ("class", example_class)]
-  scenarios.run(main, autostart: false, files: files, () => {
-    run = run_command("poses class --minutes 20")
+  with_program(files: [("list", example_poses), ("class", example_class)], () => {
+    run = run_command("list class --minutes 20")
     expect (run.exit_code, run.stderr) == (0, "")
     expect ["left", "right", "abrupt"].map(word => run.stdout.count(word)) == [7, 7, 1]
     expect run.stdout.ends_with("20:00  End\n\nFills the 20:00 class exactly.\n")
@@ -1002,8 +993,7 @@ fn run_against_model(
     stderr: if is_over { "cues: {model.last_line(rows, end, breath, minutes)}" } else { "" },
   }
 
-  list = model.pose_list()
-  scenarios.run(main, autostart: false, files: [("poses", list.bytes)], () => {
+  with_program(poses: model.pose_list(), () => {
     run = run_command("poses - -m {minutes} -b {breath}", input: class.shorthand)
     expect run == expected
 
@@ -1088,7 +1078,7 @@ test "a drawn class whose sided poses are all mirrored is never called uneven" (
     class.add("({written.shorthand}) {mark}\n")
   }
 
-  with_poses(model.pose_list(), () => {
+  with_program(poses: model.pose_list(), () => {
     run = run_command("poses - -m {minutes}", input: class)
     expect run.stdout.contains("  End\n\n")
     expect not run.stdout.contains("Uneven")
@@ -1131,7 +1121,7 @@ test "a drawn class in times differs from one in breaths just by a true Rounded 
     ("breaths", model.pose_list().replace("2-4", usual.in_breaths)),
   ]
 
-  scenarios.run(main, autostart: false, files: files, () => {
+  with_program(files: files, () => {
     options = "- -m {minutes} -b {breath}"
     plain = run_command("breaths {options}", input: in_breaths)
     expect plain.exit_code <= 1
@@ -1161,7 +1151,7 @@ test "a drawn range is kept to or refused, whether it's in the class or the pose
   most = least + extra
   range = "{model.clock(least)}-{model.clock(most)}"
   (usual, written) = if is_usual { (range, "") } else { ("", range) }
-  with_poses("DD | Dog | between | {usual}\nSAV | Corpse | floor | {range}", () => {
+  with_program(poses: "DD | Dog | between | {usual}\nSAV | Corpse | floor | {range}", () => {
     // The second Dog has time to stretch, or else the class runs over.
     run = run_command("poses - -m 2 -b {breath}", input: "DD {each(1, 200)}\nDD {written}")
     if any seconds in least..=most { seconds % breath == 0 } {
@@ -1179,7 +1169,7 @@ test "a drawn range is kept to or refused, whether it's in the class or the pose
 }
 
 test "the pace changes no count of a fixed hold in breaths, even among times" with scenarios {
-  with_poses("DD | Dog | between | 7\nSAV | Corpse | floor | 1:00-10:00", () => {
+  with_program(poses: "DD | Dog | between | 7\nSAV | Corpse | floor | 1:00-10:00", () => {
     run = run_command("poses - -m 5 -b {each(1, 4, 7, 60, 600)}", input: "DD, SAV, DD 3, SAV 0:30")
     dogs = run.stdout.lines().filter(line => line.contains("Dog"))
     expect dogs.filter_map(line => line.words().last()) == ["7", "3"]
