@@ -1,15 +1,24 @@
 import server/scenarios { CommandResult, run_command, start_command }
 import ./model
 
-const pose_text = """
-  TAD | Mountain   | standing
-  W2  | Warrior II | standing | sided
-  DD  | Down Dog   | between
-  SAV | Śavāsana   | floor
+// The list for every test that isn't about a line of the list. Śavāsana has more bytes than
+// letters, which tests the widths of the columns.
+const plain_poses = """
+  TAD   | Mountain     | standing |       | 1
+  W1    | Warrior I    | standing | sided | 3-8
+  W2    | Warrior II   | standing | sided | 3-8
+  TRI   | Triangle     | standing | sided | 3-8
+  DD    | Downward Dog | between  |       | 3-6
+  CAT   | Cat          | floor    |       | 1
+  COW   | Cow          | floor    |       | 1
+  CHILD | Child's Pose | floor    |       | 4-12
+  PIG   | Pigeon       | floor    | sided | 8-20
+  SAV   | Savasana     | floor    |       | 6-30
+  SHAV  | Śavāsana     | floor
   """
 
 // Runs `scene` on a machine that has the program, the file "poses" and any other `files`.
-fn with_program(poses: Str = pose_text, files: [(Str, [u8])] = [], scene: fn()) {
+fn with_program(poses: Str = plain_poses, files: [(Str, [u8])] = [], scene: fn()) {
   scenarios.run(main, autostart: false, files: [("poses", poses.bytes)] + files, scene)
 }
 
@@ -17,19 +26,19 @@ fn refusal(message: Str) -> CommandResult {
   CommandResult { exit_code: 2, stderr: "cues: {message}\n" }
 }
 
-const class_file: (Str, [u8]) = ("class", "TAD 2\n(W2 R 3-8, DD 1) ~\nSAV 5-15\n")
+const class_file: (Str, [u8]) = ("class", "TAD 2\n(W2 R 3-8, DD 1) ~\nSHAV 5-15\n")
 
 test "a class is printed as a timed sheet" with scenarios {
   with_program(files: [class_file], () => {
     expect run_command("poses class --minutes 2") == CommandResult {
       stdout: """
-        Start  Pose        Side   Breaths  Limits
-         0:00  Mountain                 2
-         0:10  Warrior II  right        5  3-8
-         0:35  Down Dog                 1
-         0:40  Warrior II  left         5  3-8
-         1:05  Down Dog                 1
-         1:10  Śavāsana                10  5-15
+        Start  Pose          Side   Breaths  Limits
+         0:00  Mountain                   2
+         0:10  Warrior II    right        5  3-8
+         0:35  Downward Dog               1
+         0:40  Warrior II    left         5  3-8
+         1:05  Downward Dog               1
+         1:10  Śavāsana                  10  5-15
          2:00  End
 
         Fills the 2:00 class exactly.
@@ -41,7 +50,7 @@ test "a class is printed as a timed sheet" with scenarios {
 
 test "an abrupt transition is marked on the pose that it leads into" with scenarios {
   with_program(() => {
-    expect run_command("poses - -m 1", input: "TAD 2 SAV 1-20 TAD 2") == CommandResult {
+    expect run_command("poses - -m 1", input: "TAD 2 SHAV 1-20 TAD 2") == CommandResult {
       stdout: """
         Start  Pose      Side  Breaths  Limits
          0:00  Mountain              2
@@ -59,13 +68,13 @@ test "an abrupt transition is marked on the pose that it leads into" with scenar
 test "an overrun is reported, under the whole sheet" with scenarios {
   with_program(() => {
     overrun = "OVERRUN: 0:06 longer than the 1:00 class, with every hold at its shortest.\n"
-    expect run_command("poses - -m 1 -b 6", input: "DD 10-12 SAV 1") == CommandResult {
+    expect run_command("poses - -m 1 -b 6", input: "DD 10-12 SHAV 1") == CommandResult {
       exit_code: 1,
       stderr: "cues: {overrun}",
       stdout: """
-        Start  Pose      Side  Breaths  Limits
-         0:00  Down Dog             10  10-12
-         1:00  Śavāsana              1
+        Start  Pose          Side  Breaths  Limits
+         0:00  Downward Dog             10  10-12
+         1:00  Śavāsana                  1
          1:06  End
 
         {overrun}
@@ -101,18 +110,8 @@ test "less than a breath of spare time is no hold's to take" with scenarios {
   })
 }
 
-const sided_pose_text = """
-  TAD | Mountain     | standing
-  W1  | Warrior I    | standing | sided | 3-8
-  W2  | Warrior II   | standing | sided | 3-8
-  W2F | Warrior II   | standing | sided | 1
-  TRI | Triangle     | standing | sided | 3-8
-  DD  | Downward Dog | between
-  PIG | Pigeon       | floor    | sided
-  """
-
 test "poses that forgotten brackets leave on one side are pointed out" with scenarios {
-  with_program(poses: sided_pose_text, () => {
+  with_program(() => {
     class = "W1 R, W2 R, TRI R ~"
     expect run_command("poses - -m 2", input: class) == CommandResult {
       stdout: """
@@ -133,7 +132,7 @@ test "poses that forgotten brackets leave on one side are pointed out" with scen
 }
 
 test "an R that was typed for an L is pointed out" with scenarios {
-  with_program(poses: sided_pose_text, () => {
+  with_program(() => {
     class = "W2 R 5, TRI R 5\nW2 L 5, TRI R 5\nTAD 4"
     expect run_command("poses - -m 2", input: class) == CommandResult {
       stdout: """
@@ -155,7 +154,7 @@ test "an R that was typed for an L is pointed out" with scenarios {
 
 test "sides that are fitted to different counts are pointed out, in a class that ends early"
     with scenarios {
-  with_program(poses: sided_pose_text, () => {
+  with_program(() => {
     class = "W2 R 3-8, W2 L 3-9"
     expect run_command("poses - -m 2", input: class) == CommandResult {
       stdout: """
@@ -173,7 +172,7 @@ test "sides that are fitted to different counts are pointed out, in a class that
 }
 
 test "uneven poses are pointed out in an overrun, but not on standard error" with scenarios {
-  with_program(poses: sided_pose_text, () => {
+  with_program(() => {
     class = "W2 L 1, TRI R 1, PIG R 8 ~"
     overrun = "OVERRUN: 0:30 longer than the 1:00 class, with every hold at its shortest."
     expect run_command("poses - -m 1", input: class) == CommandResult {
@@ -197,7 +196,7 @@ test "uneven poses are pointed out in an overrun, but not on standard error" wit
 }
 
 test "sides with the same total are even, whatever their rows and abbreviations" with scenarios {
-  with_program(poses: sided_pose_text, () => {
+  with_program(poses: "{plain_poses}\nW2F | Warrior II | standing | sided | 1", () => {
     class = "W2F R x3, TAD 6, W2 L 3"
     expect run_command("poses - -m 1", input: class) == CommandResult {
       stdout: """
@@ -217,7 +216,7 @@ test "sides with the same total are even, whatever their rows and abbreviations"
 }
 
 test "rows outside a mirrored passage can make its poses uneven" with scenarios {
-  with_program(poses: sided_pose_text, () => {
+  with_program(poses: "{plain_poses}\nW2F | Warrior II | standing | sided | 1", () => {
     class = "(W2 R 2, TRI L 3) ~ x2, TRI L 3, W2F R"
     expect run_command("poses - -m 2", input: class) == CommandResult {
       stdout: """
@@ -244,7 +243,7 @@ test "rows outside a mirrored passage can make its poses uneven" with scenarios 
 }
 
 test "a mirrored passage is even, though each half of it isn't" with scenarios {
-  with_program(poses: sided_pose_text, () => {
+  with_program(() => {
     class = "(W2 R 2, W2 L 3, DD 1) ~"
     expect run_command("poses - -m 1", input: class) == CommandResult {
       stdout: """
@@ -280,17 +279,8 @@ test "an uneven pose's name and numbers are written as they are in the table" wi
   })
 }
 
-const section_pose_text = """
-  W2    | Warrior II   | standing | sided | 3-8
-  DD    | Downward Dog | between  |       | 3-6
-  CAT   | Cat          | floor    |       | 1
-  COW   | Cow          | floor    |       | 1
-  CHILD | Child's Pose | floor    |       | 4-12
-  SAV   | Savasana     | floor    |       | 6-30
-  """
-
 test "each heading is above its first pose, with how long its section lasts" with scenarios {
-  with_program(poses: section_pose_text, () => {
+  with_program(() => {
     class = "CHILD 4\n= Standing, both sides (slowly)  # no time\nW2 R 2-6 ~\n= Rest\nSAV 8-16\n"
     expect run_command("poses - -m 2", input: class) == CommandResult {
       stdout: """
@@ -313,14 +303,14 @@ test "each heading is above its first pose, with how long its section lasts" wit
 }
 
 test "a section's name is shown as a pose's would be" with scenarios {
-  with_program(poses: section_pose_text, () => {
+  with_program(() => {
     expect run_command("poses - -m 1", input: "= Lie\tdown\u{1b}\u{202e} \u{200f}\nSAV").stdout
       .contains("Limits\n== Lie\u{fffd}down\u{fffd}\u{fffd} (lasts 1:00)\n 0:00  Savasana")
   })
 }
 
 test "a heading inside brackets is a mistake" with scenarios {
-  with_program(poses: section_pose_text, () => {
+  with_program(() => {
     expect run_command("poses - -m 3", input: "(W2 R\n= Rest\nSAV) ~\n") == refusal(
       "standard input: line 2: a heading can't be inside brackets: close the ( on line 1 first"
     )
@@ -328,7 +318,7 @@ test "a heading inside brackets is a mistake" with scenarios {
 }
 
 test "sections start at their times, counted from either end of the class" with scenarios {
-  with_program(poses: section_pose_text, () => {
+  with_program(() => {
     class = "= Warm-up @ 0:00\nCHILD, (CAT COW) x2, DD 2-6\n= Standing @ 1:20\nW2 R ~\n= Down\nDD 4\n= Rest @ -1:00\nSAV\n"
     expect run_command("poses - -m 4", input: class) == CommandResult {
       stdout: """
@@ -360,7 +350,7 @@ test "sections start at their times, counted from either end of the class" with 
 }
 
 test "sides in different parts are fitted separately, and still added up together" with scenarios {
-  with_program(poses: section_pose_text, () => {
+  with_program(() => {
     class = "W2 R\n= Second side @ 0:20\nW2 L\n"
     expect run_command("poses - -m 1", input: class) == CommandResult {
       stdout: """
@@ -380,7 +370,7 @@ test "sides in different parts are fitted separately, and still added up togethe
 }
 
 test "each section that misses its time is reported, in order" with scenarios {
-  with_program(poses: section_pose_text, () => {
+  with_program(() => {
     class = "CHILD\n= Standing @ 1:30\nDD 2, W2 R 3-10 ~\n= Rest @ 2:35\nSAV\n"
     expect run_command("poses - -m 4", input: class) == CommandResult {
       stdout: """
@@ -406,7 +396,7 @@ test "each section that misses its time is reported, in order" with scenarios {
 }
 
 test "a section starts early, sooner than run the class over" with scenarios {
-  with_program(poses: section_pose_text, () => {
+  with_program(() => {
     class = "CHILD 4-20\n= Rest @ 1:30\nSAV 10-30\n"
     expect run_command("poses - -m 2", input: class) == CommandResult {
       stdout: """
@@ -426,7 +416,7 @@ test "a section starts early, sooner than run the class over" with scenarios {
 }
 
 test "a miss is reported in an overrun, but not on standard error" with scenarios {
-  with_program(poses: section_pose_text, () => {
+  with_program(() => {
     class = "CHILD 8-12\n= Rest @ 0:30\nSAV\n"
     expect run_command("poses - -m 1", input: class) == CommandResult {
       exit_code: 1,
@@ -448,7 +438,7 @@ test "a miss is reported in an overrun, but not on standard error" with scenario
 }
 
 test "a miss of less than a breath isn't reported" with scenarios {
-  with_program(poses: section_pose_text, () => {
+  with_program(() => {
     class = "CHILD 2-20\n= Dog @ 0:40\nDD 1-20\n= Rest @ 1:00\nSAV 2-4\n"
     expect run_command("poses - -m 2 -b 7", input: class) == CommandResult {
       stdout: """
@@ -472,7 +462,7 @@ test "a miss of less than a breath isn't reported" with scenarios {
 
 test "a miss comes before uneven sides, with its name as printed and its time from the start"
     with scenarios {
-  with_program(poses: section_pose_text, () => {
+  with_program(() => {
     expect run_command("poses - -m 1", input: "= A\tB @ -0:10\nW2 R 12").stdout.ends_with("""
       End
 
@@ -484,14 +474,7 @@ test "a miss comes before uneven sides, with its name as printed and its time fr
   })
 }
 
-const breath_pose_text = """
-  DD    | Downward Dog | between |       | 3-6
-  CHILD | Child's Pose | floor   |       | 4-12
-  PIG   | Pigeon       | floor   | sided | 8-20
-  SAV   | Savasana     | floor   |       | 6-30
-  """
-
-const clock_pose_text = """
+const poses_with_usual_times = """
   DD    | Downward Dog | between |       | 3-6
   CHILD | Child's Pose | floor   |       | 1:00
   PIG   | Pigeon       | floor   | sided | 1:00-2:00
@@ -499,7 +482,7 @@ const clock_pose_text = """
   """
 
 test "a time is held for as many breaths as it takes" with scenarios {
-  with_program(poses: breath_pose_text, () => {
+  with_program(() => {
     class = "CHILD 0:30, DD 5, SAV 5:00\n"
     expect run_command("poses - -m 6", input: class) == CommandResult {
       stdout: """
@@ -517,7 +500,7 @@ test "a time is held for as many breaths as it takes" with scenarios {
 }
 
 test "a slower breath changes the counts of times, and not of breaths" with scenarios {
-  with_program(poses: breath_pose_text, () => {
+  with_program(() => {
     class = "CHILD 0:30, DD 5, SAV 5:00\n"
     expect run_command("poses - -m 6 -b 6", input: class) == CommandResult {
       stdout: """
@@ -535,7 +518,7 @@ test "a slower breath changes the counts of times, and not of breaths" with scen
 }
 
 test "a range of times is fitted and mirrored like any other" with scenarios {
-  with_program(poses: breath_pose_text, () => {
+  with_program(() => {
     class = "(DD 2, PIG 0:40–01:20 R) ~\nSAV 1:00\n"
     expect run_command("poses - -m 3 -b 4", input: class) == CommandResult {
       stdout: """
@@ -555,7 +538,7 @@ test "a range of times is fitted and mirrored like any other" with scenarios {
 }
 
 test "usual holds can be times, in a class with sections" with scenarios {
-  with_program(poses: clock_pose_text, () => {
+  with_program(poses: poses_with_usual_times, () => {
     class = "CHILD, DD 5, CHILD 5\n= Hips\nPIG R ~\n= Rest @ -3:00\nSAV\n"
     expect run_command("poses - -m 8 -b 3", input: class) == CommandResult {
       stdout: """
@@ -580,7 +563,7 @@ test "usual holds can be times, in a class with sections" with scenarios {
 }
 
 test "a range of times shares a count with the same range in breaths" with scenarios {
-  with_program(poses: breath_pose_text, () => {
+  with_program(() => {
     class = "PIG R 1:00-2:00, DD 1, PIG L 12-24\n"
     expect run_command("poses - -m 3", input: class) == CommandResult {
       stdout: """
@@ -598,7 +581,7 @@ test "a range of times shares a count with the same range in breaths" with scena
 }
 
 test "times are repeated, and can run the class over" with scenarios {
-  with_program(poses: breath_pose_text, () => {
+  with_program(() => {
     class = "CHILD 0:20 x2\nSAV 2:00-3:00\n"
     expect run_command("poses - -m 2 -b 4", input: class) == CommandResult {
       exit_code: 1,
@@ -618,7 +601,7 @@ test "times are repeated, and can run the class over" with scenarios {
 }
 
 test "a range can't have breaths at one end and a time at the other" with scenarios {
-  with_program(poses: breath_pose_text, () => {
+  with_program(() => {
     class = "CHILD 0:30\nSAV 8-1:00\n"
     expect run_command("poses - -m 2", input: class) == refusal(
       `standard input: line 2: "8-1:00": a range needs times at both ends, or breaths at both`
@@ -627,7 +610,7 @@ test "a range can't have breaths at one end and a time at the other" with scenar
 }
 
 test "a wrong time in the pose list is a mistake, even if the class doesn't use it" with scenarios {
-  with_program(poses: clock_pose_text.replace("1:00-2:00", "1:00-1:60"), () => {
+  with_program(poses: poses_with_usual_times.replace("1:00-2:00", "1:00-1:60"), () => {
     class = "DD 5\nSAV\n"
     expect run_command("poses - -m 3", input: class) == refusal(
       `poses: line 3: "1:00-1:60": expected minutes and seconds, such as 5:00 or 1:00-2:00`
@@ -647,23 +630,8 @@ test "a word like a time can't be an abbreviation, but one with a letter still c
   })
 }
 
-const studio_pose_text = """
-  TAD   | Mountain                           | standing |       | 1
-  W1    | Warrior I                          | standing | sided | 3-8
-  W2    | Warrior II                         | standing | sided | 3-8
-  DD    | Downward Dog                       | between  |       | 3-6
-  CAT   | Cat                                | floor    |       | 1
-  COW   | Cow                                | floor    |       | 1
-  SAV   | Savasana                           | floor    |       | 24-60
-  CHILD | Child's Pose                       | floor    |       | 0:30
-  PIG   | Pigeon                             | floor    | sided | 0:29-0:31
-  FISH  | Fish                               | floor    |       | 0:21-0:23
-  RA    | Right-Angle Pose                   | standing | sided | 2
-  TW    | Twist to the right, angle the knee | floor    | sided | 3
-  """
-
 test "a range with no whole count inside it is a mistake, which gives the nearest" with scenarios {
-  with_program(poses: studio_pose_text, () => {
+  with_program(() => {
     no_count = "no whole number of breaths lasts within that range"
     expect run_command("poses - -m 1", input: "DD 5\nSAV 0:31-0:33\n") == refusal(
       "standard input: line 2: \"0:31-0:33\": {no_count}: "
@@ -676,7 +644,7 @@ test "a range with no whole count inside it is a mistake, which gives the neares
 }
 
 test "a usual hold with no whole count is a mistake only where the class uses it" with scenarios {
-  with_program(poses: studio_pose_text, () => {
+  with_program(poses: "{plain_poses}\nFISH | Fish | floor | 0:21-0:23", () => {
     expect run_command("poses - -m 1 -b 4", input: "DD 5\nFISH 5\n").exit_code == 0
     expect run_command("poses - -m 1 -b 4", input: "DD 5\nFISH 5\nFISH\n") == refusal(
       "standard input: line 3: FISH's usual hold: no whole number of breaths lasts within that "
@@ -686,7 +654,7 @@ test "a usual hold with no whole count is a mistake only where the class uses it
 }
 
 test "rounded times are pointed out, in an overrun that they cause" with scenarios {
-  with_program(poses: studio_pose_text, () => {
+  with_program(() => {
     overrun = "OVERRUN: 0:20 longer than the 5:00 class, with every hold at its shortest.\n"
     run = run_command("poses - -m 5 -b 4", input: "(CAT 0:15, COW 0:15) x10\n")
     expect (run.exit_code, run.stderr) == (1, "cues: {overrun}")
@@ -703,8 +671,8 @@ test "rounded times are pointed out, in an overrun that they cause" with scenari
 
 test "just the rounded rows are counted, first below the table, even if they cancel out"
     with scenarios {
-  with_program(poses: studio_pose_text, () => {
-    class = "CHILD, DD 0:20\n= Hips @ 1:00\nPIG R 0:31 ~, W2 R 0:10-0:14\nSAV 0:40-2:00\n"
+  with_program(poses: "{plain_poses}\nREST | Child's Pose | floor | 0:30", () => {
+    class = "REST, DD 0:20\n= Hips @ 1:00\nPIG R 0:31 ~, W2 R 0:10-0:14\nSAV 0:40-2:00\n"
     expect run_command("poses - -m 3 -b 4", input: class) == CommandResult {
       stdout: """
         Start  Pose          Side   Breaths  Limits
@@ -729,7 +697,7 @@ test "just the rounded rows are counted, first below the table, even if they can
 }
 
 test "rows that share a count are each rounded from their own time" with scenarios {
-  with_program(poses: studio_pose_text, () => {
+  with_program(() => {
     rounded = "End\n\nRounded to whole breaths:"
     expect run_command(
       "poses - -m 2 -b 4",
@@ -751,14 +719,14 @@ test "two lines of the pose list are still one pose, if one has its usual hold a
 }
 
 test "a rounded time's total can be more seconds than any class lasts" with scenarios {
-  with_program(poses: studio_pose_text, () => {
+  with_program(() => {
     expect run_command("poses - -m 1 -b 7", input: "SAV 153722867280912930:08").stdout
       .contains("1 hold, from 153722867280912930:08 to 153722867280912930:07 in all.\n")
   })
 }
 
 test "like holds get like counts, where that fills the class as well" with scenarios {
-  with_program(poses: studio_pose_text, () => {
+  with_program(() => {
     expect run_command("poses - -m 5", input: "(W1 R, W2 R) ~ x2, DD 3-8 x3\n") == CommandResult {
       stdout: """
         Start  Pose          Side   Breaths  Limits
@@ -786,7 +754,7 @@ test "like holds get like counts, where that fills the class as well" with scena
 }
 
 test "a number in front of a pose is a mistake, and doesn't go to the pose before" with scenarios {
-  with_program(poses: studio_pose_text, () => {
+  with_program(() => {
     expect run_command("poses - -m 1", input: "DD 5\nTAD, x3 (CAT COW)\n") == refusal(
       `standard input: line 2: "x3": holds, sides, repeats and ~ go after their pose or bracket`
     )
@@ -803,7 +771,7 @@ test "a number in front of a pose is a mistake, and doesn't go to the pose befor
 }
 
 test "a # before a digit is part of a heading's name, and a comment anywhere else" with scenarios {
-  with_program(poses: studio_pose_text, () => {
+  with_program(poses: "{plain_poses}\nRA | Right-Angle Pose | standing | sided | 2", () => {
     class = """
       (CAT COW), x2, DD  #2 more would be too many
       = Flow #2 @ 1:00 #3 is next week
@@ -835,7 +803,7 @@ test "a # before a digit is part of a heading's name, and a comment anywhere els
 }
 
 test "a heading's time without its @ is a mistake" with scenarios {
-  with_program(poses: studio_pose_text, () => {
+  with_program(() => {
     expect run_command("poses - -m 5", input: "DD\n= Rest -2:00\nSAV\n") == refusal(
       "standard input: line 2: this name ends in a time: to start the section then, put @ before it"
     )
@@ -843,7 +811,7 @@ test "a heading's time without its @ is a mistake" with scenarios {
 }
 
 test "a name that would print as nothing is missing" with scenarios {
-  with_program(poses: studio_pose_text, () => {
+  with_program(() => {
     expect run_command("poses - -m 1", input: "DD\n= \u{200e}\nSAV 5\n")
       == refusal("standard input: line 2: this heading needs a name")
   })
@@ -901,7 +869,12 @@ test "the other side is never cued with a name that's for the first" with scenar
 
 test "a side isn't taken for a right angle because the next phrase begins with angle"
     with scenarios {
-  with_program(poses: studio_pose_text, () => {
+  list = """
+    RA | Right-Angle Pose                   | standing | sided | 2
+    DD | Downward Dog                       | between
+    TW | Twist to the right, angle the knee | floor    | sided | 3
+    """
+  with_program(poses: list, () => {
     expect run_command("poses - -m 1", input: "RA R ~\nDD 2\nTW R ~\n") == refusal(
       `standard input: line 3: ~ can't swap the side in the name `
         + `"Twist to the right, angle the knee": `
