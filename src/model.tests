@@ -13,12 +13,12 @@ pub table Asana | abbreviation: Str | title: Str   | level: Str | has_sides: Boo
   corpse        | "ŚAV"             | "Śavāsana"   | "floor"    | false
 }
 
-// Every pose's usual hold is 2-4, so that it sometimes equals one that's written out.
-pub fn pose_list() -> Text {
+// Every pose has the same usual hold, so that it sometimes equals one that's written out.
+pub fn pose_list(spelling: Spelling = Spelling {}) -> Text {
   Asana.all
     .map(asana => {
       sided = if asana.has_sides { "sided" } else { "" }
-      "{asana.abbreviation} | {asana.title} | {asana.level} | {sided} | 2-4"
+      "{asana.abbreviation} | {asana.title} | {asana.level} | {sided} | {spelling.same}"
     })
     .join("\n")
 }
@@ -30,6 +30,18 @@ pub table Hold | written: Str | shortest: Int | longest: Int {
   brief        | "1"          | 1             | 1
   long         | "12"         | 12            | 12
   widest       | "5-40"       | 5             | 40
+}
+
+// A test can have other text written for two of the holds. `same` is the pose list's usual hold
+// too. The rows still have the limits above.
+pub data Spelling { same: Text = Hold.same.written, widest: Text = Hold.widest.written }
+
+fn Spelling.of(self, hold: Hold) -> Text {
+  match hold {
+    :same => @same
+    :widest => @widest
+    :usual | :wider | :brief | :long => hold.written
+  }
 }
 
 pub table Gap | written: Str {
@@ -53,13 +65,13 @@ pub data Class { shorthand: Text = "", rows: List<Row> = [] }
 const max_marked_rows = 12
 
 // `path` is different for each passage in the class.
-pub fn written_out(passage: Passage, path: Str = "") -> Class {
+pub fn written_out(passage: Passage, path: Str = "", spelling: Spelling = Spelling {}) -> Class {
   match passage {
-    :pose(written, marks) => with_marks(one_pose(written, path), marks, written.gap)
+    :pose(written, marks) => with_marks(one_pose(written, path, spelling), marks, written.gap)
     :bracket(first, rest, marks) => {
-      var class = written_out(first, "{path}.")
+      var class = written_out(first, "{path}.", spelling)
       for at, inner in rest {
-        next = written_out(inner, "{path}.{at}")
+        next = written_out(inner, "{path}.{at}", spelling)
         class.shorthand.add(next.shorthand)
         class.rows.extend(next.rows)
       }
@@ -69,7 +81,7 @@ pub fn written_out(passage: Passage, path: Str = "") -> Class {
   }
 }
 
-fn one_pose(written: Written, path: Str) -> Class {
+fn one_pose(written: Written, path: Str, spelling: Spelling) -> Class {
   (asana, hold) = (written.asana, written.hold)
   (letter, side) = if not asana.has_sides {
     ("", "")
@@ -79,7 +91,8 @@ fn one_pose(written: Written, path: Str) -> Class {
     ("r", "right")
   }
 
-  details = if written.is_side_last { "{hold.written} {letter}" } else { "{letter} {hold.written}" }
+  spelled = spelling.of(hold)
+  details = if written.is_side_last { "{spelled} {letter}" } else { "{letter} {spelled}" }
   count_name = if asana.has_sides {
     "{asana.abbreviation} {hold.shortest}-{hold.longest}"
   } else {

@@ -79,7 +79,11 @@ fn run_against_model(
 type Tenths = Int where 0 <= it <= 9
 type Above = nothing | heading | from_start(Tenths) | from_end(Tenths)
 
-fn in_sections(drawn: [(Above, model.Passage)], length: Int) -> (model.Class, List<model.Heading>) {
+fn in_sections(
+  drawn: [(Above, model.Passage)],
+  length: Int,
+  spelling: model.Spelling = model.Spelling {},
+) -> (model.Class, List<model.Heading>) {
   var class = model.Class {}, headings = List<model.Heading>(), earliest = 0
   for at, (above, passage) in drawn {
     if above is not :nothing {
@@ -103,7 +107,7 @@ fn in_sections(drawn: [(Above, model.Passage)], length: Int) -> (model.Class, Li
       headings.push(model.Heading { row: class.rows.size, name, wanted })
     }
 
-    written = model.written_out(passage, "{at}")
+    written = model.written_out(passage, "{at}", spelling)
     class.shorthand.add(written.shorthand)
     for row in written.rows {
       class.rows.push(model.Row { ..row, count_name: "{row.count_name} from {earliest}" })
@@ -176,17 +180,17 @@ test "a drawn class in times differs from one in breaths just by a true Rounded 
   usual = drawn_hold(drawn_usual.0, drawn_usual.1, breath)
   other = drawn_hold(drawn_other.0, drawn_other.1, breath)
 
-  // Two of the model's holds give way to the drawn ones. The first is every pose's usual hold too.
-  (class, _) = in_sections(drawn, minutes * 60)
-  blanked = class.shorthand.replace("2-4", "?").replace("5-40", "!")
-  in_times = blanked.replace("?", usual.by_clock).replace("!", other.by_clock)
-  in_breaths = blanked.replace("?", usual.in_breaths).replace("!", other.in_breaths)
+  by_clock = model.Spelling { same: usual.by_clock, widest: other.by_clock }
+  by_breaths = model.Spelling { same: usual.in_breaths, widest: other.in_breaths }
+  (class, _) = in_sections(drawn, minutes * 60, by_clock)
+  in_times = class.shorthand
+  in_breaths = in_sections(drawn, minutes * 60, by_breaths).0.shorthand
   from_list = class.rows.filter(row => row.hold == :usual).map(_ => copy usual)
   from_class = class.rows.filter(row => row.hold == :same).map(_ => copy usual)
     + class.rows.filter(row => row.hold == :widest).map(_ => copy other)
   files: [(Str, [u8])] = [
-    ("times", model.pose_list().replace("2-4", usual.by_clock)),
-    ("breaths", model.pose_list().replace("2-4", usual.in_breaths)),
+    ("times", model.pose_list(by_clock)),
+    ("breaths", model.pose_list(by_breaths)),
   ]
 
   with_program(files: files, () => {
