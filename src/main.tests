@@ -47,6 +47,32 @@ test "a class is printed as a timed sheet" with scenarios {
   })
 }
 
+test "nested marks span lines, in small letters and with Windows line breaks" with scenarios {
+  with_program(() => {
+    class = "((w2 r 2 ~) X2  # two rounds\r\n tri 3-8 l) ~\r\ndd 2\r\n"
+    expect run_command("poses - --minutes 2", input: class) == CommandResult {
+      stdout: """
+        Start  Pose          Side   Breaths  Limits
+         0:00  Warrior II    right        2
+         0:10  Warrior II    left         2
+         0:20  Warrior II    right        2
+         0:30  Warrior II    left         2
+         0:40  Triangle      left         3  3-8
+         0:55  Warrior II    left         2
+         1:05  Warrior II    right        2
+         1:15  Warrior II    left         2
+         1:25  Warrior II    right        2
+         1:35  Triangle      right        3  3-8
+         1:50  Downward Dog               2
+         2:00  End
+
+        Fills the 2:00 class exactly.
+
+        """,
+    }
+  })
+}
+
 test "an abrupt transition is marked on the pose that it leads into" with scenarios {
   with_program(() => {
     expect run_command("poses - -m 1", input: "TAD 2 SHAV 1-20 TAD 2") == CommandResult {

@@ -170,16 +170,38 @@ test "a wrong time in the pose list is a mistake, even if the class doesn't use 
 test "a usual hold with no whole count is a mistake only where the class uses it" with scenarios {
   with_program(poses: "{plain_poses}\nFISH | Fish | floor | 0:21-0:23", () => {
     expect run_command("poses - -m 1 -b 4", input: "DD 5\nFISH 5\n").exit_code == 0
-    expect run_command("poses - -m 1 -b 4", input: "DD 5\nFISH 5\nFISH\n") == refusal(
-      "standard input: line 3: FISH's usual hold: no whole number of breaths lasts within that "
-        + "range: the nearest are 5 breaths (0:20) and 6 breaths (0:24)"
+    expect run_command(
+      "poses - -m {each(1, 2)} -b 4",
+      input: "{each("DD 5", "DD")}\nFISH 5\nFISH\n",
     )
+      == refusal(
+        "standard input: line 3: FISH's usual hold: no whole number of breaths lasts within that "
+          + "range: the nearest are 5 breaths (0:20) and 6 breaths (0:24)"
+      )
   })
 }
 
 test "two lines of the pose list are still one pose, if one has its usual hold as a time"
     with scenarios {
-  with_program(poses: "A | Pigeon | floor | sided | 0:31\nB | Pigeon | floor | sided | 6", () => {
+  list = """
+    A  | Pigeon       | floor   | sided | 0:31
+    B  | Pigeon       | floor   | sided | 6
+    DD | Downward Dog | between
+    """
+  with_program(poses: list, () => {
+    expect run_command("poses - --minutes 1", input: "A R 1-9, DD 1, B L 1-9\n") == CommandResult {
+      stdout: """
+        Start  Pose          Side   Breaths  Limits
+         0:00  Pigeon        right        5  1-9
+         0:25  Downward Dog               1
+         0:30  Pigeon        left         5  1-9
+         0:55  End
+
+        Leaves 0:05 of the 1:00 class spare, so that repeated poses keep the same count.
+
+        """,
+    }
+
     expect run_command("poses - -m 1", input: "A R 1-9, B L 1-9, A R 1-9 ~ x2, B R 1-9").stdout
       .ends_with(
         "Leaves 0:25 of the 1:00 class spare, so that repeated poses keep the same count.\n"
@@ -212,6 +234,30 @@ test "rounded times are pointed out, in an overrun that they cause" with scenari
       Rounded to whole breaths: 20 holds, from 5:00 to 5:20 in all.
       {overrun}
       """)
+  })
+}
+
+test "a usual time is rounded in an overrun, below its abrupt moves" with scenarios {
+  with_program(poses: "{plain_poses}\nREST | Child's Pose | floor | 0:30", () => {
+    class = "(TAD, CAT 2) ×2, REST, SAV\n"
+    expect run_command("poses - --minutes 1 --breath 4", input: class) == CommandResult {
+      exit_code: 1,
+      stderr: "cues: OVERRUN: 0:16 longer than the 1:00 class, with every hold at its shortest.\n",
+      stdout: """
+        Start  Pose          Side  Breaths  Limits
+         0:00  Mountain                  1
+         0:04  Cat                       2          ! abrupt: standing to floor
+         0:12  Mountain                  1          ! abrupt: floor to standing
+         0:16  Cat                       2          ! abrupt: standing to floor
+         0:24  Child's Pose              7
+         0:52  Savasana                  6  6-30
+         1:16  End
+
+        Rounded to whole breaths: 1 hold, from 0:30 to 0:28 in all.
+        OVERRUN: 0:16 longer than the 1:00 class, with every hold at its shortest.
+
+        """,
+    }
   })
 }
 

@@ -41,6 +41,14 @@ test "a number in front of a pose is a mistake, and doesn't go to the pose befor
   })
 }
 
+test "a ~ whose brackets were forgotten is a mistake, if its pose has no side" with scenarios {
+  with_program(() => {
+    expect run_command("poses - --minutes 2", input: "TAD\nW2 R 5, DD 3 ~\n") == refusal(
+      "standard input: line 2: ~ follows nothing that has a side: put ( ) around the whole passage"
+    )
+  })
+}
+
 test "the other side is never cued with a name that's for the first" with scenarios {
   with_program(poses: "LUNGE | Lunge, right foot forward | between | sided", () => {
     expect run_command("poses - -m 1", input: "LUNGE R 6 ~") == refusal(
@@ -82,9 +90,17 @@ test "a heading's time without its @ is a mistake" with scenarios {
   })
 }
 
+test "a time from the end has to be later than one from the start above it" with scenarios {
+  with_program(() => {
+    class = "TAD\n= Standing @ 3:00\nW2 R ~\n= Rest @ -2:00\nSAV\n"
+    expect run_command("poses - --minutes 5", input: class)
+      == refusal("standard input: line 4: this time has to be later than the one on line 2")
+  })
+}
+
 test "a name that would print as nothing is missing" with scenarios {
   with_program(() => {
-    expect run_command("poses - -m 1", input: "DD\n= \u{200e}\nSAV 5\n")
+    expect run_command("poses - -m {each(1, 2)}", input: "DD\n= \u{200e}\n{each("SAV 5", "SAV")}\n")
       == refusal("standard input: line 2: this heading needs a name")
   })
 

@@ -142,6 +142,28 @@ test "each section that misses its time is reported, in order" with scenarios {
   })
 }
 
+test "a mirrored pose that can't meet a time makes the section start early, not late"
+    with scenarios {
+  with_program(() => {
+    expect run_command("poses - --minutes 2", input: "W2 R ~\n= Rest @ 0:45\nSAV\n")
+      == CommandResult {
+        stdout: """
+          Start  Pose        Side   Breaths  Limits
+           0:00  Warrior II  right        4  3-8
+           0:20  Warrior II  left         4  3-8
+
+          == Rest (lasts 1:20)
+           0:40  Savasana                16  6-30    ! abrupt: standing to floor
+           2:00  End
+
+          Off time: Rest starts at 0:40, 0:05 before the 0:45 you asked for.
+          Fills the 2:00 class exactly.
+
+          """,
+      }
+  })
+}
+
 test "a section starts early, sooner than run the class over" with scenarios {
   with_program(() => {
     class = "CHILD 4-20\n= Rest @ 1:30\nSAV 10-30\n"
