@@ -10,6 +10,10 @@ pub data Limits { shortest: Breaths, longest: Breaths } where shortest <= longes
 // A hold as the teacher wrote it. `single_time` is there for one time, or two equal ones.
 pub data Written { limits: Limits, single_time: Seconds? = none }
 
+// A well-formed range of times may have no count inside it. That's only a mistake where a class
+// uses the hold, so it's a result and not a Problem.
+pub type Parsed = usable(Written) | no_count(NoCount)
+
 pub table Problem | message: Str {
   zero            | "a hold needs at least 1 breath"
   backward        | "a range needs the smaller number first"
@@ -66,12 +70,14 @@ spec fn come_to(first: [u8], second: [u8], breath: Int, hold: Written) -> Bool {
 
 // Reads "5", "4-8", "5:00" or "1:00-2:00". An en dash will do too, since word processors put one in
 // a range.
-pub fn parse(word: Str, breath: BreathSeconds) -> Written {
+pub fn parse(word: Str, breath: BreathSeconds) -> Parsed {
   claim if succeeds and not word.has(':') {
-    spells(word, result.limits) and result.single_time is none
+    result is :usable(hold) and spells(word, hold.limits) and hold.single_time is none
   }
 
-  claim if succeeds and word.has(':') { spells_in_times(word, breath, result) }
+  claim if succeeds and word.has(':') and result is :usable(hold) {
+    spells_in_times(word, breath, hold)
+  }
 
   plain = word.replace("–", "-")
   (first, second) = plain.cut('-')
@@ -79,7 +85,7 @@ pub fn parse(word: Str, breath: BreathSeconds) -> Written {
   shortest = parse_breaths(first)
   longest = parse_breaths(second else first)
   if shortest > longest { fail Problem.backward }
-  Written { limits: Limits { shortest, longest } }
+  :usable(Written { limits: Limits { shortest, longest } })
 }
 
 // Changing the pace never changes a hold that I wrote in breaths.
@@ -95,16 +101,15 @@ fn parse_breaths(digits: Str) -> Breaths {
 }
 
 // The times are compared before they're rounded, so that a slip is refused at every pace.
-fn parse_times(first: Str, second: Str, breath: BreathSeconds) -> Written {
-  claim if succeeds { come_to(first, second, breath, result) }
+fn parse_times(first: Str, second: Str, breath: BreathSeconds) -> Parsed {
+  claim if succeeds and result is :usable(hold) { come_to(first, second, breath, hold) }
 
   if clock.is_digits(first) or clock.is_digits(second) { fail Problem.mixed }
   least = parse_time(first)
   most = parse_time(second)
   if least == 0 { fail Problem.zero_time }
   if least > most { fail Problem.backward_times }
-  single_time: Seconds? = if least == most { least } else { none }
-  Written { limits: from_times(least, most, breath), single_time }
+  from_times(least, most, breath)
 }
 
 fn parse_time(time: Str) -> Seconds {
@@ -133,47 +138,50 @@ spec fn miss(lasts: Int, time: Int) -> Int { max(time - lasts, lasts - time) }
 
 // Returns the counts that last from `least` to `most`. A single time gets the one count that comes
 // nearest, or the shorter of two that are equally near.
-pub fn from_times(least: Seconds, most: Seconds, breath: BreathSeconds) -> Limits {
+pub fn from_times(least: Seconds, most: Seconds, breath: BreathSeconds) -> Parsed {
   require 1 <= least <= most
-  claim if succeeds { are_counts_for(least, most, breath, result) }
+  claim if succeeds and result is :usable(hold) { are_counts_for(least, most, breath, hold.limits) }
 
   // The harm that must never happen: a hold lasts outside a range that I wrote.
-  claim if succeeds and least < most {
-    least <= result.shortest * breath and result.longest * breath <= most
+  claim if succeeds and result is :usable(hold) and least < most {
+    least <= hold.limits.shortest * breath and hold.limits.longest * breath <= most
   }
 
   // Nor do I ever get a whole breath less or more than I asked for.
-  claim if succeeds {
-    least - breath < result.shortest * breath and result.longest * breath < most + breath
+  claim if succeeds and result is :usable(hold) {
+    least - breath < hold.limits.shortest * breath and hold.limits.longest * breath < most + breath
   }
 
   // Times that are whole breaths become just those breaths.
   claim every limits: Limits {
     if least == limits.shortest * breath and most == limits.longest * breath {
-      succeeds and result == limits
+      succeeds and result is :usable(hold) and hold.limits == limits
     }
   }
 
-  // Only a time that's too long to count is refused, or a range that's between two counts.
-  claim if fails Problem(_) { most > Int.max_value() * breath }
-  claim if fails NoCount(gap) {
+  // Only a time that's too long to count is refused, and only a range that's between two counts has
+  // none.
+  claim if fails { most > Int.max_value() * breath }
+  claim if succeeds and result is :no_count(gap) {
     gap.breath == breath and gap.fewer * breath < least < most < (gap.fewer + 1) * breath
   }
 
+  single_time: Seconds? = if least == most { least } else { none }
   rounded_up = (least - 1) / breath + 1
   rounded_down = most / breath
   if rounded_up <= rounded_down {
-    return Limits { shortest: as_breaths(rounded_up), longest: as_breaths(rounded_down) }
+    limits = Limits { shortest: as_breaths(rounded_up), longest: as_breaths(rounded_down) }
+    return :usable(Written { limits, single_time })
   }
 
   if least < most {
-    fail NoCount { fewer: Int.of(rounded_down) else fail Problem.too_large, breath }
+    return :no_count(NoCount { fewer: Int.of(rounded_down) else fail Problem.too_large, breath })
   }
 
   too_short_by = least % breath
   is_shorter_best = rounded_down >= 1 and too_short_by <= breath - too_short_by
   nearest = as_breaths(if is_shorter_best { rounded_down } else { rounded_up })
-  Limits { shortest: nearest, longest: nearest }
+  :usable(Written { limits: Limits { shortest: nearest, longest: nearest }, single_time })
 }
 
 fn as_breaths(count: i128) -> Breaths {

@@ -2,16 +2,34 @@
 //
 //     W2 | Warrior II | standing | sided | 4-8
 import unicode
-import ./clock { Seconds }
 import ./holds { BreathSeconds, Limits, NoCount }
 import ./source { Line }
 
 pub type Level = standing | between | floor
 
-// A range with no count inside it is only a mistake in a class that uses it.
-pub type UsualHold = counts(Limits) | no_count(NoCount)
+// What a line of the list says about its abbreviation.
+pub data Listed {
+  name: Text,
+  level: Level,
+  has_sides: Bool = false,
+  usual_hold: holds.Parsed? = none,
+}
 
-pub data Pose { name: Text, level: Level, has_sides: Bool = false, usual_hold: UsualHold? = none }
+// Two lines of the list are one pose if they differ only in their abbreviations, and in whether
+// their usual holds are written as times or in breaths. `usual_breaths` is only here to be
+// compared.
+pub data Pose { name: Text, level: Level, has_sides: Bool, usual_breaths: UsualBreaths? }
+pub type UsualBreaths = counts(Limits) | no_count(NoCount)
+
+pub fn Listed.pose(self) -> Pose {
+  usual_breaths: UsualBreaths? = match @usual_hold {
+    some(:usable(hold)) => :counts(hold.limits)
+    some(:no_count(gap)) => :no_count(gap)
+    none => none
+  }
+
+  Pose { name: @name, level: @level, has_sides: @has_sides, usual_breaths }
+}
 
 // A name as it's seen in a table, which replaces control characters and drops direction marks. A
 // space that's left at the end can't be told from the column's padding.
@@ -45,10 +63,6 @@ fn is_joining(gap: Str) -> Bool {
   unicode.trim(gap).is_empty() or gap is "-" | "\u{2010}" | "\u{2011}"
 }
 
-// `single_time` is the usual hold's. It's no part of the pose, since two lines are the same pose
-// whether their usual hold is written as a time or in breaths.
-pub data Listed { pose: Pose, single_time: Seconds? = none }
-
 pub type PoseList { by_abbreviation: Map<Text, Listed> }
 
 // Capitals don't matter in an abbreviation.
@@ -57,7 +71,7 @@ pub fn PoseList.find(self, abbreviation: Str) -> read Listed? {
 }
 
 pub fn PoseList.longest_name_size(self) -> Size {
-  @by_abbreviation.map((_, listed) => listed.pose.name.size).max() else 0
+  @by_abbreviation.map((_, listed) => listed.name.size).max() else 0
 }
 
 // A usual hold that's written as a time is turned into breaths that each take `breath`.
@@ -96,7 +110,7 @@ fn parse_line(line: Line, breath: BreathSeconds) -> (Text, Listed) {
   level = Level.from_name(level_name.lower_ascii())
     else fail line.mistake("expected standing, floor or between, but found \"{level_name}\"")
 
-  var listed = Listed { pose: Pose { name, level } }
+  var listed = Listed { name, level }
   for cell in cells[3..] { listed.add_detail(cell, line, breath) }
   (abbreviation, listed)
 }
@@ -105,23 +119,10 @@ fn parse_line(line: Line, breath: BreathSeconds) -> (Text, Listed) {
 fn Listed.add_detail(edit self, cell: Str, line: Line, breath: BreathSeconds) {
   if cell.is_empty() { return }
   if cell.equals_no_case_ascii("sided") {
-    @pose.has_sides = true
+    @has_sides = true
   } else if source.classify(cell) is :hold {
-    if @pose.usual_hold is not none {
-      fail line.mistake("{@pose.name} has more than one usual hold")
-    }
-
-    hold = holds.parse(cell, breath) catch e {
-      match e {
-        holds.Problem(problem) => fail line.mistake("\"{cell}\": {problem.message}")
-        NoCount(gap) => @pose.usual_hold = :no_count(gap)
-      }
-
-      return
-    }
-
-    @pose.usual_hold = :counts(hold.limits)
-    @single_time = hold.single_time
+    if @usual_hold is not none { fail line.mistake("{@name} has more than one usual hold") }
+    @usual_hold = holds.parse(cell, breath) catch e { fail line.mistake("\"{cell}\": {e.message}") }
   } else {
     fail line.mistake("expected sided or a hold such as 5 or 4-8, but found \"{cell}\"")
   }

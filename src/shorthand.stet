@@ -251,8 +251,7 @@ fn Expander.add_pose(
   claim @open_brackets == old @open_brackets
   claim if succeeds {
     pose_list.find(abbreviation) is some(listed)
-      and count_without_sides(@sequence.steps)
-        == earlier + if listed.pose.has_sides { 0 } else { 1 }
+      and count_without_sides(@sequence.steps) == earlier + if listed.has_sides { 0 } else { 1 }
       and longhand(@sequence)
         == longhand(old @sequence)
           + [with_details(as_listed(listed, earlier + 1, @sequence.part), details, breath)]
@@ -261,7 +260,6 @@ fn Expander.add_pose(
   listed =
     pose_list.find(abbreviation) else fail line.mistake("\"{abbreviation}\" isn't in the pose list")
 
-  pose = listed.pose
   var side: Side? = none, hold: Written? = none
   spec row = as_listed(listed, earlier + 1, @sequence.part)
   for at, word in details {
@@ -269,7 +267,7 @@ fn Expander.add_pose(
       == Planned { ..(if hold is some(own) { row.held(own) } else { row }), side }
 
     if source.classify(word) is :side(named) {
-      if not pose.has_sides {
+      if not listed.has_sides {
         fail line.mistake("{abbreviation} has no sides in the pose list")
       }
 
@@ -281,24 +279,24 @@ fn Expander.add_pose(
     }
   }
 
-  if pose.has_sides and side is none { fail line.mistake("{abbreviation} needs a side, R or L") }
+  if listed.has_sides and side is none { fail line.mistake("{abbreviation} needs a side, R or L") }
   held = hold else usual_hold(listed, abbreviation, line)
   if @sequence.cues.size >= @max_cues { fail too_many_poses(abbreviation, line) }
-  @sequence.add(Step { pose, limits: held.limits, part: @sequence.part }, side, held.single_time)
+  step = Step { pose: listed.pose(), limits: held.limits, part: @sequence.part }
+  @sequence.add(step, side, held.single_time)
 }
 
 fn parse_hold(word: Str, line: Line, breath: BreathSeconds) -> Written {
-  holds.parse(word, breath) catch e {
-    fail match e {
-      holds.Problem(problem) => line.mistake("\"{word}\": {problem.message}")
-      holds.NoCount(gap) => line.mistake("\"{word}\": {gap.message()}")
-    }
+  parsed = holds.parse(word, breath) catch e { fail line.mistake("\"{word}\": {e.message}") }
+  match parsed {
+    :usable(hold) => hold
+    :no_count(gap) => fail line.mistake("\"{word}\": {gap.message()}")
   }
 }
 
 fn usual_hold(listed: Listed, abbreviation: Str, line: Line) -> Written {
-  match listed.pose.usual_hold {
-    some(:counts(limits)) => Written { limits, single_time: listed.single_time }
+  match listed.usual_hold {
+    some(:usable(hold)) => hold
     some(:no_count(gap)) => fail line.mistake("{abbreviation}'s usual hold: {gap.message()}")
     none => fail line.mistake("{abbreviation} needs a breath count, here or in the pose list")
   }

@@ -88,7 +88,7 @@ spec fn after_word(draft: Draft, word: Text, pose_list: PoseList, breath: Breath
   match source.classify(word) {
     :abbreviation => {
       listed = pose_list.find(word) else return draft
-      without_sides = draft.without_sides + if listed.pose.has_sides { 0 } else { 1 }
+      without_sides = draft.without_sides + if listed.has_sides { 0 } else { 1 }
       Draft {
         ..draft,
         before: so_far,
@@ -98,7 +98,8 @@ spec fn after_word(draft: Draft, word: Text, pose_list: PoseList, breath: Breath
     }
     :side(side) => Draft { ..draft, passage: draft.passage.map(row => Planned { ..row, side }) }
     :hold => {
-      hold = holds.parse(word, breath) catch _ { return draft }
+      parsed = holds.parse(word, breath) catch _ { return draft }
+      :usable(hold) = parsed else return draft
       Draft { ..draft, passage: draft.passage.map(row => row.held(hold)) }
     }
     :open => Draft { ..draft, outside: draft.outside + [so_far], before: [], passage: [] }
@@ -115,15 +116,16 @@ spec fn after_word(draft: Draft, word: Text, pose_list: PoseList, breath: Breath
 }
 
 spec fn as_listed(listed: Listed, number: Int, in_part: Int) -> Planned {
-  pose = listed.pose
-  Planned {
-    pose,
+  row = Planned {
+    pose: listed.pose(),
     side: none,
-    limits: if pose.usual_hold is some(:counts(limits)) { limits } else { none },
-    single_time: listed.single_time,
-    number: if pose.has_sides { 0 } else { number },
+    limits: none,
+    single_time: none,
+    number: if listed.has_sides { 0 } else { number },
     part: in_part,
   }
+
+  if listed.usual_hold is some(:usable(hold)) { row.held(hold) } else { row }
 }
 
 spec fn in_rounds(passage: [Planned], rounds: Int) -> [Planned] {
@@ -194,7 +196,7 @@ pub proof fn no_pose_is_lost(
   spec words = source.words(lines[line].text)
 
   require 0 <= at < words.size, source.classify(words[at]) == :abbreviation
-  require pose_list.find(words[at])?.pose == pose
+  require pose_list.find(words[at])?.pose() == pose
 
   spec start = after_lines(lines[..line], pose_list, breath)
   spec earlier = after_words(start, words[..at], pose_list, breath).rows()

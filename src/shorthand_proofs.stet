@@ -36,7 +36,8 @@ spec fn with_details(row: Planned, details: [Text], breath: BreathSeconds) -> Pl
   last = details.last() else return row
   earlier = with_details(row, details[..details.size - 1], breath)
   if source.classify(last) is :side(side) { return Planned { ..earlier, side } }
-  hold = holds.parse(last, breath) catch _ { return earlier }
+  parsed = holds.parse(last, breath) catch _ { return earlier }
+  :usable(hold) = parsed else return earlier
   earlier.held(hold)
 }
 
