@@ -16,6 +16,15 @@ pub data Hold { limits: Limits, uses: Uses }
 // The breaths that each use can gain.
 fn Hold.room(self) -> Int { @limits.longest - @limits.shortest }
 
+// These totals are exact in an i128, however large a limit is.
+fn shortest_total(holds: [Hold]) -> i128 {
+  holds.sum(hold => i128(hold.uses) * hold.limits.shortest)
+}
+
+fn longest_total(holds: [Hold]) -> i128 { holds.sum(hold => i128(hold.uses) * hold.limits.longest) }
+
+fn total_room(holds: [Hold]) -> i128 { holds.sum(hold => i128(hold.uses) * hold.room()) }
+
 pub spec fn is_within_limits(holds: [Hold], breaths: [Int]) -> Bool {
   breaths.size == holds.size
     and every at, hold in holds { hold.limits.shortest <= breaths[at] <= hold.limits.longest }
@@ -93,8 +102,8 @@ pub spec fn are_like_holds_level(holds: [Hold], breaths: [Int]) -> Bool {
 // Returns how many breaths `fit` has to share out, which is what its memory grows with. That's none
 // if every hold has to be at its shortest, or can be at its longest.
 pub fn breaths_to_share(holds: [Hold], budget: Size) -> Size {
-  shortest = holds.sum(hold => i128(hold.uses) * hold.limits.shortest)
-  longest = holds.sum(hold => i128(hold.uses) * hold.limits.longest)
+  shortest = shortest_total(holds)
+  longest = longest_total(holds)
   if shortest < budget < longest { Size(budget - shortest) } else { 0 }
 }
 
@@ -246,8 +255,8 @@ fn shares_of(holds: [Hold], total: Size) -> List<Limits> {
   proved require least_taken(holds) < most_taken(holds)
   claim are_shares(holds, total, result)
 
-  gained = total - holds.sum(hold => i128(hold.uses) * hold.limits.shortest)
-  room = holds.sum(hold => i128(hold.uses) * hold.room())
+  gained = total - shortest_total(holds)
+  room = total_room(holds)
   holds.map(hold => hold.share(gained, room))
 }
 
@@ -292,9 +301,8 @@ fn fill(holds: [Hold], budget: Size) -> List<Breaths> {
     is_longest(holds, result)
   }
 
-  // Totals are exact in an i128, however large a limit is.
-  shortest = holds.sum(hold => i128(hold.uses) * hold.limits.shortest)
-  longest = holds.sum(hold => i128(hold.uses) * hold.limits.longest)
+  shortest = shortest_total(holds)
+  longest = longest_total(holds)
   prove every other: [Int] {
     if is_within_limits(holds, other) { shortest <= taken(holds, other) <= longest }
   } by {
@@ -340,7 +348,7 @@ fn share_out(holds: [Hold], spare: Size) -> List<Int> {
 
   needed = holds_needed(holds, spare)
   var left = needed.find_last_where(count => count is not none) else panic("0 is always a total")
-  var room_left = holds.sum(hold => i128(hold.uses) * hold.room())
+  var room_left = total_room(holds)
   var extras = List.filled(holds.size, 0)
   spec best = left
   for at, hold in reverse holds {

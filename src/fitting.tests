@@ -90,7 +90,7 @@ test "like holds are within a breath of each other in each part, whatever is bes
 
   cut = each(0, 2)
   goals: List<Goal> = if cut == 0 { [] } else { [goal(cut, seconds)] }
-  for budget in shortest_total(holds)..=holds.sum(hold => hold.uses * hold.limits.longest) {
+  for budget in Int(shortest_total(holds))..=Int(longest_total(holds)) {
     breaths = fit_parts(holds, budget, goals, 1)
     for a in 0..holds.size {
       for b in 0..holds.size {
@@ -209,7 +209,7 @@ test "no choice is fuller, or as full with nearer starts" (
   }
 
   choices = every_choice(holds).sorted_by(choice => rank(holds, choice, goals, breath))
-  for budget in shortest_total(holds)..=breaths_taken(holds, choices[0]) + 1 {
+  for budget in Int(shortest_total(holds))..=breaths_taken(holds, choices[0]) + 1 {
     best = choices.first_where(choice => breaths_taken(holds, choice) <= budget)
       else panic("the shortest fits")
     fitted = fit_parts(holds, budget, goals, breath).map(breaths => Int(breaths))

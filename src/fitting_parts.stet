@@ -56,7 +56,9 @@ fn ends_of_parts(holds: [Hold], spare: Size, goals: [Goal], breath: Int) -> List
   // Counting from the last hold, this one list says what the holds after any part can gain.
   needed = holds_needed(holds.reversed(), spare)
   var left = needed.find_last_where(count => count is not none) else panic("0 is always a total")
-  total = shortest_total(holds) + left
+
+  // There are only breaths to spare if the shortest class is within the budget, so it fits an Int.
+  total = Int(shortest_total(holds)) + left
   prove every other: [Int] {
     if is_within_limits(holds, other) and taken(holds, other) <= least_taken(holds) + spare {
       taken(holds, other) <= total
@@ -74,7 +76,7 @@ fn ends_of_parts(holds: [Hold], spare: Size, goals: [Goal], breath: Int) -> List
     }
 
     own = holds[first..goal.first_hold]
-    earliest = end + shortest_total(own)
+    earliest = end + Int(shortest_total(own))
     later = holds.size - goal.first_hold
     gain = nearest_gain(own, left, needed, later, goal.seconds - earliest * breath, breath)
     prove least_taken(holds[first..]) == least_taken(own) + least_taken(holds[goal.first_hold..])
@@ -91,8 +93,6 @@ fn ends_of_parts(holds: [Hold], spare: Size, goals: [Goal], breath: Int) -> List
   ends
 }
 
-fn shortest_total(holds: [Hold]) -> Int { holds.sum(hold => hold.uses * hold.limits.shortest) }
-
 // Returns the breaths for a part to gain that come nearest to taking `seconds`, or the fewer of two
 // that are equally near. The rest of `left` has to need no more than the `later` holds.
 fn nearest_gain(
@@ -106,8 +106,7 @@ fn nearest_gain(
   proved require breath >= 1
   claim 0 <= result <= left and is_nearest_gain(holds, left, needed, later, seconds, breath, result)
 
-  room = holds.sum(hold => i128(hold.uses) * hold.room())
-  gains = holds_needed(holds, Size(min(room, left)))
+  gains = holds_needed(holds, Size(min(total_room(holds), left)))
   var best: Int? = none
   for gain, own in gains {
     invariant if best is some(found) { 0 <= found < gain }

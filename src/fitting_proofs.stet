@@ -89,8 +89,8 @@ proof fn sum_by_index<T: Exact>(items: [T], term: fn(T) -> Int, term_at: fn(Int)
 
 proof fn between_extremes(holds: [Hold], breaths: [Int]) {
   require is_within_limits(holds, breaths)
-  claim holds.sum(hold => hold.uses * hold.limits.shortest) <= taken(holds, breaths)
-  claim taken(holds, breaths) <= holds.sum(hold => hold.uses * hold.limits.longest)
+  claim least_taken(holds) <= taken(holds, breaths)
+  claim taken(holds, breaths) <= most_taken(holds)
 
   spec lows = holds.map(hold => hold.limits.shortest)
   spec highs = holds.map(hold => hold.limits.longest)
@@ -119,8 +119,7 @@ proof fn reordered(holds: [Hold], breaths: [Int], order: [Int], sorted: [Hold], 
       and breaths[index] == holds[index].limits.shortest + extras[at]
   }
 
-  claim taken(holds, breaths)
-    == holds.sum(hold => hold.uses * hold.limits.shortest) + taken(sorted, extras)
+  claim taken(holds, breaths) == least_taken(holds) + taken(sorted, extras)
 
   spec lows = holds.map(hold => hold.limits.shortest)
   taken_is_sum(holds, lows, hold => hold.uses * hold.limits.shortest)
@@ -152,7 +151,7 @@ proof fn best_in_any_order(
   extras: [Int],
   budget: Int,
 ) {
-  spec shortest = holds.sum(hold => hold.uses * hold.limits.shortest)
+  spec shortest = least_taken(holds)
 
   require order.size == holds.size, sorted.size == holds.size
   require is_permutation(order, range_list(0, holds.size))
