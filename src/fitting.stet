@@ -111,10 +111,7 @@ pub fn breaths_to_share(holds: [Hold], budget: Size) -> Size {
 pub fn fit(holds: [Hold], budget: Size) -> List<Breaths> {
   claim is_within_limits(holds, result)
   claim is_fullest(holds, result, budget)
-  claim if taken(holds, result) > budget {
-    every at, hold in holds { result[at] == hold.limits.shortest }
-  }
-
+  claim if taken(holds, result) > budget { is_shortest(holds, result) }
   claim is_in_proportion(holds, result)
   claim are_like_holds_level(holds, result)
   claim if breaths_to_share(holds, budget) == 0 {
@@ -291,10 +288,7 @@ fn Hold.narrowed(self, share: Limits, slack: Int) -> Hold {
 fn fill(holds: [Hold], budget: Size) -> List<Breaths> {
   claim is_within_limits(holds, result)
   claim is_fullest(holds, result, budget)
-  claim if taken(holds, result) > budget {
-    every at, hold in holds { result[at] == hold.limits.shortest }
-  }
-
+  claim if taken(holds, result) > budget { is_shortest(holds, result) }
   claim if budget <= least_taken(holds) {
     is_shortest(holds, result)
   } else if most_taken(holds) <= budget {

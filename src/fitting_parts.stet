@@ -12,10 +12,7 @@ pub fn fit_parts(holds: [Hold], budget: Size, goals: [Goal], breath: Int) -> Lis
   proved require are_in_order(holds, goals) and breath >= 1
   claim is_within_limits(holds, result)
   claim is_fullest(holds, result, budget)
-  claim if taken(holds, result) > budget {
-    every at, hold in holds { result[at] == hold.limits.shortest }
-  }
-
+  claim if taken(holds, result) > budget { is_shortest(holds, result) }
   claim has_nearest_starts(holds, result, goals, breath)
   claim are_parts_in_proportion(holds, result, goals) and are_parts_level(holds, result, goals)
 

@@ -88,11 +88,9 @@ pub spec fn are_parts_in_proportion(holds: [Hold], breaths: [Int], goals: [Goal]
 }
 
 pub spec fn is_part_level(holds: [Hold], breaths: [Int], from: Int, to: Int) -> Bool {
-  0 <= from <= to <= holds.size and to <= breaths.size and every a in from..to {
-    every b in from..to {
-      if holds[a] == holds[b] { breaths[a] <= breaths[b] + 1 }
-    }
-  }
+  0 <= from <= to <= holds.size
+    and to <= breaths.size
+    and are_like_holds_level(holds[from..to], breaths[from..to])
 }
 
 pub spec fn are_parts_level(holds: [Hold], breaths: [Int], goals: [Goal]) -> Bool {

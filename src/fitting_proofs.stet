@@ -171,7 +171,7 @@ proof fn best_in_any_order(
   }
 }
 
-spec fn is_shortest(holds: [Hold], breaths: [Int]) -> Bool {
+pub spec fn is_shortest(holds: [Hold], breaths: [Int]) -> Bool {
   breaths.size == holds.size and every at, hold in holds { breaths[at] == hold.limits.shortest }
 }
 

@@ -223,9 +223,7 @@ proof fn same_total(class: Sequence, holds: [Hold], choice: [Int]) {
 proof fn fitted_to_class(class: Sequence, holds: [Hold], chosen: [Int], length: Size, breath: Int) {
   require breath >= 1, are_holds_of(class, holds), fitting.is_within_limits(holds, chosen)
   require fitting.is_fullest(holds, chosen, length / breath)
-  require if fitting.taken(holds, chosen) > length / breath {
-    every at, hold in holds { chosen[at] == hold.limits.shortest }
-  }
+  require if fitting.taken(holds, chosen) > length / breath { fitting.is_shortest(holds, chosen) }
 
   spec shortest = class.steps.map(step => step.limits.shortest)
   spec end = breaths_in(class.cues, chosen) * breath
