@@ -18,10 +18,6 @@ spec fn counts_are_sound(holds: [Hold], needed: [Int?]) -> Bool {
   }
 }
 
-pub spec fn taken_by_first(holds: [Hold], extras: [Int], count: Int) -> Int {
-  range_list(0, count).sum(at => taken_by(holds, extras, at))
-}
-
 // Every total that the first `count` holds can gain is marked, as far as the list goes.
 spec fn has_all_totals(holds: [Hold], count: Int, needed: [Int?]) -> Bool {
   every extras: [Int] {
@@ -169,14 +165,6 @@ proof fn best_in_any_order(
     spec other_extras = order.map(index => other[index] - holds[index].limits.shortest)
     reordered(holds, other, order, sorted, other_extras)
   }
-}
-
-pub spec fn is_shortest(holds: [Hold], breaths: [Int]) -> Bool {
-  breaths.size == holds.size and every at, hold in holds { breaths[at] == hold.limits.shortest }
-}
-
-spec fn is_longest(holds: [Hold], breaths: [Int]) -> Bool {
-  breaths.size == holds.size and every at, hold in holds { breaths[at] == hold.limits.longest }
 }
 
 proof fn extremes_are_in_proportion(holds: [Hold], breaths: [Int]) {
