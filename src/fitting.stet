@@ -1,12 +1,10 @@
 // Chooses how many breaths each hold gets. It fills the class, brings the holds into proportion,
-// and then levels those that are alike.
-part fitting_fill, fitting_fill_proofs, fitting_like_holds, fitting_like_holds_proofs
-part fitting_parts
-part fitting_parts_proofs
-part fitting_proofs
-part fitting_proportion
-part fitting_proportion_proofs
-part fitting_terms
+// and then equalizes those that are alike.
+part fitting_terms, fitting_proofs
+part fitting_fill, fitting_fill_proofs
+part fitting_proportion, fitting_proportion_proofs
+part fitting_like_holds, fitting_like_holds_proofs
+part fitting_parts, fitting_parts_proofs
 
 import ./holds { Breaths, Limits }
 
@@ -41,13 +39,16 @@ pub fn fit(holds: [Hold], budget: Size) -> List<Breaths> {
   claim is_fullest(holds, result, budget)
   claim if taken(holds, result) > budget { is_shortest(holds, result) }
   claim is_in_proportion(holds, result)
-  claim are_like_holds_level(holds, result)
+  claim are_like_holds_equalized(holds, result)
   claim if breaths_to_share(holds, budget) == 0 {
     is_shortest(holds, result) or is_longest(holds, result)
   }
 
   breaths = fill(holds, budget)
-  if breaths_to_share(holds, budget) > 0 { return level(holds, even_out(holds, breaths)) }
+  if breaths_to_share(holds, budget) > 0 {
+    return equalize(holds, bring_into_proportion(holds, breaths))
+  }
+
   proof extremes_are_in_proportion(holds, breaths)
   breaths
 }

@@ -23,7 +23,7 @@ test "holds stop at their limits" {
   expect fit([], 10) == []
 }
 
-test "an exact fit comes before an even share" {
+test "an exact fit comes before proportion" {
   expect fit([hold(1, 9, uses: 2), hold(1, 9, uses: 3)], 9) == [3, 1]
 }
 
@@ -100,11 +100,11 @@ test "like holds are within a breath of each other in each part, whatever is bes
   }
 }
 
-test "leveling changes just the like holds that are over a breath apart" {
+test "equalizing changes just the like holds that are over a breath apart" {
   (narrow, wide) = (hold(3, 8), hold(3, 9))
   holds = [narrow, wide, narrow, hold(3, 8, uses: 2), narrow, wide]
-  expect level(holds, [8, 4, 3, 3, 5, 5]) == [6, 4, 5, 3, 5, 5]
-  expect level(holds, [5, 5, 6, 8, 5, 4]) == [5, 5, 6, 8, 5, 4]
+  expect equalize(holds, [8, 4, 3, 3, 5, 5]) == [6, 4, 5, 3, 5, 5]
+  expect equalize(holds, [5, 5, 6, 8, 5, 4]) == [5, 5, 6, 8, 5, 4]
 }
 
 fn every_choice(holds: [Hold]) -> List<List<Int>> {

@@ -1,12 +1,12 @@
-// Gives like holds, which have the same limits and uses, counts that are within a breath of each
-// other.
+// Equalizes like holds, which have the same limits and uses, so that they differ by a breath at
+// most.
 part of fitting
 
 // Holds with the same limits and uses can pass breaths to each other without changing the total.
-fn level(holds: [Hold], take breaths: List<Breaths>) -> List<Breaths> {
+fn equalize(holds: [Hold], take breaths: List<Breaths>) -> List<Breaths> {
   proved require is_within_limits(holds, breaths)
   claim is_within_limits(holds, result) and taken(holds, result) == taken(holds, old breaths)
-  claim are_like_holds_level(holds, result)
+  claim are_like_holds_equalized(holds, result)
   claim if is_in_proportion(holds, old breaths) { is_in_proportion(holds, result) }
 
   by_hold = places_by_hold(holds)
@@ -26,7 +26,7 @@ fn level(holds: [Hold], take breaths: List<Breaths>) -> List<Breaths> {
     proof like_holds_changed(holds, before, breaths, alike, kind.uses)
   }
 
-  proof leveling_loses_nothing(holds, old breaths, breaths)
+  proof equalizing_loses_nothing(holds, old breaths, breaths)
   breaths
 }
 

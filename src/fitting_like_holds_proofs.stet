@@ -1,4 +1,4 @@
-// Why leveling the holds that are alike spoils nothing else. None of this runs.
+// Why equalizing the holds that are alike spoils nothing else. None of this runs.
 part of fitting
 
 spec fn places_of(holds: [Hold], hold: Hold) -> [Int] {
@@ -62,10 +62,10 @@ proof fn average_is_between(count: Int, places: [Int], breaths: [Int]) {
 }
 
 // Each hold ends up between two like it, so it's within any bounds that they both kept.
-proof fn leveling_loses_nothing(holds: [Hold], before: [Int], after: [Int]) {
+proof fn equalizing_loses_nothing(holds: [Hold], before: [Int], after: [Int]) {
   require are_averaged(holds, before, after), taken(holds, after) == taken(holds, before)
   require is_within_limits(holds, before)
-  claim is_within_limits(holds, after) and are_like_holds_level(holds, after)
+  claim is_within_limits(holds, after) and are_like_holds_equalized(holds, after)
   claim if is_in_proportion(holds, before) { is_in_proportion(holds, after) }
 
   prove every at in 0..holds.size {

@@ -14,7 +14,7 @@ pub fn fit_parts(holds: [Hold], budget: Size, goals: [Goal], breath: Int) -> Lis
   claim is_fullest(holds, result, budget)
   claim if taken(holds, result) > budget { is_shortest(holds, result) }
   claim has_nearest_starts(holds, result, goals, breath)
-  claim are_parts_in_proportion(holds, result, goals) and are_parts_level(holds, result, goals)
+  claim are_parts_in_proportion(holds, result, goals) and are_parts_equalized(holds, result, goals)
 
   spare = breaths_to_share(holds, budget)
   if goals.is_empty() or spare == 0 {
@@ -136,7 +136,7 @@ fn nearest_gain(
 fn fit_to_ends(holds: [Hold], goals: [Goal], ends: [Int]) -> List<Breaths> {
   proved require are_in_order(holds, goals) and ends.size == goals.size + 1
   claim is_within_limits(holds, result) and has_ends(holds, result, goals, ends)
-  claim are_parts_in_proportion(holds, result, goals) and are_parts_level(holds, result, goals)
+  claim are_parts_in_proportion(holds, result, goals) and are_parts_equalized(holds, result, goals)
 
   var breaths = List<Breaths>(), start = 0
   for at, end in ends {
@@ -145,9 +145,9 @@ fn fit_to_ends(holds: [Hold], goals: [Goal], ends: [Int]) -> List<Breaths> {
     invariant is_within_limits(holds[..breaths.size], breaths)
       and has_ends(holds, breaths, goals, ends[..at])
 
-    // Fitting a later part leaves the earlier ones level.
+    // Fitting a later part leaves the earlier ones equalized.
     invariant every done in 0..at {
-      is_part_level(holds, breaths, border(holds, goals, done), border(holds, goals, done + 1))
+      is_part_equalized(holds, breaths, border(holds, goals, done), border(holds, goals, done + 1))
     }
 
     // It leaves them in proportion too.

@@ -87,15 +87,15 @@ pub spec fn are_parts_in_proportion(holds: [Hold], breaths: [Int], goals: [Goal]
   }
 }
 
-pub spec fn is_part_level(holds: [Hold], breaths: [Int], from: Int, to: Int) -> Bool {
+pub spec fn is_part_equalized(holds: [Hold], breaths: [Int], from: Int, to: Int) -> Bool {
   0 <= from <= to <= holds.size
     and to <= breaths.size
-    and are_like_holds_level(holds[from..to], breaths[from..to])
+    and are_like_holds_equalized(holds[from..to], breaths[from..to])
 }
 
-pub spec fn are_parts_level(holds: [Hold], breaths: [Int], goals: [Goal]) -> Bool {
+pub spec fn are_parts_equalized(holds: [Hold], breaths: [Int], goals: [Goal]) -> Bool {
   every at in 0..goals.size + 1 {
-    is_part_level(holds, breaths, border(holds, goals, at), border(holds, goals, at + 1))
+    is_part_equalized(holds, breaths, border(holds, goals, at), border(holds, goals, at + 1))
   }
 }
 

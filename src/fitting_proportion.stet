@@ -5,7 +5,7 @@ part of fitting
 // Returns a choice that takes as many breaths as `filled`, and whose furthest hold is as near to
 // its share as it can be. `fill` settles one hold at a time, so it can leave all its rounding to
 // the last.
-fn even_out(holds: [Hold], take filled: List<Breaths>) -> List<Breaths> {
+fn bring_into_proportion(holds: [Hold], take filled: List<Breaths>) -> List<Breaths> {
   proved require is_within_limits(holds, filled) and least_taken(holds) < most_taken(holds)
   claim is_within_limits(holds, result) and taken(holds, result) == taken(holds, old filled)
   claim is_in_proportion(holds, result)

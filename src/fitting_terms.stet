@@ -79,7 +79,7 @@ pub spec fn is_in_proportion(holds: [Hold], breaths: [Int]) -> Bool {
 }
 
 // Holds with the same limits and uses differ by a breath at most.
-pub spec fn are_like_holds_level(holds: [Hold], breaths: [Int]) -> Bool {
+pub spec fn are_like_holds_equalized(holds: [Hold], breaths: [Int]) -> Bool {
   breaths.size == holds.size and every a, first in holds {
     every b, second in holds {
       if first == second { breaths[a] <= breaths[b] + 1 }

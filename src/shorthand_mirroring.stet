@@ -68,7 +68,7 @@ pub spec fn lean(rows: [Planned], weight: fn(Pose, Limits?, Int) -> Int) -> Int 
   })
 }
 
-pub proof fn mirrored_class_is_level(
+pub proof fn mirrored_rows_are_even(
   lines: [Line],
   pose_list: PoseList,
   breath: BreathSeconds,
@@ -77,28 +77,28 @@ pub proof fn mirrored_class_is_level(
   require is_all_mirrored(lines, pose_list, breath)
   claim lean(meaning(lines, pose_list, breath), weight) == 0
 
-  lines_keep_level(lines, pose_list, breath, weight)
+  lines_keep_sides_even(lines, pose_list, breath, weight)
 }
 
-spec fn Unmirrored.is_rest_level(
-  self,
-  draft: Draft,
-  weight: fn(Pose, Limits?, Int) -> Int,
-) -> Bool {
+spec fn Unmirrored.is_rest_even(self, draft: Draft, weight: fn(Pose, Limits?, Int) -> Int) -> Bool {
   (@before or lean(draft.before, weight) == 0)
     and (@passage or lean(draft.passage, weight) == 0)
     and @outside.size == draft.outside.size
     and every at, rows in draft.outside { @outside[at] or lean(rows, weight) == 0 }
 }
 
-proof fn rounds_keep_level(passage: [Planned], rounds: Int, weight: fn(Pose, Limits?, Int) -> Int) {
+proof fn rounds_keep_sides_even(
+  passage: [Planned],
+  rounds: Int,
+  weight: fn(Pose, Limits?, Int) -> Int,
+) {
   claim if lean(passage, weight) == 0 { lean(in_rounds(passage, rounds), weight) == 0 }
   decreases rounds
 
-  if rounds > 1 { rounds_keep_level(passage, rounds - 1, weight) }
+  if rounds > 1 { rounds_keep_sides_even(passage, rounds - 1, weight) }
 }
 
-proof fn word_keeps_level(
+proof fn word_keeps_sides_even(
   found: Unmirrored,
   draft: Draft,
   word: Text,
@@ -106,19 +106,19 @@ proof fn word_keeps_level(
   breath: BreathSeconds,
   weight: fn(Pose, Limits?, Int) -> Int,
 ) {
-  require found.is_rest_level(draft, weight)
+  require found.is_rest_even(draft, weight)
 
   spec next = after_word(draft, word, pose_list, breath)
-  claim found.after_word(word, next.passage).is_rest_level(next, weight)
+  claim found.after_word(word, next.passage).is_rest_even(next, weight)
 
   // This is the heart of it: the other side cancels the first.
   prove lean(draft.passage.map(on_other_side), weight) == -lean(draft.passage, weight)
   if source.classify(word) is :repeat(digits) {
-    rounds_keep_level(draft.passage, parsed_int(digits) else 1, weight)
+    rounds_keep_sides_even(draft.passage, parsed_int(digits) else 1, weight)
   }
 }
 
-proof fn words_keep_level(
+proof fn words_keep_sides_even(
   found: Unmirrored,
   start: Draft,
   words: [Text],
@@ -126,15 +126,15 @@ proof fn words_keep_level(
   breath: BreathSeconds,
   weight: fn(Pose, Limits?, Int) -> Int,
 ) {
-  require found.is_rest_level(start, weight)
+  require found.is_rest_even(start, weight)
   claim found.after_words(start, words, pose_list, breath)
-    .is_rest_level(after_words(start, words, pose_list, breath), weight)
+    .is_rest_even(after_words(start, words, pose_list, breath), weight)
 
   if words.last() is some(last) {
     spec earlier = words[..words.size - 1]
     spec draft = after_words(start, earlier, pose_list, breath)
-    words_keep_level(found, start, earlier, pose_list, breath, weight)
-    word_keeps_level(
+    words_keep_sides_even(found, start, earlier, pose_list, breath, weight)
+    word_keeps_sides_even(
       found.after_words(start, earlier, pose_list, breath),
       draft,
       last,
@@ -145,20 +145,20 @@ proof fn words_keep_level(
   }
 }
 
-proof fn lines_keep_level(
+proof fn lines_keep_sides_even(
   lines: [Line],
   pose_list: PoseList,
   breath: BreathSeconds,
   weight: fn(Pose, Limits?, Int) -> Int,
 ) {
   claim unmirrored_in_lines(lines, pose_list, breath)
-    .is_rest_level(after_lines(lines, pose_list, breath), weight)
+    .is_rest_even(after_lines(lines, pose_list, breath), weight)
 
   if lines.last() is some(last) {
     spec earlier = lines[..lines.size - 1]
     spec found = unmirrored_in_lines(earlier, pose_list, breath)
     spec draft = after_lines(earlier, pose_list, breath)
-    lines_keep_level(earlier, pose_list, breath, weight)
-    words_keep_level(found, draft, source.words(last.text), pose_list, breath, weight)
+    lines_keep_sides_even(earlier, pose_list, breath, weight)
+    words_keep_sides_even(found, draft, source.words(last.text), pose_list, breath, weight)
   }
 }

@@ -23,7 +23,7 @@ pub proof fn mirrored_class_is_even(
 
   claim breaths_on(:right, name, class, entries) == breaths_on(:left, name, class, entries)
 
-  shorthand.mirrored_class_is_level(
+  shorthand.mirrored_rows_are_even(
     lines,
     pose_list,
     breath,

@@ -32,7 +32,7 @@ pub fn plan(class: Sequence, length: Size, breath: BreathSeconds) -> Timetable {
   claim if succeeds {
     has_every_cue(class, result.entries)
       and keeps_limits(class, result.entries)
-      and has_even_counts(result.entries)
+      and has_shared_counts(result.entries)
       and has_even_sides(class, result.entries)
       and runs_back_to_back(result.entries, breath, result.end)
       and marks_abrupt_moves(class, result.entries)
@@ -55,7 +55,7 @@ pub fn plan(class: Sequence, length: Size, breath: BreathSeconds) -> Timetable {
       follows(result.entries, chosen)
         and has_nearest_starts(class, chosen, breath)
         and is_in_proportion(class, chosen)
-        and are_like_holds_level(class, chosen)
+        and are_like_holds_equalized(class, chosen)
     }
   }
 
@@ -74,7 +74,7 @@ pub fn plan(class: Sequence, length: Size, breath: BreathSeconds) -> Timetable {
   proof fitted_to_class(class, holds, chosen, length, breath)
   proof on_time_in_class(class, holds, goals, chosen, breath)
   proof in_proportion_to_class(class, holds, goals, chosen)
-  proof level_in_class(class, holds, goals, chosen)
+  proof equalized_in_class(class, holds, goals, chosen)
   var entries = List<Entry>(), clock = 0
   for at, cue in class.cues {
     invariant entries.size == at and clock == breaths_in(class.cues[..at], chosen) * breath

@@ -151,8 +151,8 @@ proof fn in_proportion_to_class(class: Sequence, holds: [Hold], goals: [Goal], c
   }
 }
 
-proof fn level_in_class(class: Sequence, holds: [Hold], goals: [Goal], chosen: [Int]) {
+proof fn equalized_in_class(class: Sequence, holds: [Hold], goals: [Goal], chosen: [Int]) {
   require are_holds_of(class, holds), are_goals_of(with_times(class.sections), goals)
-  require chosen.size == holds.size, fitting.are_parts_level(holds, chosen, goals)
-  claim are_like_holds_level(class, chosen)
+  require chosen.size == holds.size, fitting.are_parts_equalized(holds, chosen, goals)
+  claim are_like_holds_equalized(class, chosen)
 }

@@ -13,7 +13,7 @@ spec fn keeps_limits(class: Sequence, entries: [Entry]) -> Bool {
 }
 
 // Both sides and all rounds of a step are held equally long.
-spec fn has_even_counts(entries: [Entry]) -> Bool {
+spec fn has_shared_counts(entries: [Entry]) -> Bool {
   every a in entries {
     every b in entries {
       if a.cue.step == b.cue.step { a.breaths == b.breaths }
@@ -152,7 +152,7 @@ spec fn is_in_proportion(class: Sequence, chosen: [Int]) -> Bool {
   }
 }
 
-spec fn is_part_level(class: Sequence, chosen: [Int], from: Place, to: Place) -> Bool {
+spec fn is_part_equalized(class: Sequence, chosen: [Int], from: Place, to: Place) -> Bool {
   chosen.size == class.steps.size and every a, first in class.steps {
     every b, second in class.steps {
       if from.steps <= a < to.steps
@@ -165,9 +165,9 @@ spec fn is_part_level(class: Sequence, chosen: [Int], from: Place, to: Place) ->
   }
 }
 
-spec fn are_like_holds_level(class: Sequence, chosen: [Int]) -> Bool {
+spec fn are_like_holds_equalized(class: Sequence, chosen: [Int]) -> Bool {
   every at in 0..with_times(class.sections).size + 1 {
-    is_part_level(class, chosen, border(class, at), border(class, at + 1))
+    is_part_equalized(class, chosen, border(class, at), border(class, at + 1))
   }
 }
 
