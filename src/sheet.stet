@@ -81,16 +81,21 @@ spec fn with_headings(lines: [Str], class: Sequence, timed: Timetable) -> [u8] {
 
 spec fn said_above(class: Sequence, timed: Timetable, at: Int) -> [u8] {
   section = class.sections.get(at) else return []
-  end = if class.sections.get(at + 1) is some(next) { start_of(next, timed) } else { timed.end }
+  end = if class.sections.get(at + 1) is some(next) {
+    section_start_time(next, timed)
+  } else {
+    timed.end
+  }
+
   (if section.start.cues == 0 { "== " } else { "\n== " })
     + poses.as_printed(section.heading.name).bytes
     + " (lasts "
-    + as_clock(end - start_of(section, timed))
+    + as_clock(end - section_start_time(section, timed))
     + ")\n"
 }
 
 // The time in the row of a section's first pose.
-spec fn start_of(section: Section, timed: Timetable) -> Int {
+spec fn section_start_time(section: Section, timed: Timetable) -> Int {
   timed.entries.get(section.start.cues)?.start else timed.end
 }
 
@@ -218,7 +223,7 @@ fn off_time_lines(class: Sequence, timed: Timetable) -> Text {
 
 spec fn said_of_miss(section: Section, timed: Timetable) -> [u8] {
   wanted = section.heading.wanted else return []
-  start = start_of(section, timed)
+  start = section_start_time(section, timed)
   if wanted - timed.breath < start < wanted + timed.breath { return [] }
   "Off time: "
     + poses.as_printed(section.heading.name).bytes

@@ -45,7 +45,7 @@ pub fn expand(
     }
   }
 
-  expander.end_section()
+  expander.check_section_has_poses()
   if expander.open_brackets.last() is some(bracket) {
     fail Mistake { line: bracket.line, message: "this ( is never closed" }
   }
@@ -62,7 +62,7 @@ type Expander {
 }
 
 fn Expander.add_heading(edit self, line: Line, length: Size) {
-  @end_section()
+  @check_section_has_poses()
   if @open_brackets.last() is some(bracket) {
     fail line.mistake(
       "a heading can't be inside brackets: close the ( on line {bracket.line} first"
@@ -81,7 +81,7 @@ fn Expander.add_heading(edit self, line: Line, length: Size) {
   @sequence.begin_section(heading)
 }
 
-fn Expander.end_section(self) {
+fn Expander.check_section_has_poses(self) {
   if @sequence.bare_heading() is some(heading) {
     fail Mistake { line: heading.line, message: "this section has no poses" }
   }

@@ -33,13 +33,13 @@ pub spec fn has_even_sides(class: Sequence, entries: [Entry]) -> Bool {
   }
 }
 
-spec fn start_of(entries: [Entry], breath: Int, at: Int) -> Int {
+spec fn entry_start_time(entries: [Entry], breath: Int, at: Int) -> Int {
   if entries.get(at - 1) is some(before) { before.start + before.breaths * breath } else { 0 }
 }
 
 spec fn runs_back_to_back(entries: [Entry], breath: Int, end: Int) -> Bool {
-  end == start_of(entries, breath, entries.size)
-    and every at, entry in entries { entry.start == start_of(entries, breath, at) }
+  end == entry_start_time(entries, breath, entries.size)
+    and every at, entry in entries { entry.start == entry_start_time(entries, breath, at) }
 }
 
 spec fn has_level(class: Sequence, at: Int, level: Level) -> Bool {

@@ -6,13 +6,13 @@ import /src/poses
 import /src/shorthand
 import /src/timetable
 
-type Seconds = Int where 1 <= it <= 9
+type Pace = Int where 1 <= it <= 9  // the seconds that a breath takes
 type Percent = Int where 0 <= it <= 120
 
 test "a drawn class's whole sheet matches a plain model" (
   first: model.Passage,
   rest: List<model.Passage>,
-  breath: Seconds,
+  breath: Pace,
   fullness: Percent,
 ) with scenarios {
   class = model.written_out(:bracket(first, copy rest.first_items(6), []))
@@ -20,7 +20,7 @@ test "a drawn class's whole sheet matches a plain model" (
 }
 
 // The length goes from too short for the class to longer than it can stretch.
-fn minutes_for(rows: [model.Row], breath: Seconds, fullness: Percent) -> Int {
+fn minutes_for(rows: [model.Row], breath: Pace, fullness: Percent) -> Int {
   shortest = rows.sum(row => row.hold.shortest)
   longest = rows.sum(row => row.hold.longest)
   max((shortest + (longest - shortest) * (fullness - 10) / 100) * breath / 60, 1)
@@ -31,7 +31,7 @@ fn run_against_model(
   class: model.Class,
   headings: [model.Heading],
   minutes: Int,
-  breath: Seconds,
+  breath: Pace,
 ) -> (CommandResult, Int) {
   rows = class.rows
 
@@ -119,7 +119,7 @@ fn in_sections(
 
 test "a drawn class in sections matches the model, and loses nothing by its headings or times" (
   drawn: [(Above, model.Passage); 4],
-  breath: Seconds,
+  breath: Pace,
   fullness: Percent,
 ) with scenarios {
   (plain, _) = in_sections(drawn.map(((_, passage)) => (Above.nothing, passage)), 0)
@@ -158,9 +158,10 @@ test "a drawn class whose sided poses are all mirrored is never called uneven" (
 }
 
 type HoldSeconds = Int where 1 <= it <= 70
-type Stretch = fixed | slightly(Seconds) | by(HoldSeconds)
+type FewSeconds = Int where 1 <= it <= 9
+type Stretch = fixed | slightly(FewSeconds) | by(HoldSeconds)
 
-fn drawn_hold(least: HoldSeconds, stretch: Stretch, breath: Seconds) -> model.Timed {
+fn drawn_hold(least: HoldSeconds, stretch: Stretch, breath: Pace) -> model.Timed {
   most = match stretch {
     :fixed => least
     :slightly(extra) => least + extra
@@ -174,7 +175,7 @@ test "a drawn class in times differs from one in breaths just by a true Rounded 
   drawn: [(Above, model.Passage); 3],
   drawn_usual: (HoldSeconds, Stretch),
   drawn_other: (HoldSeconds, Stretch),
-  breath: Seconds,
+  breath: Pace,
   minutes: ClassMinutes,
 ) with scenarios {
   usual = drawn_hold(drawn_usual.0, drawn_usual.1, breath)
@@ -216,8 +217,8 @@ fn expect_alike(run: CommandResult, plain: CommandResult, timed: [model.Timed]) 
 
 test "a drawn range is kept to or refused, whether it's in the class or the pose list" (
   least: HoldSeconds,
-  extra: Seconds,
-  breath: Seconds,
+  extra: FewSeconds,
+  breath: Pace,
   is_usual: Bool,
 ) with scenarios {
   most = least + extra
