@@ -1,4 +1,6 @@
 // Writes a timetable out for the teacher to read.
+part sheet_wording
+
 import unicode
 import ./clock
 import ./poses
@@ -66,42 +68,9 @@ fn table_of(class: Sequence, timed: Timetable) -> Text {
   text
 }
 
-spec fn with_headings(lines: [Str], class: Sequence, timed: Timetable) -> [u8] {
-  last = lines.last() else return []
-  above = lines[..lines.size - 1]
-  heading = if class.sections.find_where(section => section.start.cues == above.size - 1)
-      is some(at) {
-    said_above(class, timed, at)
-  } else {
-    []
-  }
-
-  with_headings(above, class, timed) + heading + last.bytes + "\n"
-}
-
-spec fn said_above(class: Sequence, timed: Timetable, at: Int) -> [u8] {
-  section = class.sections.get(at) else return []
-  end = if class.sections.get(at + 1) is some(next) {
-    section_start_time(next, timed)
-  } else {
-    timed.end
-  }
-
-  (if section.start.cues == 0 { "== " } else { "\n== " })
-    + poses.as_printed(section.heading.name).bytes
-    + " (lasts "
-    + as_clock(end - section_start_time(section, timed))
-    + ")\n"
-}
-
-// The time in the row of a section's first pose.
-spec fn section_start_time(section: Section, timed: Timetable) -> Int {
-  timed.entries.get(section.start.cues)?.start else timed.end
-}
-
 fn heading_lines(class: Sequence, timed: Timetable, at: Size) -> Text {
   proved require timed.entries.size == class.cues.size
-  claim result.bytes == said_above(class, timed, at)
+  claim result.bytes == heading_wording(class, timed, at)
 
   section = class.sections[at]
   end = class.sections.get(at + 1)?.start else class.end()
@@ -125,33 +94,6 @@ fn rows_of(class: Sequence, timed: Timetable) -> List<List<Text>> {
   rows
 }
 
-spec fn shows(cells: [Text], entry: Entry, step: Step) -> Bool {
-  [start, name, side, breaths, range, mark] = cells else return false
-  limits = step.limits
-  start == as_clock(entry.start)
-    and name == step.pose.name
-    and side == match entry.cue.side {
-      some(:left) => "left"
-      some(:right) => "right"
-      none => ""
-    }
-    and breaths == "{entry.breaths}"
-    and (if limits.shortest == limits.longest {
-      range == ""
-    } else {
-      range == "{limits.shortest}-{limits.longest}"
-    })
-    and mark == match entry.abrupt {
-      some(:down) => "! abrupt: standing to floor"
-      some(:up) => "! abrupt: floor to standing"
-      none => ""
-    }
-}
-
-spec fn as_clock(seconds: Int) -> [u8] {
-  signed_decimal(seconds / 60) + ":" + zero_padded(seconds % 60, 2)
-}
-
 fn row(entry: Entry, step: Step) -> List<Text> {
   claim shows(result, entry, step)
 
@@ -164,7 +106,7 @@ fn row(entry: Entry, step: Step) -> List<Text> {
 
 // This is empty unless a row misses its single time.
 fn rounded_line(timed: Timetable) -> Text {
-  claim result.bytes == said_of_rounding(timed)
+  claim result.bytes == rounded_wording(timed)
 
   var count = 0, written: i128 = 0, held: i128 = 0
   for at, entry in timed.entries {
@@ -184,65 +126,19 @@ fn rounded_line(timed: Timetable) -> Text {
     + "from {clock.text(written)} to {clock.text(held)} in all.\n"
 }
 
-// The rows that miss their single times, with their seconds as written and as held.
-spec data Rounding { count: Int, written: Int, held: Int }
-
-spec fn rounding_in(entries: [Entry], breath: Int) -> Rounding {
-  missed = entries.filter(entry => {
-    entry.cue.single_time is some(time) and entry.breaths * breath != time
-  })
-
-  Rounding {
-    count: missed.size,
-    written: missed.sum(entry => entry.cue.single_time else 0),
-    held: missed.sum(entry => entry.breaths * breath),
-  }
-}
-
-spec fn said_of_rounding(timed: Timetable) -> [u8] {
-  rounding = rounding_in(timed.entries, timed.breath)
-  if rounding.count == 0 { return [] }
-  "Rounded to whole breaths: "
-    + signed_decimal(rounding.count)
-    + (if rounding.count == 1 { " hold, from " } else { " holds, from " })
-    + as_clock(rounding.written)
-    + " to "
-    + as_clock(rounding.held)
-    + " in all.\n"
-}
-
 fn off_time_lines(class: Sequence, timed: Timetable) -> Text {
   // Each section that misses its time by a breath or more has one line, in order and with its true
   // start, and no other section has any.
-  claim result.bytes == class.sections.flat_map(section => said_of_miss(section, timed))
+  claim result.bytes == class.sections.flat_map(section => off_time_wording(section, timed))
 
   var lines = ""
   for section in class.sections { lines.add(off_time_line(section, timed)) }
   lines
 }
 
-spec fn said_of_miss(section: Section, timed: Timetable) -> [u8] {
-  wanted = section.heading.wanted else return []
-  start = section_start_time(section, timed)
-  if wanted - timed.breath < start < wanted + timed.breath { return [] }
-  "Off time: "
-    + poses.as_printed(section.heading.name).bytes
-    + " starts at "
-    + as_clock(start)
-    + ", "
-    + (if start > wanted {
-      as_clock(start - wanted) + " after"
-    } else {
-      as_clock(wanted - start) + " before"
-    })
-    + " the "
-    + as_clock(wanted)
-    + " you asked for.\n"
-}
-
 // This is empty unless the section misses a time by a breath or more.
 fn off_time_line(section: Section, timed: Timetable) -> Text {
-  claim result.bytes == said_of_miss(section, timed)
+  claim result.bytes == off_time_wording(section, timed)
 
   wanted = section.heading.wanted else return ""
   start = timed.time_after(section.start.cues)
@@ -259,34 +155,20 @@ fn uneven_lines(class: Sequence, entries: [Entry]) -> Text {
 
   // Each uneven pose has one line, in order and with its true totals, and no other pose has any.
   spec names = sides.names_with_sides(class, entries)
-  claim result.bytes == names.flat_map(name => said_of(name, class, entries))
+  claim result.bytes == names.flat_map(name => uneven_wording(name, class, entries))
 
   by_name = sides.totals_by_name(class, entries)
   var lines = ""
   for at, (name, totals) in by_name.into_list() {
-    invariant lines.bytes == names[..at].flat_map(done => said_of(done, class, entries))
+    invariant lines.bytes == names[..at].flat_map(done => uneven_wording(done, class, entries))
 
     prove name == names[at]
     line = uneven_line(name, totals)
-    prove line.bytes == said_of(name, class, entries)
+    prove line.bytes == uneven_wording(name, class, entries)
     lines.add(line)
   }
 
   lines
-}
-
-spec fn said_of(name: Text, class: Sequence, entries: [Entry]) -> [u8] {
-  right = sides.breaths_on(:right, name, class, entries)
-  left = sides.breaths_on(:left, name, class, entries)
-  if right == left { return [] }
-  "Uneven sides: "
-    + name.bytes
-    + " has "
-    + signed_decimal(right)
-    + (if right == 1 { " breath" } else { " breaths" })
-    + " on the right and "
-    + signed_decimal(left)
-    + " on the left.\n"
 }
 
 // This is empty if the sides are even.
