@@ -191,14 +191,22 @@ pub fn summary(class: Sequence, timed: Timetable) -> Text {
   the_class = "the {clock.text(timed.length)} class"
   match timed.outcome() {
     :exact => "Fills {the_class} exactly."
-    :early(seconds) if seconds >= timed.breath and not are_all_longest(class, timed.entries) => "Leaves {clock.text(seconds)} of {the_class} spare, so that repeated poses keep the same count."
-    :early(seconds) =>
-      "Leaves {clock.text(seconds)} of {the_class} spare. No holds within your limits come closer."
+    :early(seconds) => {
+      leaves = "Leaves {clock.text(seconds)} of {the_class} spare"
+      if is_spare_for_shared_counts(seconds, class, timed) {
+        "{leaves}, so that repeated poses keep the same count."
+      } else {
+        "{leaves}. No holds within your limits come closer."
+      }
+    }
     :over(seconds) =>
       "OVERRUN: {clock.text(seconds)} longer than {the_class}, with every hold at its shortest."
   }
 }
 
-fn are_all_longest(class: Sequence, entries: [Entry]) -> Bool {
-  entries.all(entry => entry.breaths == class.steps[entry.cue.step].limits.longest)
+// If there's time for another breath, and a row's limits would let it take one, then all that stops
+// the row is the others that share its count.
+fn is_spare_for_shared_counts(spare: Int, class: Sequence, timed: Timetable) -> Bool {
+  spare >= timed.breath
+    and timed.entries.any(entry => entry.breaths < class.steps[entry.cue.step].limits.longest)
 }
