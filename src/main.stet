@@ -62,18 +62,18 @@ fn print_sheet(options: Options) -> u8 {
       and breath == options.breath
   }
 
-  claim before shorthand.expand(text, pose_list, breath, length, _) {
+  claim before shorthand.expand(text, pose_list, length, _) {
     last io.Reader.read_all(_, _) returned bytes
       and text.bytes == bytes
       and last poses.parse(_, _) returned parsed
       and parsed == pose_list
-      and breath == options.breath
+      and pose_list.breath == options.breath
       and length == options.minutes * 60
   }
 
   // The sheet is for the class that was read, timed by the options that were given.
   claim before sheet.render(class, _) {
-    last shorthand.expand(_, _, _, _, _) returned expanded and expanded == class
+    last shorthand.expand(_, _, _, _) returned expanded and expanded == class
   }
 
   claim before sheet.render(class, timed) {
@@ -112,7 +112,7 @@ fn print_sheet(options: Options) -> u8 {
   length = options.minutes * 60
   class = parse_file(options.class.path(), name, most.file_bytes(), text => {
     max_cues = most.cues(pose_list.longest_name_size())
-    shorthand.expand(text, pose_list, options.breath, length, max_cues)
+    shorthand.expand(text, pose_list, length, max_cues)
   })
 
   if class.cues.is_empty() { fail BadInput { message: "{name}: the class has no poses" } }

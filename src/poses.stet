@@ -63,7 +63,9 @@ fn is_joining(gap: Str) -> Bool {
   unicode.trim(gap).is_empty() or gap is "-" | "\u{2010}" | "\u{2011}"
 }
 
-pub type PoseList { by_abbreviation: Map<Text, Listed> }
+// `breath` is the pace at which its times were turned into breaths. A class that uses the list is
+// read at that pace too, so that its holds can be compared with the usual ones.
+pub type PoseList { by_abbreviation: Map<Text, Listed>, pub readonly breath: BreathSeconds }
 
 // Capitals don't matter in an abbreviation.
 pub fn PoseList.find(self, abbreviation: Str) -> read Listed? {
@@ -76,6 +78,8 @@ pub fn PoseList.longest_name_size(self) -> Size {
 
 // A usual hold that's written as a time is turned into breaths that each take `breath`.
 pub fn parse(text: Str, breath: BreathSeconds) -> PoseList {
+  claim if succeeds { result.breath == breath }
+
   var by_abbreviation = Map<Text, Listed>()
   for line in source.lines(text) {
     (abbreviation, listed) = parse_line(line, breath)
@@ -87,7 +91,7 @@ pub fn parse(text: Str, breath: BreathSeconds) -> PoseList {
     by_abbreviation[key] = listed
   }
 
-  PoseList { by_abbreviation }
+  PoseList { by_abbreviation, breath }
 }
 
 fn parse_line(line: Line, breath: BreathSeconds) -> (Text, Listed) {

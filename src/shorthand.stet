@@ -8,40 +8,37 @@ import ./poses { Listed, Pose, PoseList }
 import ./sequence { Cue, Sequence, Step }
 import ./source { Line, Mistake, Side }
 
-// A hold that's written as a time is turned into breaths that each take `breath`. `length` is the
+// A hold that's written as a time is turned into breaths at the pose list's pace. `length` is the
 // class's, in seconds, which a heading's time has to be within. A pose or a mark is refused if it
 // would take the class past `max_cues`.
 pub fn expand(
   text: Str,
   pose_list: PoseList,
-  breath: BreathSeconds,
   length: Size,
   max_cues: Size = Size.largest(),
 ) -> Sequence {
   // The cues are just the poses that were written, in order, each with its own side and hold, and
   // with what each mark adds.
-  claim if succeeds {
-    longhand(result) == meaning(source.lines(text), pose_list, breath)
-  }
+  claim if succeeds { longhand(result) == meaning(source.lines(text), pose_list) }
 
   claim if succeeds { result.cues.size <= max_cues }
 
   // Each heading begins a section at the next pose, and nothing else does.
   claim if succeeds {
-    outline_of(result) == outline(source.lines(text), pose_list, breath, length)
+    outline_of(result) == outline(source.lines(text), pose_list, length)
   }
 
   lines = source.lines(text)
   var expander = Expander { max_cues }
   for at, line in lines {
     // The cues and the open brackets are what the lines so far mean.
-    invariant expander.agrees_with(after_lines(lines[..at], pose_list, breath))
-    invariant outline_of(expander.sequence) == outline(lines[..at], pose_list, breath, length)
+    invariant expander.agrees_with(after_lines(lines[..at], pose_list))
+    invariant outline_of(expander.sequence) == outline(lines[..at], pose_list, length)
 
     if source.is_heading(line.text) {
       expander.add_heading(line, length)
     } else {
-      expander.add_line(line, pose_list, breath, proof_only(lines[..at]))
+      expander.add_line(line, pose_list, proof_only(lines[..at]))
     }
   }
 
@@ -87,18 +84,12 @@ fn Expander.check_section_has_poses(self) {
   }
 }
 
-fn Expander.add_line(
-  edit self,
-  line: Line,
-  pose_list: PoseList,
-  breath: BreathSeconds,
-  earlier: ProofOnly<List<Line>>,
-) {
-  spec start = after_lines(earlier, pose_list, breath)
+fn Expander.add_line(edit self, line: Line, pose_list: PoseList, earlier: ProofOnly<List<Line>>) {
+  spec start = after_lines(earlier, pose_list)
   proved require @agrees_with(start) and @sequence.cues.size <= @max_cues
   claim if succeeds { @sequence.cues.size <= @max_cues }
   claim if succeeds {
-    @agrees_with(after_words(start, source.words(line.text), pose_list, breath))
+    @agrees_with(after_words(start, source.words(line.text), pose_list))
   }
 
   check_commas(line, pose_list)
@@ -109,22 +100,21 @@ fn Expander.add_line(
   // line, where a reader could take a mark to mean the whole line above.
   var passage: Size? = none
   while words.get(at) is some(word) {
-    invariant 0 <= at <= words.size
-      and @agrees_with(after_words(start, words[..at], pose_list, breath))
+    invariant 0 <= at <= words.size and @agrees_with(after_words(start, words[..at], pose_list))
     invariant @sequence.cues.size <= @max_cues
     invariant if passage is some(first) {
-      first + after_words(start, words[..at], pose_list, breath).passage.size == @sequence.cues.size
+      first + after_words(start, words[..at], pose_list).passage.size == @sequence.cues.size
     }
 
-    spec draft = after_words(start, words[..at], pose_list, breath)
-    proof one_more_word(start, words, at, pose_list, breath)
+    spec draft = after_words(start, words[..at], pose_list)
+    proof one_more_word(start, words, at, pose_list)
     at += 1
     match source.classify(word) {
       :abbreviation => {
         passage = @sequence.cues.size
         details = leading_details(words[at..])
-        @add_pose(word, details, line, pose_list, breath)
-        proof read_details(start, words, at, at + details.size, pose_list, breath)
+        @add_pose(word, details, line, pose_list)
+        proof read_details(start, words, at, at + details.size, pose_list)
         at += details.size
       }
       :open => {
@@ -244,7 +234,6 @@ fn Expander.add_pose(
   details: [Text],
   line: Line,
   pose_list: PoseList,
-  breath: BreathSeconds,
 ) {
   spec earlier = count_without_sides((old @sequence).steps)
   claim if succeeds { @sequence.cues.size <= @max_cues }
@@ -253,8 +242,9 @@ fn Expander.add_pose(
     pose_list.find(abbreviation) is some(listed)
       and count_without_sides(@sequence.steps) == earlier + if listed.has_sides { 0 } else { 1 }
       and longhand(@sequence)
-        == longhand(old @sequence)
-          + [with_details(as_listed(listed, earlier + 1, @sequence.part), details, breath)]
+        == longhand(old @sequence) + [
+          with_details(as_listed(listed, earlier + 1, @sequence.part), details, pose_list.breath),
+        ]
   }
 
   listed =
@@ -263,7 +253,7 @@ fn Expander.add_pose(
   var side: Side? = none, hold: Written? = none
   spec row = as_listed(listed, earlier + 1, @sequence.part)
   for at, word in details {
-    invariant with_details(row, details[..at], breath)
+    invariant with_details(row, details[..at], pose_list.breath)
       == Planned { ..(if hold is some(own) { row.held(own) } else { row }), side }
 
     if source.classify(word) is :side(named) {
@@ -275,7 +265,7 @@ fn Expander.add_pose(
       side = named
     } else {
       if hold is not none { fail line.mistake("{abbreviation} has more than one hold") }
-      hold = parse_hold(word, line, breath)
+      hold = parse_hold(word, line, pose_list.breath)
     }
   }
 

@@ -10,7 +10,7 @@ const hour = 3600
 
 // Describes each cue in a few words, or else the mistake.
 fn expanded(text: Str, max_cues: Size = Size.largest()) -> Text {
-  class = expand(text, poses.parse(pose_text, breath), breath, hour, max_cues) catch e {
+  class = expand(text, poses.parse(pose_text, breath), hour, max_cues) catch e {
     return "{e.line}: {e.message}"
   }
 
@@ -138,7 +138,7 @@ expect expanded("(".repeat(50_000) + "TAD" + ")".repeat(50_000)) == "Mountain 2"
 
 test "a heading begins a section at the next pose" {
   text = "TAD x2\n  = Flow (x2) ~ # @ 9:00\n\nTRI R ~\n= Rest @ -8:00\n(\nTAD)\n=Rest\nTAD"
-  sections = expand(text, poses.parse(pose_text, breath), breath, hour).sections
+  sections = expand(text, poses.parse(pose_text, breath), hour).sections
   expect sections.map(section => copy section.heading.name) == ["Flow (x2) ~", "Rest", "Rest"]
   expect sections.map(section => section.heading.wanted) == [none, 3120, none]
   expect sections.map(section => section.start.cues) == [2, 4, 5]
@@ -221,14 +221,14 @@ test "a mirrored name is true of the other side, or else the ~ is refused" (
 
   for class in ["({pose} TRI R) ~", "(TRI R ({pose} TAD) x2) ~"] {
     if name == other_name {
-      expect expand(class, list, breath, hour).steps.any(step => step.pose.name == name)
+      expect expand(class, list, hour).steps.any(step => step.pose.name == name)
     } else {
-      expect expand(class, list, breath, hour) fails Mistake { line: 1, .. }
+      expect expand(class, list, hour) fails Mistake { line: 1, .. }
     }
   }
 
   // Outside the mirrored passage, any name will do.
-  expect expand("{pose} TRI R ~ {pose} x2", list, breath, hour).cues.size == 5
+  expect expand("{pose} TRI R ~ {pose} x2", list, hour).cues.size == 5
 }
 
 table Between         | written: Str | is_space: Bool | is_hyphen: Bool {
@@ -255,9 +255,9 @@ test "right is a side, unless just spaces or just a hyphen join it to angle" (
   list = poses.parse("P | {name} | floor | sided | 1", breath)
   is_joined = gap.all(piece => piece.is_space) or (gap.size == 1 and first.is_hyphen)
   if is_joined and word.equals_no_case_ascii("angle") {
-    expect expand("P R ~", list, breath, hour).cues.size == 2
+    expect expand("P R ~", list, hour).cues.size == 2
   } else {
-    expect expand("P R ~", list, breath, hour) fails Mistake { line: 1, .. }
+    expect expand("P R ~", list, hour) fails Mistake { line: 1, .. }
   }
 }
 

@@ -31,16 +31,16 @@ spec data Draft {
 spec fn Draft.rows(self) -> [Planned] { joined(@outside) + @before + @passage }
 spec fn joined(parts: [List<Planned>]) -> [Planned] { parts.flat_map(rows => rows) }
 
-pub spec fn meaning(lines: [Line], pose_list: PoseList, breath: BreathSeconds) -> [Planned] {
-  after_lines(lines, pose_list, breath).rows()
+pub spec fn meaning(lines: [Line], pose_list: PoseList) -> [Planned] {
+  after_lines(lines, pose_list).rows()
 }
 
-spec fn after_lines(lines: [Line], pose_list: PoseList, breath: BreathSeconds) -> Draft {
+spec fn after_lines(lines: [Line], pose_list: PoseList) -> Draft {
   last = lines.last()
     else return Draft { outside: [], before: [], passage: [], without_sides: 0, part: 0 }
-  draft = after_lines(lines[..lines.size - 1], pose_list, breath)
+  draft = after_lines(lines[..lines.size - 1], pose_list)
   if not source.is_heading(last.text) {
-    return after_words(draft, source.words(last.text), pose_list, breath)
+    return after_words(draft, source.words(last.text), pose_list)
   }
 
   if last.text.has('@') { Draft { ..draft, part: draft.part + 1 } } else { draft }
@@ -49,41 +49,26 @@ spec fn after_lines(lines: [Line], pose_list: PoseList, breath: BreathSeconds) -
 // A heading, and how many rows are above it.
 pub spec data Placed { heading: Heading, rows_above: Int }
 
-pub spec fn outline(
-  lines: [Line],
-  pose_list: PoseList,
-  breath: BreathSeconds,
-  length: Size,
-) -> [Placed] {
+pub spec fn outline(lines: [Line], pose_list: PoseList, length: Size) -> [Placed] {
   last = lines.last() else return []
   above = lines[..lines.size - 1]
-  earlier = outline(above, pose_list, breath, length)
+  earlier = outline(above, pose_list, length)
   if not source.is_heading(last.text) { return earlier }
   heading = headings.parse(last, length) catch _ { return earlier }
-  earlier + [Placed { heading, rows_above: meaning(above, pose_list, breath).size }]
+  earlier + [Placed { heading, rows_above: meaning(above, pose_list).size }]
 }
 
 pub spec fn outline_of(class: Sequence) -> [Placed] {
   class.sections.map(section => Placed { heading: section.heading, rows_above: section.start.cues })
 }
 
-spec fn after_words(
-  draft: Draft,
-  words: [Text],
-  pose_list: PoseList,
-  breath: BreathSeconds,
-) -> Draft {
+spec fn after_words(draft: Draft, words: [Text], pose_list: PoseList) -> Draft {
   last = words.last() else return draft
-  after_word(
-    after_words(draft, words[..words.size - 1], pose_list, breath),
-    last,
-    pose_list,
-    breath,
-  )
+  after_word(after_words(draft, words[..words.size - 1], pose_list), last, pose_list)
 }
 
 // A word that the reader would refuse changes nothing.
-spec fn after_word(draft: Draft, word: Text, pose_list: PoseList, breath: BreathSeconds) -> Draft {
+spec fn after_word(draft: Draft, word: Text, pose_list: PoseList) -> Draft {
   so_far = draft.before + draft.passage
   match source.classify(word) {
     :abbreviation => {
@@ -98,7 +83,7 @@ spec fn after_word(draft: Draft, word: Text, pose_list: PoseList, breath: Breath
     }
     :side(side) => Draft { ..draft, passage: draft.passage.map(row => Planned { ..row, side }) }
     :hold => {
-      parsed = holds.parse(word, breath) catch _ { return draft }
+      parsed = holds.parse(word, pose_list.breath) catch _ { return draft }
       :usable(hold) = parsed else return draft
       Draft { ..draft, passage: draft.passage.map(row => row.held(hold)) }
     }
@@ -183,14 +168,7 @@ spec fn poses_in(rows: [Planned]) -> [Pose] { rows.map(row => row.pose) }
 
 // The harm that must never happen: whatever follows a pose that I wrote, it's still in the class,
 // after everything that I wrote before it.
-pub proof fn no_pose_is_lost(
-  lines: [Line],
-  line: Int,
-  at: Int,
-  pose: Pose,
-  pose_list: PoseList,
-  breath: BreathSeconds,
-) {
+pub proof fn no_pose_is_lost(lines: [Line], line: Int, at: Int, pose: Pose, pose_list: PoseList) {
   require 0 <= line < lines.size, not source.is_heading(lines[line].text)
 
   spec words = source.words(lines[line].text)
@@ -198,10 +176,10 @@ pub proof fn no_pose_is_lost(
   require 0 <= at < words.size, source.classify(words[at]) == :abbreviation
   require pose_list.find(words[at])?.pose() == pose
 
-  spec start = after_lines(lines[..line], pose_list, breath)
-  spec earlier = after_words(start, words[..at], pose_list, breath).rows()
-  claim (poses_in(earlier) + [pose]).is_prefix_of(poses_in(meaning(lines, pose_list, breath)))
+  spec start = after_lines(lines[..line], pose_list)
+  spec earlier = after_words(start, words[..at], pose_list).rows()
+  claim (poses_in(earlier) + [pose]).is_prefix_of(poses_in(meaning(lines, pose_list)))
 
-  words_keep_poses(start, words, at + 1, pose_list, breath)
-  lines_keep_poses(lines, line + 1, pose_list, breath)
+  words_keep_poses(start, words, at + 1, pose_list)
+  lines_keep_poses(lines, line + 1, pose_list)
 }

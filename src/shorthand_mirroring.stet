@@ -2,29 +2,20 @@
 part of shorthand
 
 // Whether every pose with a side is inside a passage that a ~ mirrors.
-pub spec fn is_all_mirrored(lines: [Line], pose_list: PoseList, breath: BreathSeconds) -> Bool {
-  found = unmirrored_in_lines(lines, pose_list, breath)
+pub spec fn is_all_mirrored(lines: [Line], pose_list: PoseList) -> Bool {
+  found = unmirrored_in_lines(lines, pose_list)
   found.outside.is_empty() and not found.before and not found.passage
 }
 
 // Which parts of a Draft have a pose with a side that no ~ has mirrored yet.
 spec data Unmirrored { outside: List<Bool>, before: Bool, passage: Bool }
 
-spec fn unmirrored_in_lines(
-  lines: [Line],
-  pose_list: PoseList,
-  breath: BreathSeconds,
-) -> Unmirrored {
+spec fn unmirrored_in_lines(lines: [Line], pose_list: PoseList) -> Unmirrored {
   last = lines.last() else return Unmirrored { outside: [], before: false, passage: false }
   earlier = lines[..lines.size - 1]
-  start = unmirrored_in_lines(earlier, pose_list, breath)
+  start = unmirrored_in_lines(earlier, pose_list)
   if source.is_heading(last.text) { return start }
-  start.after_words(
-    after_lines(earlier, pose_list, breath),
-    source.words(last.text),
-    pose_list,
-    breath,
-  )
+  start.after_words(after_lines(earlier, pose_list), source.words(last.text), pose_list)
 }
 
 spec fn Unmirrored.after_words(
@@ -32,11 +23,10 @@ spec fn Unmirrored.after_words(
   start: Draft,
   words: [Text],
   pose_list: PoseList,
-  breath: BreathSeconds,
 ) -> Unmirrored {
   last = words.last() else return self
-  earlier = @after_words(start, words[..words.size - 1], pose_list, breath)
-  earlier.after_word(last, after_words(start, words, pose_list, breath).passage)
+  earlier = @after_words(start, words[..words.size - 1], pose_list)
+  earlier.after_word(last, after_words(start, words, pose_list).passage)
 }
 
 // `passage` is the draft's, once it has the word.
@@ -71,13 +61,12 @@ pub spec fn lean(rows: [Planned], weight: fn(Pose, Limits?, Int) -> Int) -> Int 
 pub proof fn mirrored_rows_are_even(
   lines: [Line],
   pose_list: PoseList,
-  breath: BreathSeconds,
   weight: fn(Pose, Limits?, Int) -> Int,
 ) {
-  require is_all_mirrored(lines, pose_list, breath)
-  claim lean(meaning(lines, pose_list, breath), weight) == 0
+  require is_all_mirrored(lines, pose_list)
+  claim lean(meaning(lines, pose_list), weight) == 0
 
-  lines_keep_sides_even(lines, pose_list, breath, weight)
+  lines_keep_sides_even(lines, pose_list, weight)
 }
 
 spec fn Unmirrored.is_rest_even(self, draft: Draft, weight: fn(Pose, Limits?, Int) -> Int) -> Bool {
@@ -103,12 +92,11 @@ proof fn word_keeps_sides_even(
   draft: Draft,
   word: Text,
   pose_list: PoseList,
-  breath: BreathSeconds,
   weight: fn(Pose, Limits?, Int) -> Int,
 ) {
   require found.is_rest_even(draft, weight)
 
-  spec next = after_word(draft, word, pose_list, breath)
+  spec next = after_word(draft, word, pose_list)
   claim found.after_word(word, next.passage).is_rest_even(next, weight)
 
   // This is the heart of it: the other side cancels the first.
@@ -123,23 +111,21 @@ proof fn words_keep_sides_even(
   start: Draft,
   words: [Text],
   pose_list: PoseList,
-  breath: BreathSeconds,
   weight: fn(Pose, Limits?, Int) -> Int,
 ) {
   require found.is_rest_even(start, weight)
-  claim found.after_words(start, words, pose_list, breath)
-    .is_rest_even(after_words(start, words, pose_list, breath), weight)
+  claim found.after_words(start, words, pose_list)
+    .is_rest_even(after_words(start, words, pose_list), weight)
 
   if words.last() is some(last) {
     spec earlier = words[..words.size - 1]
-    spec draft = after_words(start, earlier, pose_list, breath)
-    words_keep_sides_even(found, start, earlier, pose_list, breath, weight)
+    spec draft = after_words(start, earlier, pose_list)
+    words_keep_sides_even(found, start, earlier, pose_list, weight)
     word_keeps_sides_even(
-      found.after_words(start, earlier, pose_list, breath),
+      found.after_words(start, earlier, pose_list),
       draft,
       last,
       pose_list,
-      breath,
       weight,
     )
   }
@@ -148,17 +134,15 @@ proof fn words_keep_sides_even(
 proof fn lines_keep_sides_even(
   lines: [Line],
   pose_list: PoseList,
-  breath: BreathSeconds,
   weight: fn(Pose, Limits?, Int) -> Int,
 ) {
-  claim unmirrored_in_lines(lines, pose_list, breath)
-    .is_rest_even(after_lines(lines, pose_list, breath), weight)
+  claim unmirrored_in_lines(lines, pose_list).is_rest_even(after_lines(lines, pose_list), weight)
 
   if lines.last() is some(last) {
     spec earlier = lines[..lines.size - 1]
-    spec found = unmirrored_in_lines(earlier, pose_list, breath)
-    spec draft = after_lines(earlier, pose_list, breath)
-    lines_keep_sides_even(earlier, pose_list, breath, weight)
-    words_keep_sides_even(found, draft, source.words(last.text), pose_list, breath, weight)
+    spec found = unmirrored_in_lines(earlier, pose_list)
+    spec draft = after_lines(earlier, pose_list)
+    lines_keep_sides_even(earlier, pose_list, weight)
+    words_keep_sides_even(found, draft, source.words(last.text), pose_list, weight)
   }
 }

@@ -42,37 +42,26 @@ spec fn with_details(row: Planned, details: [Text], breath: BreathSeconds) -> Pl
 }
 
 // The sides and holds after a pose change just that pose.
-proof fn read_details(
-  start: Draft,
-  words: [Text],
-  from: Int,
-  to: Int,
-  pose_list: PoseList,
-  breath: BreathSeconds,
-) {
-  spec draft = after_words(start, words[..from], pose_list, breath)
+proof fn read_details(start: Draft, words: [Text], from: Int, to: Int, pose_list: PoseList) {
+  spec draft = after_words(start, words[..from], pose_list)
 
   require 0 <= from <= to <= words.size, every at in from..to { is_detail(words[at]) }
   require draft.passage.size == 1
 
-  claim after_words(start, words[..to], pose_list, breath)
-    == Draft { ..draft, passage: [with_details(draft.passage[0], words[from..to], breath)] }
+  claim after_words(start, words[..to], pose_list) == Draft {
+    ..draft,
+    passage: [with_details(draft.passage[0], words[from..to], pose_list.breath)],
+  }
 
   decreases to
 
-  if to > from { read_details(start, words, from, to - 1, pose_list, breath) }
+  if to > from { read_details(start, words, from, to - 1, pose_list) }
 }
 
-proof fn one_more_word(
-  start: Draft,
-  words: [Text],
-  at: Int,
-  pose_list: PoseList,
-  breath: BreathSeconds,
-) {
+proof fn one_more_word(start: Draft, words: [Text], at: Int, pose_list: PoseList) {
   require 0 <= at < words.size
-  claim after_words(start, words[..at + 1], pose_list, breath)
-    == after_word(after_words(start, words[..at], pose_list, breath), words[at], pose_list, breath)
+  claim after_words(start, words[..at + 1], pose_list)
+    == after_word(after_words(start, words[..at], pose_list), words[at], pose_list)
 }
 
 // Rows that each equal the one a round before are the first round, over and over.
@@ -102,51 +91,36 @@ spec fn keeps_poses(before: Draft, after: Draft) -> Bool {
   poses_in(before.rows()).is_prefix_of(poses_in(after.rows()))
 }
 
-proof fn word_keeps_poses(draft: Draft, word: Text, pose_list: PoseList, breath: BreathSeconds) {
-  claim keeps_poses(draft, after_word(draft, word, pose_list, breath))
+proof fn word_keeps_poses(draft: Draft, word: Text, pose_list: PoseList) {
+  claim keeps_poses(draft, after_word(draft, word, pose_list))
 }
 
-proof fn words_keep_poses(
-  start: Draft,
-  words: [Text],
-  at: Int,
-  pose_list: PoseList,
-  breath: BreathSeconds,
-) {
+proof fn words_keep_poses(start: Draft, words: [Text], at: Int, pose_list: PoseList) {
   require 0 <= at <= words.size
   claim keeps_poses(
-    after_words(start, words[..at], pose_list, breath),
-    after_words(start, words, pose_list, breath),
+    after_words(start, words[..at], pose_list),
+    after_words(start, words, pose_list),
   )
   decreases words.size - at
 
   if at < words.size {
-    word_keeps_poses(
-      after_words(start, words[..at], pose_list, breath),
-      words[at],
-      pose_list,
-      breath,
-    )
-    words_keep_poses(start, words, at + 1, pose_list, breath)
+    word_keeps_poses(after_words(start, words[..at], pose_list), words[at], pose_list)
+    words_keep_poses(start, words, at + 1, pose_list)
   }
 }
 
-proof fn lines_keep_poses(lines: [Line], at: Int, pose_list: PoseList, breath: BreathSeconds) {
+proof fn lines_keep_poses(lines: [Line], at: Int, pose_list: PoseList) {
   require 0 <= at <= lines.size
-  claim keeps_poses(
-    after_lines(lines[..at], pose_list, breath),
-    after_lines(lines, pose_list, breath),
-  )
+  claim keeps_poses(after_lines(lines[..at], pose_list), after_lines(lines, pose_list))
   decreases lines.size - at
 
   if at < lines.size {
     words_keep_poses(
-      after_lines(lines[..at], pose_list, breath),
+      after_lines(lines[..at], pose_list),
       source.words(lines[at].text),
       0,
       pose_list,
-      breath,
     )
-    lines_keep_poses(lines, at + 1, pose_list, breath)
+    lines_keep_poses(lines, at + 1, pose_list)
   }
 }

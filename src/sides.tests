@@ -10,7 +10,7 @@ const pose_text = """
 
 // Each pose's name, right total and left total, in a class of 20 breaths.
 fn added_up(text: Str, list: Str = pose_text) -> List<(Text, Int, Int)> {
-  class = shorthand.expand(text, poses.parse(list, 5), 5, 100)
+  class = shorthand.expand(text, poses.parse(list, 5), 100)
   totals_by_name(class, timetable.plan(class, 100, 5).entries)
     .map((name, totals) => (copy name, totals.right, totals.left))
 }

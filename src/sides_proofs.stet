@@ -1,7 +1,7 @@
 // Why a class that's mirrored throughout has even totals. None of this runs.
 part of sides
 
-import ./holds { BreathSeconds, Limits }
+import ./holds { Limits }
 import ./poses { Pose, PoseList }
 import ./shorthand { Planned }
 
@@ -10,15 +10,14 @@ import ./shorthand { Planned }
 pub proof fn mirrored_class_is_even(
   lines: [source.Line],
   pose_list: PoseList,
-  breath: BreathSeconds,
   class: Sequence,
   entries: [Entry],
   name: Text,
 ) {
-  require shorthand.is_all_mirrored(lines, pose_list, breath)
+  require shorthand.is_all_mirrored(lines, pose_list)
 
   // These are what shorthand.expand and timetable.plan claim of their results.
-  require shorthand.longhand(class) == shorthand.meaning(lines, pose_list, breath)
+  require shorthand.longhand(class) == shorthand.meaning(lines, pose_list)
   require timetable.has_every_cue(class, entries), timetable.has_even_sides(class, entries)
 
   claim breaths_on(:right, name, class, entries) == breaths_on(:left, name, class, entries)
@@ -26,7 +25,6 @@ pub proof fn mirrored_class_is_even(
   shorthand.mirrored_rows_are_even(
     lines,
     pose_list,
-    breath,
     (pose, limits, in_part) => breaths_toward(name, pose, limits, in_part, class, entries),
   )
 

@@ -9,7 +9,7 @@ const pose_text = """
   """
 
 fn planned(text: Str, length: Size, breath: BreathSeconds = 5) -> Timetable {
-  plan(shorthand.expand(text, poses.parse(pose_text, breath), breath, length), length, breath)
+  plan(shorthand.expand(text, poses.parse(pose_text, breath), length), length, breath)
 }
 
 fn Timetable.breaths(self) -> List<Int> { @entries.map(entry => Int(entry.breaths)) }

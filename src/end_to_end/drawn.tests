@@ -37,7 +37,7 @@ fn run_against_model(
 
   // Several choices of breaths can be right, so the timetable's are checked and then used.
   pose_list = poses.parse(model.pose_list(), breath)
-  expanded = shorthand.expand(class.shorthand, pose_list, breath, minutes * 60)
+  expanded = shorthand.expand(class.shorthand, pose_list, minutes * 60)
   breaths = timetable.plan(expanded, minutes * 60, breath).entries.map(entry => Int(entry.breaths))
   expect breaths.size == rows.size
   expect breaths.sum() == model.best_total(rows, minutes * 60 / breath)
