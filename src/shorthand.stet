@@ -84,8 +84,10 @@ fn Expander.check_section_has_poses(self) {
   }
 }
 
-fn Expander.add_line(edit self, line: Line, pose_list: PoseList, earlier: ProofOnly<List<Line>>) {
-  spec start = after_lines(earlier, pose_list)
+// `above` has the lines that were read before this one. It's only for the claims, which say that
+// the class goes from what those lines mean to what they mean with this one. It's never built.
+fn Expander.add_line(edit self, line: Line, pose_list: PoseList, above: ProofOnly<List<Line>>) {
+  spec start = after_lines(above, pose_list)
   proved require @agrees_with(start) and @sequence.cues.size <= @max_cues
   claim if succeeds { @sequence.cues.size <= @max_cues }
   claim if succeeds {
@@ -145,13 +147,19 @@ fn check_commas(line: Line, pose_list: PoseList) {
     words = source.words(phrase)
     end = words.find_where(word => source.classify(word) is :abbreviation | :open | :close)
       else continue
-    if end > 0 and (words[end] == "(" or pose_list.find(words[end]) is not none) {
+    if end > 0 and begins_passage(words[end], pose_list) {
       in_front = words[..end].join(" ")
       fail line.mistake(
         "\"{in_front}\": holds, sides, repeats and ~ go after their pose or bracket"
       )
     }
   }
+}
+
+// A word that isn't in the pose list begins nothing. So `TAD, 5 breaths` is told that "breaths"
+// isn't a pose, and not that the 5 is in front of one.
+fn begins_passage(word: Str, pose_list: PoseList) -> Bool {
+  word == "(" or pose_list.find(word) is not none
 }
 
 fn stray_mark(word: Str, line: Line) -> Mistake {
@@ -235,15 +243,20 @@ fn Expander.add_pose(
   line: Line,
   pose_list: PoseList,
 ) {
-  spec earlier = count_without_sides((old @sequence).steps)
+  spec without_sides = count_without_sides((old @sequence).steps)
   claim if succeeds { @sequence.cues.size <= @max_cues }
   claim @open_brackets == old @open_brackets
   claim if succeeds {
     pose_list.find(abbreviation) is some(listed)
-      and count_without_sides(@sequence.steps) == earlier + if listed.has_sides { 0 } else { 1 }
+      and count_without_sides(@sequence.steps)
+        == without_sides + if listed.has_sides { 0 } else { 1 }
       and longhand(@sequence)
         == longhand(old @sequence) + [
-          with_details(as_listed(listed, earlier + 1, @sequence.part), details, pose_list.breath),
+          with_details(
+            as_listed(listed, without_sides + 1, @sequence.part),
+            details,
+            pose_list.breath,
+          ),
         ]
   }
 
@@ -251,7 +264,7 @@ fn Expander.add_pose(
     pose_list.find(abbreviation) else fail line.mistake("\"{abbreviation}\" isn't in the pose list")
 
   var side: Side? = none, hold: Written? = none
-  spec row = as_listed(listed, earlier + 1, @sequence.part)
+  spec row = as_listed(listed, without_sides + 1, @sequence.part)
   for at, word in details {
     invariant with_details(row, details[..at], pose_list.breath)
       == Planned { ..(if hold is some(own) { row.held(own) } else { row }), side }
