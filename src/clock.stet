@@ -1,4 +1,5 @@
 // A time as the teacher writes it, in a heading or a hold: minutes, a colon and seconds.
+import ./source { is_digits }
 
 pub type Seconds = i128 where it >= 0
 pub type Problem = malformed | too_large
@@ -29,10 +30,6 @@ pub fn parse(time: Str) -> Seconds {
   }
 
   minutes.checked_mul(60)?.checked_add(seconds) else fail Problem.too_large
-}
-
-pub fn is_digits(word: Str) -> Bool {
-  not word.is_empty() and word.bytes.all(byte => byte.is_digit())
 }
 
 // Minutes go on past 59, as they do when people speak of a 75-minute class.

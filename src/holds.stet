@@ -1,5 +1,6 @@
 // How long the teacher allows a pose to be held.
 import ./clock { Seconds }
+import ./source { is_digits }
 
 pub type Breaths = Int where it >= 1
 pub type BreathSeconds = Int where it >= 1, "has to be at least 1"
@@ -95,7 +96,7 @@ pub proof fn pace_leaves_breaths_alone(word: Str, pace: BreathSeconds, other: Br
 }
 
 fn parse_breaths(digits: Str) -> Breaths {
-  if not clock.is_digits(digits) { fail Problem.malformed }
+  if not is_digits(digits) { fail Problem.malformed }
   number = digits.to_int() else fail Problem.too_large
   Breaths.of(number) else fail Problem.zero
 }
@@ -104,7 +105,7 @@ fn parse_breaths(digits: Str) -> Breaths {
 fn parse_times(first: Str, second: Str, breath: BreathSeconds) -> Parsed {
   claim if succeeds and result is :usable(hold) { come_to(first, second, breath, hold) }
 
-  if clock.is_digits(first) or clock.is_digits(second) { fail Problem.mixed }
+  if is_digits(first) or is_digits(second) { fail Problem.mixed }
   least = parse_time(first)
   most = parse_time(second)
   if least == 0 { fail Problem.zero_time }

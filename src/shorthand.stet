@@ -188,7 +188,7 @@ fn Expander.repeat(edit self, first_cue: Size, digits: Str, line: Line) {
 
   too_many = too_many_poses("x{digits}", line)
   not_rounds = line.mistake("\"x{digits}\": expected 1 or more whole rounds, such as x3")
-  if not digits.bytes.all(byte => byte.is_digit()) { fail not_rounds }
+  if not source.is_digits(digits) { fail not_rounds }
   number = digits.to_int() else fail too_many
   rounds = sequence.Rounds.of(number) else fail not_rounds
   if not @has_room_for(first_cue, rounds) { fail too_many }

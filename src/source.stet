@@ -89,3 +89,7 @@ pub fn classify(word: Str) -> Word {
 fn is_numeric(text: Str) -> Bool {
   not text.is_empty() and text.char_list().all(c => c is '0'..='9' | '-' | '–' | '.' | ':')
 }
+
+pub fn is_digits(word: Str) -> Bool {
+  not word.is_empty() and word.bytes.all(byte => byte.is_digit())
+}
